@@ -1,0 +1,15 @@
+# Notes
+
+## Open questions
+- **Who confirms that each nurse agrees?** The brief doesn't say. The server trusts any terminal that has the ward's key to have asked them.
+- **What ends a run of nights?** We take it to be a full recovery rest (`rest_after_nights_hours`). So one night off doesn't start a new run unless the gap is that long.
+- **Where does the roster come from?** A manager publishes a file while the server is stopped. It may break rules, since real rosters do when someone is ill, and publishing warns of each.
+
+## What must always hold
+1. One nurse never fills two required roles at once, and nobody fills a role without its skill.
+2. An approved swap leaves every shift that it changes with all of its required roles filled.
+3. An approved swap never puts a nurse on a shift without the configured rest, or in too long a run of nights.
+4. An approved swap changes all of its shifts together, and nothing else. A refused one changes nothing.
+5. Receiving the same request twice never swaps the shifts back.
+6. A swap that was approved isn't lost, by a crash or by publishing an older roster.
+7. A suggested three-way exchange would be approved, and no colleague who could complete one is left out.
