@@ -1,0 +1,125 @@
+// The rest rules, which say whether one nurse may work a shift, given the others that they work.
+import ./names { Name }
+
+// When a shift is worked.
+pub data Period { shift: Name, start: Moment, end: Moment, is_night: Bool } where start < end
+
+pub type Hours = Int where 0 <= it <= 744
+
+// With less than a day, nights on consecutive dates might not count as a run.
+pub type RecoveryHours = Int where 24 <= it <= 744
+
+pub type Nights = Int where 1 <= it <= 31
+
+pub data Rules {
+  min_rest_hours: Hours,  // between any two shifts
+  max_nights_in_a_row: Nights,
+  rest_after_nights_hours: RecoveryHours,  // ends a run of nights, and is due before a day shift
+}
+
+// Each name is that of another shift that the nurse works.
+pub type Breach =
+  | overlap(other: Name)
+  | short_rest(other: Name, gap: Duration, needed: Hours)
+  | short_recovery(other: Name, gap: Duration, needed: Hours)
+  | too_many_nights(allowed: Nights)
+
+// ## What the rules mean
+
+pub spec fn Rules.may_follow(self, earlier: Period, later: Period) -> Bool {
+  later.start - earlier.end >= @min_rest_hours * 1h
+    and if earlier.is_night and not later.is_night {
+      later.start - earlier.end >= @rest_after_nights_hours * 1h
+    }
+}
+
+// Whether this stretch of time has few enough nights in it, and a full recovery on each side.
+pub spec fn Rules.is_short_run(self, run: Run, night: Period, others: [Period]) -> Bool {
+  run.contains(night)
+    and 1 + others.count(other => other.is_night and run.contains(other)) <= @max_nights_in_a_row
+    and every other in others {
+      if other.is_night and not run.contains(other) {
+        run.start - other.end >= @rest_after_nights_hours * 1h
+          or other.start - run.end >= @rest_after_nights_hours * 1h
+      }
+    }
+}
+
+pub spec fn Rules.is_rested(self, period: Period, others: [Period]) -> Bool {
+  every other in others { @may_follow(other, period) or @may_follow(period, other) }
+    and if period.is_night {
+      any run: Run { @is_short_run(run, period, others) }
+    }
+}
+
+// ## Checking them
+
+// Returns a rule that a nurse would break by working `period` as well as `others`, which may be in
+// any order. A breach that's only among the others doesn't count.
+pub fn Rules.breach(self, period: Period, others: [Period]) -> Breach? {
+  claim if result is none { @is_rested(period, others) }
+
+  // Whatever the rules are, nobody has to be on two shifts at once.
+  claim if result is none {
+    every other in others { other.end <= period.start or period.end <= other.start }
+  }
+
+  for other in others {
+    if @gap_breach(period, other) is some(breach) { return breach }
+  }
+
+  if period.is_night and @short_run(period, others) is none {
+    return :too_many_nights(@max_nights_in_a_row)
+  }
+
+  none
+}
+
+fn Rules.gap_breach(self, period: Period, other: Period) -> Breach? {
+  claim (result is none) == (@may_follow(other, period) or @may_follow(period, other))
+
+  is_first = period.start < other.start
+  gap = if is_first { other.start - period.end } else { period.start - other.end }
+  is_night_then_day = period.is_night != other.is_night and period.is_night == is_first
+  if gap < 0s {
+    :overlap(other.shift)
+  } else if is_night_then_day and gap < @rest_after_nights_hours * 1h {
+    :short_recovery(other.shift, gap, @rest_after_nights_hours)
+  } else if gap < @min_rest_hours * 1h {
+    :short_rest(other.shift, gap, @min_rest_hours)
+  } else {
+    none
+  }
+}
+
+// From the start of a run's first night to the end of its last.
+pub data Run { start: Moment, end: Moment }
+
+pub fn Run.contains(self, period: Period) -> Bool { @start <= period.start and period.end <= @end }
+
+// Returns the run that `night` is part of, or none if it has too many nights.
+fn Rules.short_run(self, night: Period, others: [Period]) -> Run? {
+  claim if result is some(run) { @is_short_run(run, night, others) }
+
+  recovery = @rest_after_nights_hours * 1h
+  var run = Run { start: night.start, end: night.end }
+
+  // Each turn takes in at least one more night, so a run that outlasts the loop is too long.
+  for _ in 0..@max_nights_in_a_row {
+    neighbor = others.first_where(other => {
+      other.is_night
+        and not run.contains(other)
+        and run.start - other.end < recovery
+        and other.start - run.end < recovery
+    })
+
+    next = neighbor else {
+      nights = 1 + others.count(other => other.is_night and run.contains(other))
+      return if nights <= @max_nights_in_a_row { run } else { none }
+    }
+
+    run = Run { start: min(run.start, next.start), end: max(run.end, next.end) }
+  }
+
+  none
+}

@@ -1,0 +1,67 @@
+const rules = Rules { min_rest_hours: 11, max_nights_in_a_row: 3, rest_after_nights_hours: 46 }
+
+fn period(shift: Name, start: Duration, length: Duration, is_night: Bool = false) -> Period {
+  Period { shift, start: Moment.epoch() + start, end: Moment.epoch() + start + length, is_night }
+}
+
+fn night(day: Int) -> Period { period("night", day * 24h + 20h, 12h, is_night: true) }
+
+fn nights(days: [Int]) -> List<Period> { days.map(day => night(day)) }
+
+test "exactly the minimum rest is enough, on either side of a shift" {
+  others = [period("early", 0h, 8h)]
+  expect rules.breach(period("new", each(19h, -19h), 8h), others) is none
+  expect rules.breach(period("new", each(19h - 1m, 1m - 19h), 8h), others)
+    == :short_rest("early", 11h - 1m, 11)
+}
+
+test "shifts may not overlap, even if no rest is required" {
+  lax = Rules { ..rules, min_rest_hours: 0 }
+  others = [period("early", 0h, 8h)]
+  expect lax.breach(period("new", 8h, 2h), others) is none
+  expect lax.breach(period("new", each(-1h, 0h, 3h, 7h), 2h), others) == :overlap("early")
+}
+
+test "a day shift needs the longer rest after a night, whichever of them is new" {
+  expect rules.breach(period("day", 32h + 46h, 8h), nights([0])) is none
+
+  too_soon = period("day", 32h + 45h, 8h)
+  expect rules.breach(too_soon, nights([0])) == :short_recovery("night", 45h, 46)
+  expect rules.breach(night(0), [too_soon]) == :short_recovery("day", 45h, 46)
+}
+
+test "a night needs only the usual rest after a day shift" {
+  expect rules.breach(night(0), [period("day", 1h, 8h)]) is none
+}
+
+test "a night may not make a run too long, at either end or by joining two" {
+  expect rules.breach(night(0), []) is none
+  expect rules.breach(night(each(0, 3)), nights([1, 2])) is none
+  expect rules.breach(night(each(0, 4)), nights([3, 1, 2])) == :too_many_nights(3)
+  expect rules.breach(night(2), nights([0, 1, 3])) == :too_many_nights(3)
+}
+
+test "only a full recovery ends a run" {
+  expect rules.breach(night(4), nights([0, 1, 2])) == :too_many_nights(3)
+  expect rules.breach(night(5), nights([0, 1, 2])) is none
+  expect Rules { ..rules, rest_after_nights_hours: 36 }.breach(night(4), nights([0, 1, 2])) is none
+}
+
+test "a breach among the other shifts isn't held against a new one" {
+  expect rules.breach(night(20), nights([0, 1, 2, 3, 4, 4])) is none
+}
+
+// With these rules, two nights off end a run.
+test "every pattern of eleven nights is judged as it would be on a calendar" {
+  for pattern in 0..1 << 11 {
+    var calendar = "", others = List<Period>()
+    for day in 0..11 {
+      is_worked = day != 5 and ((pattern >> day) & 1) == 1
+      calendar.add(if day == 5 { "*" } else if is_worked { "n" } else { "-" })
+      if is_worked { others.push(night(day)) }
+    }
+
+    is_too_long = calendar.split_text("--").any(run => run.has('*') and run.count("n") >= 3)
+    expect (rules.breach(night(5), others) is not none) == is_too_long
+  }
+}
