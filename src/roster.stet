@@ -1,0 +1,60 @@
+// A ward's roster, and what can be wrong with putting someone on it.
+import ./cover { Cover, Shortage, Skills }
+import ./names { Name }
+import ./rest { Breach, Period, Rules }
+
+pub data Shift { period: Period, roles: List<Name>, staff: List<Name> }
+  where Set.of(staff).size == staff.size
+
+// roster_file.stet sees to it that the shifts have different names, are in order of their starts,
+// and have only the ward's nurses on them.
+pub data Roster { rules: Rules, nurses: Skills, shifts: List<Shift> }
+
+// One nurse on one shift.
+pub data Duty { nurse: Name, shift: Name }
+
+pub type Obstacle = rest(Duty, Breach) | skills(shift: Name, shortage: Shortage)
+
+pub fn Shift.name(self) -> read Name { @period.shift }
+
+pub fn Roster.shift(self, name: Name) -> read Shift? {
+  @shifts.first_where(shift => shift.name() == name)
+}
+
+// All that a nurse works, apart from one shift.
+pub fn Roster.other_periods(self, nurse: Name, except: Name) -> List<Period> {
+  @shifts
+    .filter(shift => shift.staff.has(nurse) and shift.name() != except)
+    .map(shift => shift.period)
+}
+
+pub fn Roster.cover(self, shift: Shift) -> Cover {
+  claim if result is :filled(lineup) { cover.is_lineup(lineup, shift.roles, shift.staff, @nurses) }
+
+  cover.fill_roles(shift.roles, shift.staff, @nurses)
+}
+
+pub spec fn Roster.is_rested(self, nurse: Name, shift: Shift) -> Bool {
+  @rules.is_rested(shift.period, @other_periods(nurse, shift.name()))
+}
+
+// Checks the rest of these nurses around one of the roster's shifts, and then the shift's roles.
+pub fn Roster.obstacles_on(self, shift: Shift, nurses: [Name]) -> List<Obstacle> {
+  claim if result.is_empty() {
+    @cover(shift) is :filled(_) and every nurse in nurses { @is_rested(nurse, shift) }
+  }
+
+  var obstacles = List<Obstacle>()
+  for nurse in nurses {
+    if @rules.breach(shift.period, @other_periods(nurse, shift.name())) is some(breach) {
+      obstacles.push(:rest(Duty { nurse, shift: shift.name() }, breach))
+    }
+  }
+
+  if @cover(shift) is :short(shortage) { obstacles.push(:skills(shift.name(), shortage)) }
+  obstacles
+}
+
+pub fn Roster.all_obstacles(self) -> List<Obstacle> {
+  @shifts.flat_map(shift => @obstacles_on(shift, shift.staff))
+}
