@@ -1,6 +1,8 @@
 // The README's example ward, for the other tests.
-import ./roster { Roster }
+import ./names { Name }
+import ./roster { Duty, Roster }
 import ./roster_file
+import ./swap { Exchange }
 
 const ward_bytes: [u8] = embed "../ward.json"
 
@@ -9,4 +11,10 @@ pub fn ward_json() -> Text { ward_bytes.utf8_lossy() }
 pub fn ward() -> Roster {
   draft = roster_file.decode(ward_bytes) catch _ { panic("the example is valid") }
   draft.roster
+}
+
+// Makes an exchange from words such as "ann mon-early cat thu-early".
+pub fn exchange_of(text: Str) -> Exchange {
+  words = text.words().map(word => Name.of(word) else panic("not a name"))
+  Exchange { duties: words.chunks(2).map(pair => Duty { nurse: pair[0], shift: pair[1] }) }
 }

@@ -13,7 +13,14 @@ pub data Roster { rules: Rules, nurses: Skills, shifts: List<Shift> }
 // One nurse on one shift.
 pub data Duty { nurse: Name, shift: Name }
 
-pub type Obstacle = rest(Duty, Breach) | skills(shift: Name, shortage: Shortage)
+pub type Obstacle =
+  | unknown_nurse(Name)
+  | unknown_shift(Name)
+  | started(shift: Name)
+  | not_working(Duty)
+  | already_working(Duty)
+  | rest(Duty, Breach)
+  | skills(shift: Name, shortage: Shortage)
 
 pub fn Shift.name(self) -> read Name { @period.shift }
 

@@ -1,0 +1,137 @@
+// Reviews an exchange of shifts, and works out the roster that it would leave.
+import ./names { Name }
+import ./roster { Duty, Obstacle, Roster, Shift }
+
+// Each nurse hands their shift to the next, and the last hands theirs to the first.
+pub data Exchange { duties: List<Duty> } where is_exchange(duties)
+
+fn is_exchange(duties: [Duty]) -> Bool {
+  2 <= duties.size <= 3 and every i in 0..duties.size {
+    every j in 0..i {
+      duties[i].nurse != duties[j].nurse and duties[i].shift != duties[j].shift
+    }
+  }
+}
+
+// Returns none unless there are two or three duties, with different nurses and different shifts.
+pub fn Exchange.of(duties: [Duty]) -> Exchange? {
+  if is_exchange(duties) { Exchange { duties } } else { none }
+}
+
+// Who works this duty once the exchange is made.
+pub fn Exchange.worker(self, nurse: Name, shift: Name) -> Name {
+  claim every i, duty in @duties {
+    if duty.nurse == nurse and duty.shift == shift {
+      result == @duties[if i == @duties.size - 1 { 0 } else { i + 1 }].nurse and result != nurse
+    }
+  }
+
+  claim result == nurse or any duty in @duties { duty.nurse == nurse and duty.shift == shift }
+
+  at = @duties.find_where(duty => duty.nurse == nurse and duty.shift == shift) else return nurse
+  @duties[(at + 1) % @duties.size].nurse
+}
+
+pub type Review = allowed(after: Roster) | refused(List<Obstacle>)
+
+// ## What an allowed exchange promises
+
+// The nurse works this shift, and it's still to come.
+pub spec fn is_theirs_to_give(duty: Duty, roster: Roster, now: Moment) -> Bool {
+  any shift in roster.shifts {
+    shift.name() == duty.shift and shift.staff.has(duty.nurse) and now < shift.period.start
+  }
+}
+
+// Every duty in the exchange has changed hands, and all else is as it was.
+pub spec fn is_exchanged(before: Roster, after: Roster, exchange: Exchange) -> Bool {
+  after.rules == before.rules
+    and identical(after.nurses, before.nurses)
+    and after.shifts.size == before.shifts.size
+    and every at, was in before.shifts {
+      after.shifts[at].period == was.period
+        and after.shifts[at].roles == was.roles
+        and after.shifts[at].staff == was.staff.map(nurse => exchange.worker(nurse, was.name()))
+    }
+}
+
+// Each shift whose staff changed has its roles filled, and whoever is new to it is rested.
+pub spec fn is_safe_change(before: Roster, after: Roster) -> Bool {
+  after.shifts.size == before.shifts.size
+    and every at, shift in after.shifts { is_safe_shift(before.shifts[at], shift, after) }
+}
+
+spec fn is_safe_shift(was: Shift, shift: Shift, after: Roster) -> Bool {
+  (shift.staff == was.staff or after.cover(shift) is :filled(_))
+    and every nurse in shift.staff { was.staff.has(nurse) or after.is_rested(nurse, shift) }
+}
+
+// ## Reviewing one
+
+pub fn review(roster: Roster, exchange: Exchange, now: Moment) -> Review {
+  claim if result is :allowed(_) {
+    every duty in exchange.duties { is_theirs_to_give(duty, roster, now) }
+  }
+
+  claim if result is :allowed(after) { is_exchanged(roster, after, exchange) }
+  claim if result is :allowed(after) { is_safe_change(roster, after) }
+
+  mistakes = exchange.duties.filter_map(duty => obstacle_to_giving(roster, duty, now))
+  if not mistakes.is_empty() { return :refused(mistakes) }
+
+  doubled = double_bookings(roster, exchange)
+  if not doubled.is_empty() { return :refused(doubled) }
+
+  after = exchanged(roster, exchange)
+  obstacles = obstacles_to_change(roster, after)
+  if obstacles.is_empty() { :allowed(after) } else { :refused(obstacles) }
+}
+
+pub fn obstacle_to_giving(roster: Roster, duty: Duty, now: Moment) -> Obstacle? {
+  claim if result is none { is_theirs_to_give(duty, roster, now) }
+
+  if not roster.nurses.has(duty.nurse) { return :unknown_nurse(duty.nurse) }
+  shift = roster.shift(duty.shift) else return :unknown_shift(duty.shift)
+  if not shift.staff.has(duty.nurse) { return :not_working(duty) }
+  if shift.period.start <= now { :started(duty.shift) } else { none }
+}
+
+// Finds those who would be handed a place on a shift that they already work.
+fn double_bookings(roster: Roster, exchange: Exchange) -> List<Obstacle> {
+  var obstacles = List<Obstacle>()
+  for duty in exchange.duties {
+    nurse = exchange.worker(duty.nurse, duty.shift)
+    if roster.shift(duty.shift) is some(shift) and shift.staff.has(nurse) {
+      obstacles.push(:already_working(Duty { nurse, shift: duty.shift }))
+    }
+  }
+
+  obstacles
+}
+
+fn exchanged(roster: Roster, exchange: Exchange) -> Roster {
+  claim is_exchanged(roster, result, exchange)
+
+  shifts = roster.shifts.map(shift => {
+    Shift { ..shift, staff: shift.staff.map(nurse => exchange.worker(nurse, shift.name())) }
+  })
+
+  Roster { ..roster, shifts }
+}
+
+// The rules are checked on the finished roster, so a shift that's given up counts against nobody.
+fn obstacles_to_change(before: Roster, after: Roster) -> List<Obstacle> {
+  require after.shifts.size == before.shifts.size
+  claim if result.is_empty() { is_safe_change(before, after) }
+
+  var obstacles = List<Obstacle>()
+  for at, shift in after.shifts {
+    was = before.shifts[at]
+    if shift.staff != was.staff {
+      newcomers = shift.staff.filter(nurse => not was.staff.has(nurse))
+      obstacles.append(after.obstacles_on(shift, newcomers))
+    }
+  }
+
+  obstacles
+}

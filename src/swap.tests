@@ -1,0 +1,68 @@
+import ./cover { Shortage }
+import ./fixtures { exchange_of, ward }
+
+fn obstacles(text: Str, roster: Roster, now: Moment = Moment.epoch()) -> List<Obstacle> {
+  match review(roster, exchange_of(text), now) {
+    :allowed(_) => []
+    :refused(found) => found
+  }
+}
+
+test "a swap changes both of its shifts, and nothing else" {
+  var expected = ward()
+  expected.shifts[0].staff = ["cat", "dev"]
+  expected.shifts[3].staff = ["bob", "ann", "eve"]
+  expect review(ward(), exchange_of("ann mon-early cat thu-early"), Moment.epoch())
+    == :allowed(expected)
+}
+
+test "in a three-way exchange, each nurse hands their shift to the next" {
+  var expected = ward()
+  expected.shifts[0].staff = ["cat", "dev"]
+  expected.shifts[1].staff = ["bob", "dev", "ann"]
+  expected.shifts[3].staff = ["bob", "gus", "eve"]
+  expect review(ward(), exchange_of("ann mon-early cat thu-early gus tue-late"), Moment.epoch())
+    == :allowed(expected)
+}
+
+test "every affected nurse and shift is checked" {
+  expect obstacles("gus tue-late cat wed-early", ward())
+    == [:skills("wed-early", Shortage { roles: ["charge", "iv"], nurses: ["fay"] })]
+  expect obstacles("eve thu-early fay sun-night", ward())
+    == [:rest(Duty { nurse: "eve", shift: "sun-night" }, :too_many_nights(2))]
+  expect obstacles("dev tue-late fay sun-night", ward())
+    == [:rest(Duty { nurse: "fay", shift: "tue-late" }, :short_rest("wed-early", 9h, 11))]
+}
+
+test "the shift that a nurse gives up doesn't count against their rest" {
+  expect obstacles("bob tue-late cat wed-early", ward()) == []
+  expect obstacles("eve fri-night fay sun-night", ward()) == []
+}
+
+test "a nurse can give only their own shift, and to someone who isn't on it" {
+  expect obstacles("zed mon-early bob xmas", ward())
+    == [:unknown_nurse("zed"), :unknown_shift("xmas")]
+  expect obstacles("ann wed-early bob tue-late", ward())
+    == [:not_working(Duty { nurse: "ann", shift: "wed-early" })]
+  expect obstacles("ann mon-early dev tue-late", ward())
+    == [:already_working(Duty { nurse: "dev", shift: "mon-early" })]
+}
+
+test "a shift can be swapped until the moment that it starts" {
+  start = ward().shifts[0].period.start
+  expect obstacles("ann mon-early cat thu-early", ward(), start - 1ms) == []
+  expect obstacles("ann mon-early cat thu-early", ward(), start) == [:started("mon-early")]
+}
+
+test "a shortage elsewhere in the roster doesn't block a swap" {
+  var roster = ward()
+  roster.shifts[2].staff = ["cat"]
+  expect obstacles("ann mon-early cat thu-early", roster) == []
+}
+
+test "an exchange can't name a nurse or a shift twice" {
+  first = Duty { nurse: "ann", shift: "mon" }
+  expect Exchange.of([first]) is none
+  expect Exchange.of([first, Duty { nurse: "ann", shift: "tue" }]) is none
+  expect Exchange.of([first, Duty { nurse: "bob", shift: "mon" }]) is none
+}
