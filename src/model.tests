@@ -1,0 +1,107 @@
+// A slow, plain version of the rules, which calls none of the real code's, and wards to try it on.
+import random
+import ./names { Name }
+import ./rest { Period, Rules }
+import ./roster { Duty, Roster, Shift }
+
+// Six days of shifts, some of which overlap. The roster may well break its own rules.
+pub fn random_ward(edit rng: random.Rng) -> Roster {
+  rules = Rules {
+    min_rest_hours: 4 * rng.below(4),
+    max_nights_in_a_row: 1 + rng.below(3),
+    rest_after_nights_hours: 24 + 8 * rng.below(4),
+  }
+
+  var roster = Roster { rules, nurses: Map(), shifts: [] }
+  var nurses: List<Name> = ["h", "g", "f", "e", "d", "c", "b", "a", "i", "j", "k", "l"]
+  for nurse in nurses { roster.nurses[nurse] = random_skills(edit rng, 3) }
+
+  for slot in 0..18 {
+    start = Moment.epoch() + slot * 8h
+    end = start + 8h + rng.below(2) * 1h
+    rng.shuffle(edit nurses)
+    size = 1 + rng.below(3)
+    role_count = size - rng.below(2)
+    roster.shifts.push(Shift {
+      period: Period { shift: "s{slot}", start, end, is_night: slot % 3 == 2 },
+      roles: random_skills(edit rng, role_count),
+      staff: nurses[..size],
+    })
+  }
+
+  roster
+}
+
+fn random_skills(edit rng: random.Rng, count: Int) -> List<Name> {
+  var skills = List<Name>()
+  for _ in 0..count { skills.push("skill{rng.below(3)}") }
+  skills
+}
+
+pub fn duties(roster: Roster) -> List<Duty> {
+  roster.shifts.flat_map(shift => shift.staff.map(nurse => Duty {
+    nurse,
+    shift: shift.period.shift,
+  }))
+}
+
+fn position(roster: Roster, duty: Duty) -> Size {
+  roster.shifts.find_where(shift => shift.period.shift == duty.shift) else panic("no such shift")
+}
+
+pub fn start_of(roster: Roster, duty: Duty) -> Moment {
+  roster.shifts[position(roster, duty)].period.start
+}
+
+// The duties have to be on the roster.
+pub fn is_allowed(take roster: Roster, ring: [Duty], now: Moment) -> Bool {
+  var taken = List<Duty>()
+  for i, duty in ring {
+    nurse = ring[(i + 1) % ring.size].nurse
+    at = position(roster, duty)
+    edit shift = roster.shifts[at]
+    if shift.period.start <= now or shift.staff.has(nurse) { return false }
+    shift.staff.retain(other => other != duty.nurse)
+    shift.staff.push(nurse)
+    taken.push(Duty { nurse, shift: duty.shift })
+  }
+
+  taken.all(duty => {
+    shift = roster.shifts[position(roster, duty)]
+    can_fill(roster, shift.roles, shift.staff) and is_rested(roster, duty)
+  })
+}
+
+fn can_fill(roster: Roster, roles: [Name], staff: [Name]) -> Bool {
+  role = roles.first() else return true
+  staff.any(nurse => {
+    roster.nurses[nurse].has(role)
+      and can_fill(roster, roles[1..], staff.filter(other => other != nurse))
+  })
+}
+
+// Reads through the nurse's diary in order, looking for a breach that involves this duty.
+fn is_rested(roster: Roster, duty: Duty) -> Bool {
+  recovery = roster.rules.rest_after_nights_hours * 1h
+  diary = roster.shifts.filter(shift => shift.staff.has(duty.nurse)).map(shift => shift.period)
+  for i, later in diary {
+    for earlier in diary[..i] {
+      if earlier.shift != duty.shift and later.shift != duty.shift { continue }
+      if later.start < earlier.end + roster.rules.min_rest_hours * 1h { return false }
+      if earlier.is_night and not later.is_night and later.start < earlier.end + recovery {
+        return false
+      }
+    }
+  }
+
+  var run = List<Period>()
+  for night in diary.filter(period => period.is_night) {
+    if run.last() is some(last) and night.start >= last.end + recovery { run.clear() }
+    run.push(night)
+    if run.size > roster.rules.max_nights_in_a_row and run.any(each => each.shift == duty.shift) {
+      return false
+    }
+  }
+
+  true
+}
