@@ -1,0 +1,48 @@
+// Puts an obstacle into words.
+import ./cover { Shortage }
+import ./names { Name }
+import ./rest { Breach }
+import ./roster { Duty, Obstacle }
+
+// Returns one word for a program to act on, and then a sentence for the nurse.
+pub fn explain(obstacle: Obstacle) -> Text {
+  match obstacle {
+    :unknown_nurse(nurse) => "unknown: there's no nurse called {nurse}"
+    :unknown_shift(shift) => "unknown: there's no shift called {shift}"
+    :started(shift) => "started: {shift} has already started"
+    :not_working(duty) => "not-working: {duty.nurse} isn't on {duty.shift}"
+    :already_working(duty) => "already-working: {duty.nurse} is already on {duty.shift}"
+    :rest(duty, breach) => explain_breach(duty, breach)
+    :skills(shift, shortage) => explain_shortage(shift, shortage)
+  }
+}
+
+fn explain_breach(duty: Duty, breach: Breach) -> Text {
+  Duty { nurse, shift } = duty
+  match breach {
+    :overlap(other) => "overlap: {nurse} would be on {shift} and {other} at once"
+    :short_rest(other, gap, needed) =>
+      "rest: {nurse} would have {hours(gap)} between {shift} and {other}, and needs {needed}h"
+    :short_recovery(other, gap, needed) =>
+      "recovery: {nurse} would have {hours(gap)} between {shift} and {other},"
+        + " and needs {needed}h after a night"
+    :too_many_nights(allowed) =>
+      "nights: {shift} would put {nurse} over the limit of {allowed} in a row"
+  }
+}
+
+fn explain_shortage(shift: Name, shortage: Shortage) -> Text {
+  who = if shortage.nurses.is_empty() {
+    "nobody on it"
+  } else {
+    "only {shortage.nurses.join(", ")}"
+  }
+
+  "skills: {shift} needs {shortage.roles.join(" + ")}, and {who} would be qualified"
+}
+
+// Rounds down, so that a gap that's too short never looks long enough.
+fn hours(gap: Duration) -> Text {
+  minutes = gap / 1m
+  if minutes % 60 == 0 { "{minutes / 60}h" } else { "{minutes / 60}h{(minutes % 60).zero_pad(2)}m" }
+}

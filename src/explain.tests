@@ -1,0 +1,17 @@
+test "a breach names the nurse, the shifts and the rule" {
+  duty = Duty { nurse: "ann", shift: "tue" }
+  expect explain(:rest(duty, :overlap("mon"))) == "overlap: ann would be on tue and mon at once"
+  expect explain(:rest(duty, :short_rest("mon", 11h - 1s, 11)))
+    == "rest: ann would have 10h59m between tue and mon, and needs 11h"
+  expect explain(:rest(duty, :short_recovery("mon", 24h, 46)))
+    == "recovery: ann would have 24h between tue and mon, and needs 46h after a night"
+  expect explain(:rest(duty, :too_many_nights(3)))
+    == "nights: tue would put ann over the limit of 3 in a row"
+}
+
+test "a shortage names the roles, and who could fill them" {
+  expect explain(:skills("mon", Shortage { roles: ["iv"], nurses: [] }))
+    == "skills: mon needs iv, and nobody on it would be qualified"
+  expect explain(:skills("mon", Shortage { roles: ["charge", "iv", "iv"], nurses: ["ann", "bob"] }))
+    == "skills: mon needs charge + iv + iv, and only ann, bob would be qualified"
+}
