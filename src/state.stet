@@ -2,7 +2,8 @@
 import server/saved_state
 import server/store
 import ./rest { Rules }
-import ./roster { Roster }
+import ./roster { Obstacle, Roster }
+import ./swap { Exchange }
 
 // Revision 0 has nobody on it, and is only a form for the first roster.
 const blank_roster = Roster {
@@ -11,7 +12,13 @@ const blank_roster = Roster {
   shifts: [],
 }
 
-pub type State { pub readonly revision: Size = 0, pub readonly roster: Roster = blank_roster }
+pub type State {
+  pub readonly revision: Size = 0,
+  pub readonly roster: Roster = blank_roster,
+
+  // Every approved exchange, by the revision that its request named.
+  approvals: store.Table<Int, Exchange> = store.Table(),
+}
 
 pub State is store.Tables
 
@@ -26,6 +33,9 @@ pub State is saved_state.Stored {
       "each change to the roster takes the next revision",
       is_unchanged or after.revision == before.revision + 1,
     )
+
+    approvals_are_kept = after.approvals.all_old_rows(before.approvals, _ => false)
+    tx.guard_rule("an approval is never changed or removed", approvals_are_kept)
   }
 }
 
@@ -43,4 +53,58 @@ pub fn State.publish(edit self, revision: Size, roster: Roster) -> Bool {
   @roster = roster
   @revision += 1
   true
+}
+
+pub data Proposal { revision: Size, exchange: Exchange }
+
+pub type Verdict =
+  | allowed(after: Roster)    // It could be made now.
+  | approved(revision: Size)  // It has been made, and that gave this revision.
+  | refused(List<Obstacle>)
+  | stale(current: Size)
+
+pub fn State.judge(self, proposal: Proposal, now: Moment) -> Verdict {
+  claim if result is :allowed(after) {
+    proposal.revision == @revision
+      and swap.is_exchanged(@roster, after, proposal.exchange)
+      and swap.is_safe_change(@roster, after)
+      and every duty in proposal.exchange.duties { swap.is_theirs_to_give(duty, @roster, now) }
+  }
+
+  claim if result is :approved(revision) { revision == proposal.revision + 1 <= @revision }
+
+  if proposal.revision != @revision {
+    is_repeat = proposal.revision < @revision
+      and @approvals.get(proposal.revision) is some(made)
+      and made.is_same_as(proposal.exchange)
+    return if is_repeat { :approved(proposal.revision + 1) } else { :stale(@revision) }
+  }
+
+  match take swap.review(@roster, proposal.exchange, now) {
+    :allowed(after) => :allowed(after)
+    :refused(obstacles) => :refused(obstacles)
+  }
+}
+
+// Makes the exchange if it's allowed.
+pub fn State.submit(edit self, proposal: Proposal, now: Moment) -> Verdict {
+  claim result is not :allowed(_)
+  claim if result is :approved(_) and proposal.revision == old @revision {
+    @revision == old @revision + 1
+      and swap.is_exchanged(old @roster, @roster, proposal.exchange)
+      and swap.is_safe_change(old @roster, @roster)
+      and every duty in proposal.exchange.duties { swap.is_theirs_to_give(duty, old @roster, now) }
+  } else {
+    identical(self, old self)
+  }
+
+  // Revisions only go up, so by the claim above no later copy of this proposal changes anything.
+  claim if result is :approved(_) { proposal.revision < @revision }
+
+  verdict = @judge(proposal, now)
+  :allowed(after) = verdict else return verdict
+  @roster = after
+  @approvals.insert(@revision, proposal.exchange)
+  @revision += 1
+  :approved(@revision)
 }

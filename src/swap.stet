@@ -32,6 +32,12 @@ pub fn Exchange.worker(self, nurse: Name, shift: Name) -> Name {
   @duties[(at + 1) % @duties.size].nurse
 }
 
+// Whether both make the same handovers, whoever is named first. Each is a closed ring, so neither
+// can be just a part of the other.
+pub fn Exchange.is_same_as(self, other: Exchange) -> Bool {
+  @duties.all(duty => other.worker(duty.nurse, duty.shift) == @worker(duty.nurse, duty.shift))
+}
+
 pub type Review = allowed(after: Roster) | refused(List<Obstacle>)
 
 // ## What an allowed exchange promises
