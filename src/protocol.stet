@@ -1,0 +1,37 @@
+// Parses the body of a request.
+import ./names { Name }
+import ./roster { Duty }
+import ./state { Proposal }
+import ./swap { Exchange }
+
+pub type Request = swap(Proposal) | check(Proposal)
+
+pub table BadRequest | message: Str {
+  command            | "expected SWAP or CHECK"
+  revision           | "a revision is a whole number"
+  bad_name           | "a name is 1 to 32 lower-case letters, digits, dots, dashes or underscores"
+  exchange           | "expected two or three different nurses, each followed by a different shift"
+}
+
+pub fn parse(body: Str) -> Request fails BadRequest {
+  words = body.words().list()
+  match words {
+    ["SWAP", revision, ..] => :swap(parse_proposal(revision, words[2..]))
+    ["CHECK", revision, ..] => :check(parse_proposal(revision, words[2..]))
+    else => fail :command
+  }
+}
+
+fn parse_proposal(digits: Str, words: [Str]) -> Proposal fails BadRequest {
+  number = digits.to_int() else fail :revision
+  revision = Size.of(number) else fail :revision
+  var duties = List<Duty>()
+  for pair in words.chunks(2) {
+    [nurse, shift] = pair else fail :exchange
+    duties.push(Duty { nurse: parse_name(nurse), shift: parse_name(shift) })
+  }
+
+  Proposal { revision, exchange: Exchange.of(duties) else fail :exchange }
+}
+
+fn parse_name(word: Str) -> Name fails BadRequest { Name.of(word) else fail :bad_name }

@@ -1,0 +1,21 @@
+import ./fixtures { exchange_of }
+
+test "a proposal names a revision, and two or three nurses with their shifts" {
+  duties = each("a x b y", "a x b y c z")
+  proposal = Proposal { revision: 7, exchange: exchange_of(duties) }
+  expect parse("SWAP 7 {duties}") == :swap(proposal)
+  expect parse("CHECK  7 {duties}\n") == :check(proposal)
+}
+
+test "a malformed request says what's wrong with it" {
+  expect parse(each("", "SWAP", "swap 1 a x b y")) fails :command
+  expect parse("SWAP {each("one", "-1", "9223372036854775807")} a x b y") fails :revision
+  expect parse("SWAP 1 Ann x b y") fails :bad_name
+  expect parse(
+    "SWAP 1 {each("", "a x", "a x b y c", "a x a y", "a w b x c y d z")}"
+  ) fails :exchange
+}
+
+test "no text makes the parser panic" (words: List<Text>) {
+  _ = parse("SWAP 1 {words.join(" ")}") catch _ { return }
+}
