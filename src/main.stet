@@ -1,14 +1,26 @@
 // Checks and makes swaps between nurses' shifts. README.md describes the commands and the protocol.
 import cli
 import io
+import net
+import serving
+import settings
 import system
+import tasks
+import server/config
 import server/rules
 import server/saved_state
 import ./explain { explain }
 import ./roster_file { Draft }
 import ./state { database }
+import ./talk
+import ./wire
+
+data Serve {
+  listen: net.Address,  // where terminals send their datagrams
+}
 
 type Action =
+  | serve(Serve)             // answer the ward's terminals
   | publish(file: cli.File)  // replace the roster, while the server is stopped
   | export                   // print the roster for editing, while the server is stopped
 
@@ -19,6 +31,30 @@ data Options {
 }
 
 Options is cli.Cli { action as "COMMAND" }
+
+fn ward_key() -> settings.Secret {
+  if settings.secret("WARD_KEY") is some(key) and key.expose().size >= wire.min_key_size {
+    return key
+  }
+
+  fail config.exit_error(2, "set WARD_KEY to at least {wire.min_key_size} random characters")
+}
+
+fn serve(data: Path, address: net.Address) -> u8 {
+  key = ward_key()
+  with saved_state.Store = database.open_in(data) {
+    if database.state().revision == 0 { return io.report(1, "publish a roster first") }
+
+    _serving = serving.begin()
+    socket = net.listen_udp(address.host, address.port)
+    Console.line("listening on {address}")
+    was_told_to_stop = database.upkeep().run(() => {
+      tasks.cancel_when(() => talk.serve(socket, key), () => { _ = Signal.wait_for_term() })
+    })
+
+    if was_told_to_stop { 0 } else { io.report(1, "the socket failed") }
+  }
+}
 
 fn publish(data: Path, file: Path) -> u8 {
   contents = io.read(file)
@@ -52,6 +88,7 @@ fn main() -> u8 {
   options = cli.read<Options>("shift-swap")
   data: Path = options.data?.path() else "data"
   match options.action {
+    :serve(serve_options) => serve(data, serve_options.listen)
     :publish(file) => publish(data, file.path())
     :export => export(data)
   }

@@ -1,15 +1,41 @@
 // These tests run the real main on a simulated network, disk and clock.
-import server/scenarios { run_command, write_file }
+import server/scenarios {
+  checkpoint, power_loss, run_command, send_sigterm, set_disk_fault, start, udp_connect_to,
+  write_bytes, write_file,
+}
 import ./fixtures { ward, ward_json }
+import ./wire { Message }
 
 with scenarios
 
+const key = "0123456789abcdef0123456789abcdef"
+const two_way = "SWAP 1 ann mon-early cat thu-early"
+const moves = "move mon-early from ann to cat\nmove thu-early from cat to ann"
+
 fn with_roster(scene: fn()) {
-  scenarios.run(main, autostart: false, () => {
+  scenarios.run(main, autostart: false, settings: ["WARD_KEY={key}"], () => {
     write_file("ward.json", ward_json())
     expect run_command("publish ward.json").stdout == "published revision 1\n"
     scene()
   })
+}
+
+fn with_server(scene: fn()) {
+  with_roster(() => {
+    start(["serve", "--listen", "127.0.0.1:8090"])
+    scene()
+  })
+}
+
+fn send_datagram(terminal: Str, datagram: Str) -> List<u8> {
+  udp_connect_to(terminal, 8090)
+  write_bytes(terminal, datagram, 5s).bytes()
+}
+
+// Returns the body of the reply, or "" if there isn't one.
+fn send(terminal: Str, body: Str) -> Text {
+  reply = send_datagram(terminal, wire.seal(key, :request, Message { tag: "t", body }))
+  wire.open(key, :reply, reply)?.body else ""
 }
 
 test "a roster can be exported, edited and published again, with a warning for what it breaks" {
@@ -30,5 +56,77 @@ test "a file that's out of date or invalid isn't published" {
     expect run_command("publish new.json").exit_code == 1
     expect run_command("export").stdout.trim()
       == roster_file.encode(Draft { revision: 1, roster: ward() })
+  })
+}
+
+test "a swap can be checked and then made, and is approved again after a power loss" {
+  with_server(() => {
+    expect send("a", two_way.replace("SWAP", "CHECK")) == "ALLOWED 1\n{moves}"
+    expect send("a", "CHECK 2 a x b y") == "STALE 1"
+    expect send("a", two_way) == "APPROVED 2\n{moves}"
+
+    power_loss()
+    start([])
+    expect send("b", two_way) == "APPROVED 2\n{moves}"
+    expect send("b", "SWAP 1 bob tue-late cat wed-early") == "STALE 2"
+  })
+}
+
+test "a refusal explains the obstacle, and lists exchanges that can be sent as they are" {
+  with_server(() => {
+    expect send("a", "SWAP 1 ann mon-early gus tue-late").lines() == [
+      "REFUSED 1",
+      "obstacle skills: mon-early needs iv, and nobody on it would be qualified",
+      "option gus tue-late ann mon-early bob thu-early",
+      "option gus tue-late ann mon-early cat thu-early",
+      "option gus tue-late ann mon-early eve thu-early",
+    ]
+    expect send("a", "SWAP 1 gus tue-late ann mon-early cat thu-early").starts_with("APPROVED 2")
+  })
+}
+
+test "only a signed request gets an answer" {
+  with_server(() => {
+    message = Message { tag: "t", body: two_way }
+    for datagram in [
+      two_way,
+      wire.seal("{key}0", :request, message),
+      wire.seal(key, :reply, message),
+    ] {
+      expect send_datagram("stranger", datagram).is_empty()
+    }
+
+    expect send("a", "HELLO").starts_with("BAD expected SWAP")
+    expect send("a", "CHECK 0 a x b y") == "STALE 1"
+  })
+}
+
+test "when terminals ask for the same shift at once, one swap wins and its copies agree" {
+  with_server(() => {
+    requests = [two_way, "SWAP 1 ann mon-early eve thu-early", two_way]
+    replies = simulate(only: [], () => tasks.map_index(3, i => send("terminal-{i}", requests[i])))
+    verdicts = replies.map(reply => "{reply.lines()[0]}")
+    expect verdicts[..2].sorted() == ["APPROVED 2", "STALE 2"] and replies[0] == replies[2]
+  })
+}
+
+test "a swap that can't be saved isn't approved, and can be sent again" {
+  with_server(() => {
+    set_disk_fault(:full)
+    expect send("a", two_way).starts_with("RETRY")
+    expect send("a", "CHECK 0 a x b y") == "STALE 1"
+
+    set_disk_fault(:ok)
+    expect send("a", two_way) == "APPROVED 2\n{moves}"
+  })
+}
+
+test "the server needs a long key and a roster, and stops cleanly" {
+  with_server(() => {
+    since = checkpoint()
+    send_sigterm()
+    expect since.exit_codes() == [0]
+    expect run_command("WARD_KEY=short serve --listen 127.0.0.1:8091").exit_code == 2
+    expect run_command("--data empty serve --listen 127.0.0.1:8091").exit_code == 1
   })
 }

@@ -1,0 +1,76 @@
+// Answers each signed datagram with one of its own.
+import cores
+import net
+import settings
+import tasks
+import server/rules
+import ./protocol
+import ./replies
+import ./state { database, Proposal }
+import ./wire { Message }
+
+// Later requests wait in the socket's buffer, and any that overflow it are sent again.
+const max_requests_at_once = 32
+
+data Datagram { sender: net.Peer, bytes: List<u8> }
+
+// Returns true once it's canceled, or false if the socket fails.
+pub fn serve(socket: net.Socket, key: settings.Secret) -> Bool {
+  tasks.workers<Datagram>(
+    max_tasks: max_requests_at_once,
+    limits: tasks.request_limits,
+    () => receive(socket),
+    datagram => handle(socket, key, datagram),
+  )
+  tasks.is_canceled()
+}
+
+fn receive(socket: net.Socket) -> tasks.Next<Datagram> {
+  var bytes = List<u8>()
+  match Udp.receive(socket, edit bytes, wire.max_request_size) {
+    :ok(_, sender) => :ok(Datagram { sender, bytes })
+    :refused | :timed_out => :not_yet
+    :closed | :canceled | :malformed => :done
+  }
+}
+
+fn handle(socket: net.Socket, key: settings.Secret, datagram: Datagram) {
+  request = wire.open(key.expose(), :request, datagram.bytes) else return
+  body = answer(request.body) else return
+  reply = wire.seal(key.expose(), :reply, Message { tag: request.tag, body })
+  if Udp.reply(socket, datagram.sender, reply) is :refused {
+    Log.line("couldn't send a reply of {reply.size} bytes")
+  }
+}
+
+// Returns none if the server stops first.
+fn answer(body: Str) -> Text? {
+  request = protocol.parse(body) catch e { return "BAD {e.message}" }
+  match request {
+    :swap(proposal) => answer_proposal(proposal, should_make: true)
+    :check(proposal) => answer_proposal(proposal, should_make: false)
+  }
+}
+
+fn answer_proposal(proposal: Proposal, should_make: Bool) -> Text? {
+  now = Clock.now()
+  seen = database.state()
+  var verdict = seen.judge(proposal, now)
+  if should_make and verdict is :allowed(_) {
+    // This judges it again, since another swap may be saved first.
+    verdict = database.change(
+      rules.no_caller(),
+      (state, _) => state.submit(proposal, now),
+    ) catch e {
+      Log.line("couldn't save a swap: {e}")
+      return "RETRY the swap couldn't be confirmed, so send the same request again"
+    }
+  }
+
+  // On a large roster, the search for colleagues would hold up other requests.
+  if verdict is :refused(_) {
+    return cores.compute(() => replies.verdict(seen.roster, proposal, verdict, now))
+  }
+
+  replies.verdict(seen.roster, proposal, verdict, now)
+}
