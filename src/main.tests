@@ -130,3 +130,22 @@ test "the server needs a long key and a roster, and stops cleanly" {
     expect run_command("--data empty serve --listen 127.0.0.1:8091").exit_code == 1
   })
 }
+
+test "whatever fails, a swap is made whole or not at all, an approved one is kept, and a retry is safe" {
+  with_server(() => {
+    reply = simulate(() => send("a", two_way))
+
+    monday = send("b", "STAFF mon-early")
+    thursday = send("b", "STAFF thu-early")
+    was_made = monday.starts_with("OK 2")
+    expect was_made or (monday.starts_with("OK 1") and not reply.starts_with("APPROVED"))
+    expect monday.contains("nurse cat") == was_made
+    expect thursday.contains("nurse ann") == was_made
+
+    expect send("c", two_way) == "APPROVED 2\n{moves}"
+    power_loss()
+    start([])
+    expect send("d", "SHIFTS ann")
+      == "OK 2\nshift thu-early 2035-01-04T07:00:00Z 2035-01-04T15:00:00Z day"
+  })
+}

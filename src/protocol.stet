@@ -4,10 +4,14 @@ import ./roster { Duty }
 import ./state { Proposal }
 import ./swap { Exchange }
 
-pub type Request = swap(Proposal) | check(Proposal)
+pub type Request =
+  | swap(Proposal)
+  | check(Proposal)
+  | shifts(nurse: Name, from: Name?)
+  | staff(shift: Name)
 
 pub table BadRequest | message: Str {
-  command            | "expected SWAP or CHECK"
+  command            | "expected SWAP, CHECK, SHIFTS or STAFF, with its arguments"
   revision           | "a revision is a whole number"
   bad_name           | "a name is 1 to 32 lower-case letters, digits, dots, dashes or underscores"
   exchange           | "expected two or three different nurses, each followed by a different shift"
@@ -18,6 +22,9 @@ pub fn parse(body: Str) -> Request fails BadRequest {
   match words {
     ["SWAP", revision, ..] => :swap(parse_proposal(revision, words[2..]))
     ["CHECK", revision, ..] => :check(parse_proposal(revision, words[2..]))
+    ["SHIFTS", nurse] => :shifts(parse_name(nurse), none)
+    ["SHIFTS", nurse, from] => :shifts(parse_name(nurse), parse_name(from))
+    ["STAFF", shift] => :staff(parse_name(shift))
     else => fail :command
   }
 }

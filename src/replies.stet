@@ -1,9 +1,14 @@
 // Writes the body of each reply.
+import time
 import ./explain { explain }
+import ./names { Name }
+import ./rest { Period }
 import ./roster { Roster }
-import ./state { Proposal, Verdict }
+import ./state { Proposal, State, Verdict }
 import ./suggest
 import ./swap { Exchange }
+
+const shifts_per_page = 12  // so that a page fits in one Ethernet frame
 
 // For a refusal, `roster` has to be at the proposal's revision.
 pub fn verdict(roster: Roster, proposal: Proposal, found: Verdict, now: Moment) -> Text {
@@ -29,4 +34,42 @@ fn handovers(exchange: Exchange) -> Text {
   })
 
   lines.join("\n")
+}
+
+// Lists a nurse's shifts that haven't started, leaving out any that come before `from`.
+pub fn shifts(state: State, nurse: Name, from: Name?, now: Moment) -> Text {
+  all = state.roster.shifts
+  if not state.roster.nurses.has(nurse) { return "BAD {explain(:unknown_nurse(nurse))}" }
+  var first = 0
+  if from is some(name) {
+    first = all.find_where(shift => shift.name() == name)
+      else return "BAD {explain(:unknown_shift(name))}"
+  }
+
+  coming = all[first..].filter(shift => shift.staff.has(nurse) and now < shift.period.start)
+  var reply = "OK {state.revision}"
+  for shift in coming.first_items(shifts_per_page) { reply.add("\n{describe(shift.period)}") }
+  if coming.get(shifts_per_page) is some(next) { reply.add("\nmore {next.name()}") }
+  reply
+}
+
+fn describe(period: Period) -> Text {
+  kind = if period.is_night { "night" } else { "day" }
+  "shift {period.shift} {time.Timestamp.of(period.start)} {time.Timestamp.of(period.end)} {kind}"
+}
+
+// Lists who is on a shift, and in which role.
+pub fn staff(state: State, name: Name) -> Text {
+  shift = state.roster.shift(name) else return "BAD {explain(:unknown_shift(name))}"
+  var reply = "OK {state.revision}\n{describe(shift.period)}"
+  cover = state.roster.cover(shift)
+  for nurse in shift.staff {
+    reply.add("\nnurse {nurse}")
+    if cover is :filled(lineup) and lineup.find(nurse) is some(role) {
+      reply.add(" as {shift.roles[role]}")
+    }
+  }
+
+  if cover is :short(shortage) { reply.add("\nobstacle {explain(:skills(name, shortage))}") }
+  reply
 }

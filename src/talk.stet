@@ -49,6 +49,8 @@ fn answer(body: Str) -> Text? {
   match request {
     :swap(proposal) => answer_proposal(proposal, should_make: true)
     :check(proposal) => answer_proposal(proposal, should_make: false)
+    :shifts(nurse, from) => replies.shifts(database.state(), nurse, from, Clock.now())
+    :staff(shift) => replies.staff(database.state(), shift)
   }
 }
 

@@ -1,0 +1,51 @@
+import ./fixtures { ward }
+import ./roster { Shift }
+
+fn state_with(roster: Roster) -> State {
+  var state = State.new()
+  expect state.publish(0, roster)
+  state
+}
+
+test "a shift's staff are listed with their roles" {
+  expect staff(state_with(ward()), "tue-late").lines() == [
+    "OK 1",
+    "shift tue-late 2035-01-02T14:00:00Z 2035-01-02T22:00:00Z day",
+    "nurse bob as iv",
+    "nurse dev as charge",
+    "nurse gus",
+  ]
+}
+
+test "a shift that was published short says so, and gives nobody a role" {
+  var roster = ward()
+  roster.shifts[0].staff = ["ann"]
+  expect staff(state_with(roster), "mon-early").lines()[2..] == [
+    "nurse ann",
+    "obstacle skills: mon-early needs charge + iv, and only ann would be qualified",
+  ]
+}
+
+test "a nurse's coming shifts are listed in pages" {
+  var roster = ward()
+  roster.shifts = List.filled_by(14, day => {
+    start = Moment.epoch() + day * 24h
+    period = Period { shift: "s{day}", start, end: start + 8h, is_night: true }
+    Shift { period, roles: [], staff: ["ann"] }
+  })
+
+  state = state_with(roster)
+
+  page = shifts(state, "ann", none, Moment.epoch())
+  expect page.starts_with("OK 1\nshift s1 ") and page.ends_with("\nmore s13")
+  expect page.lines().size == 14
+  expect shifts(state, "ann", "s13", Moment.epoch())
+    == "OK 1\nshift s13 1970-01-14T00:00:00Z 1970-01-14T08:00:00Z night"
+}
+
+test "a question about an unknown name is refused" {
+  state = state_with(ward())
+  expect staff(state, "xmas") == "BAD unknown: there's no shift called xmas"
+  expect shifts(state, "ann", "xmas", Moment.epoch()) == "BAD unknown: there's no shift called xmas"
+  expect shifts(state, "zed", none, Moment.epoch()) == "BAD unknown: there's no nurse called zed"
+}
