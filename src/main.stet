@@ -13,16 +13,25 @@ import ./explain { explain }
 import ./roster_file { Draft }
 import ./state { database }
 import ./talk
+import ./terminal
 import ./wire
+
+// The exit code for a request that may or may not have been carried out.
+const try_again: u8 = 75
 
 data Serve {
   listen: net.Address,  // where terminals send their datagrams
 }
 
+data Ask {
+  server: settings.Peer,  // where the server listens
+}
+
 type Action =
-  | serve(Serve)             // answer the ward's terminals
-  | publish(file: cli.File)  // replace the roster, while the server is stopped
-  | export                   // print the roster for editing, while the server is stopped
+  | serve(Serve)                   // answer the ward's terminals
+  | ask(request: List<Text>, Ask)  // send a request to the server, and print its reply
+  | publish(file: cli.File)        // replace the roster, while the server is stopped
+  | export                         // print the roster for editing, while the server is stopped
 
 // Checks and makes swaps between nurses' shifts.
 data Options {
@@ -53,6 +62,22 @@ fn serve(data: Path, address: net.Address) -> u8 {
     })
 
     if was_told_to_stop { 0 } else { io.report(1, "the socket failed") }
+  }
+}
+
+fn ask(server: settings.Peer, request: Str) -> u8 {
+  key = ward_key()
+  if request.size > wire.max_request_body_size { return io.report(2, "the request is too long") }
+  :ok(socket) =
+    Udp.connect(server.host, server.port) else return io.report(try_again, "can't reach the server")
+  reply = terminal.ask(socket, key, request)
+    else return io.report(try_again, "no answer, so check --server and WARD_KEY, and send it again")
+
+  Console.print(reply)
+  match reply.cut(' ').0 {
+    "OK" | "ALLOWED" | "APPROVED" => 0
+    "RETRY" => try_again
+    else => 1
   }
 }
 
@@ -89,6 +114,7 @@ fn main() -> u8 {
   data: Path = options.data?.path() else "data"
   match options.action {
     :serve(serve_options) => serve(data, serve_options.listen)
+    :ask(words, ask_options) => ask(ask_options.server, words.join(" "))
     :publish(file) => publish(data, file.path())
     :export => export(data)
   }

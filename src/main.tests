@@ -1,7 +1,7 @@
 // These tests run the real main on a simulated network, disk and clock.
 import server/scenarios {
   checkpoint, power_loss, run_command, send_sigterm, set_disk_fault, start, udp_connect_to,
-  write_bytes, write_file,
+  udp_listen_at, write_bytes, write_file,
 }
 import ./fixtures { ward, ward_json }
 import ./wire { Message }
@@ -147,5 +147,34 @@ test "whatever fails, a swap is made whole or not at all, an approved one is kep
     start([])
     expect send("d", "SHIFTS ann")
       == "OK 2\nshift thu-early 2035-01-04T07:00:00Z 2035-01-04T15:00:00Z day"
+  })
+}
+
+test "the terminal prints the reply, and its exit code says whether the answer was yes" {
+  with_server(() => {
+    approved = run_command("ask --server 127.0.0.1:8090 {two_way}")
+    expect approved.exit_code == 0 and approved.stdout == "APPROVED 2\n{moves}\n"
+    expect run_command("ask --server 127.0.0.1:8090 SWAP 1 a x b y").exit_code == 1
+    expect run_command("ask --server 127.0.0.1:8091 {two_way}").exit_code == try_again
+  })
+}
+
+test "the terminal ignores a forged or misdirected reply, and sends the same request again" {
+  with_roster(() => {
+    udp_listen_at("server", 9000)
+    (asked, _) = tasks.all(
+      () => run_command("ask --server 127.0.0.1:9000 {two_way}"),
+      () => {
+        request = write_bytes("server", [], 5s).bytes()
+        tag = wire.open(key, :request, request)?.tag else panic("the request isn't signed")
+        wrong = each(
+          wire.seal("{key}0", :reply, Message { tag, body: "APPROVED 2" }),
+          wire.seal(key, :reply, Message { tag: "other", body: "APPROVED 2" }),
+        )
+        expect write_bytes("server", wrong, 5s).bytes() == request
+        _ = write_bytes("server", wire.seal(key, :reply, Message { tag, body: "STALE 3" }), 1s)
+      },
+    )
+    expect asked.stdout == "STALE 3\n"
   })
 }

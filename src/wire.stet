@@ -8,6 +8,7 @@ import ./names { Name }
 
 pub const min_key_size = 32
 pub const max_request_size = 512
+pub const max_request_body_size = 400  // which leaves room for any signature and tag
 pub const max_reply_size = 65_507
 
 const signature_size = 64
