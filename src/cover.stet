@@ -87,6 +87,14 @@ fn fill_role(
     }
   }
 
+  // Looking for a free nurse first saves most of the moves.
+  for nurse, name in staff {
+    if role_of[nurse] is none and not asked[nurse] and has_skill(skills, name, roles[role]) {
+      role_of[nurse] = role
+      return true
+    }
+  }
+
   for nurse, name in staff {
     invariant role_of == old role_of
     invariant every other in 0..staff.size {
@@ -96,6 +104,7 @@ fn fill_role(
     if asked[nurse] or not has_skill(skills, name, roles[role]) { continue }
     asked[nurse] = true
     if role_of[nurse] is some(held)
+        // allow(may-not-terminate): each level asks another of the shift's staff
         and not fill_role(held, roles, staff, skills, edit role_of, edit asked) {
       continue
     }

@@ -62,6 +62,22 @@ pub fn Roster.obstacles_on(self, shift: Shift, nurses: [Name]) -> List<Obstacle>
   obstacles
 }
 
+// This goes nurse by nurse, since `obstacles_on` would read the whole roster for each duty.
 pub fn Roster.all_obstacles(self) -> List<Obstacle> {
-  @shifts.flat_map(shift => @obstacles_on(shift, shift.staff))
+  var obstacles = List<Obstacle>()
+  for nurse, _ in @nurses {
+    periods = @shifts.filter(shift => shift.staff.has(nurse)).map(shift => shift.period)
+    for period in periods {
+      others = periods.filter(other => other.shift != period.shift)
+      if @rules.breach(period, others) is some(breach) {
+        obstacles.push(:rest(Duty { nurse, shift: period.shift }, breach))
+      }
+    }
+  }
+
+  for shift in @shifts {
+    if @cover(shift) is :short(shortage) { obstacles.push(:skills(shift.name(), shortage)) }
+  }
+
+  obstacles
 }

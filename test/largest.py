@@ -1,0 +1,98 @@
+#!/usr/bin/env python3
+"""Runs the built server on the largest rosters allowed, over real UDP, with a client of its own."""
+import contextlib
+import datetime
+import hmac
+import json
+import os
+import socket
+import subprocess
+import time
+
+PROGRAM, PORT = os.environ["PROGRAM"], int(os.environ["PORT"])
+KEY = os.environ["WARD_KEY"] = "0123456789abcdef0123456789abcdef"
+NURSES = [f"nurse{i:027}" for i in range(200)]
+SHIFTS = [f"shift{i:027}" for i in range(1200)]
+SKILLS = [f"skill{i:027}" for i in range(40)]
+
+
+def sign(direction, text):
+    return hmac.new(KEY.encode(), f"{direction} {text}".encode(), "sha256").hexdigest()
+
+
+def ask(body):
+    started = time.monotonic()
+    with socket.socket(socket.AF_INET, socket.SOCK_DGRAM) as client:
+        client.settimeout(30)
+        client.sendto(f"{sign('request', f't {body}')} t {body}".encode(), ("127.0.0.1", PORT))
+        signature, text = client.recv(65536).decode().split(" ", 1)
+    assert signature == sign("reply", text)
+    lines = text.removeprefix("t ").split("\n")
+    print(f"{body.split()[0]}: {lines[0]}, {len(text)} bytes, {time.monotonic() - started:.3f}s")
+    return lines
+
+
+def publish(folder, role_count):
+    """Nurse 0 has no skills, and works only shift 0, which can spare them. Shift 1 needs everyone."""
+    shifts = []
+    for i, name in enumerate(SHIFTS):
+        start = datetime.datetime(2200, 1, 1, tzinfo=datetime.timezone.utc)
+        start += datetime.timedelta(hours=8 * i)
+        shifts.append({
+            "name": name,
+            "start": start.isoformat(),
+            "end": (start + datetime.timedelta(hours=8)).isoformat(),
+            "night": i % 3 == 2,
+            "roles": SKILLS[:{0: 39, 1: 40}.get(i, role_count)],
+            "staff": [NURSES[1 + (40 * i + j) % 199] for j in range(40)],
+        })
+    shifts[0]["staff"][0] = NURSES[0]
+    roster = {
+        "revision": 0,
+        "rules": {"min_rest_hours": 0, "max_nights_in_a_row": 31, "rest_after_nights_hours": 24},
+        "nurses": {nurse: [] if nurse == NURSES[0] else SKILLS for nurse in NURSES},
+        "shifts": shifts,
+    }
+    with open("roster.json", "w") as file:
+        json.dump(roster, file)
+    subprocess.run([PROGRAM, "--data", folder, "publish", "roster.json"], check=True)
+
+
+@contextlib.contextmanager
+def serving(folder):
+    command = [PROGRAM, "--data", folder, "serve", "--listen", f"127.0.0.1:{PORT}"]
+    with subprocess.Popen(command, stdout=subprocess.PIPE) as server:
+        try:
+            assert server.stdout.readline().startswith(b"listening")
+            yield server
+        finally:
+            server.kill()
+
+
+UNSKILLED_SWAP = f"SWAP 1 {NURSES[0]} {SHIFTS[0]} {NURSES[41]} {SHIFTS[1]}"
+
+# No shift can spare anyone, so the search for a colleague has to rule out every one.
+publish("tight", role_count=40)
+with serving("tight"):
+    assert [line.split()[0] for line in ask(UNSKILLED_SWAP)] == ["REFUSED", "obstacle"]
+
+# Everyone who isn't already on shift 1 can help.
+publish("loose", role_count=39)
+with serving("loose"):
+    options = ask(UNSKILLED_SWAP)[2:]
+    assert len(options) == 159, len(options)
+    three_way = options[-1].replace("option", "SWAP 1")
+    assert ask(three_way.replace("SWAP", "CHECK"))[0] == "ALLOWED 1"
+    approval = ask(three_way)
+    assert approval[0] == "APPROVED 2"
+
+# That server was killed.
+with serving("loose") as server:
+    assert ask(f"SHIFTS {NURSES[1]}")[0] == "OK 2"
+    assert ask(three_way) == approval
+    assert sum(" as " in line for line in ask(f"STAFF {SHIFTS[1]}")) == 40
+    server.terminate()
+    assert server.wait(30) == 0
+
+exported = json.loads(subprocess.check_output([PROGRAM, "--data", "loose", "export"]))
+assert exported["revision"] == 2 and exported["shifts"][0]["staff"][0] == NURSES[41]
