@@ -30,6 +30,10 @@ pub fn Roster.shift(self, name: Name) -> read Shift? {
 
 // All that a nurse works, apart from one shift.
 pub fn Roster.other_periods(self, nurse: Name, except: Name) -> List<Period> {
+  claim every shift in @shifts {
+    if shift.staff.has(nurse) and shift.period.shift != except { result.has(shift.period) }
+  }
+
   @shifts
     .filter(shift => shift.staff.has(nurse) and shift.name() != except)
     .map(shift => shift.period)
