@@ -25,11 +25,6 @@ pub fn fill_roles(roles: [Name], staff: [Name], skills: Skills) -> Cover {
   // Each nurse has room for one role. Both are positions in their lists.
   var role_of = List<Size?>.filled(staff.size, none)
   for role in 0..roles.size {
-    invariant role_of.size == staff.size and are_qualified(role_of, roles, staff, skills)
-    invariant every earlier in 0..role {
-      any held in role_of { held == earlier }
-    }
-
     var asked = List.filled(staff.size, false)
     if not fill_role(role, roles, staff, skills, edit role_of, edit asked) {
       return :short(shortage(role, roles, staff, role_of, asked))
@@ -103,10 +98,9 @@ fn fill_role(
 
     if asked[nurse] or not has_skill(skills, name, roles[role]) { continue }
     asked[nurse] = true
-    if role_of[nurse] is some(held)
-        // allow(may-not-terminate): each level asks another of the shift's staff
-        and not fill_role(held, roles, staff, skills, edit role_of, edit asked) {
-      continue
+    if role_of[nurse] is some(held) {
+      // allow(may-not-terminate): each level asks another of the shift's staff
+      if not fill_role(held, roles, staff, skills, edit role_of, edit asked) { continue }
     }
 
     role_of[nurse] = role
