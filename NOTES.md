@@ -13,3 +13,12 @@
 5. Receiving the same request twice never swaps the shifts back.
 6. A swap that was approved isn't lost, by a crash or by publishing an older roster.
 7. A suggested three-way exchange would be approved, and no colleague who could complete one is left out.
+
+## Other rules
+- Any change makes every earlier revision stale, even for a swap of other shifts.
+- A repeat is a request with the same revision and handovers, whichever terminal sends it and whoever is named first.
+- Everyone in an exchange gives one shift and takes one. A shift can't just be given away.
+- A breach that's already in the roster blocks a swap only if it involves a shift that someone takes. So a short-staffed shift can be swapped only if that fills its roles.
+- A refusal gives at most one rest breach for each nurse, and one shortage for each shift.
+- Colleagues are suggested only for a two-way swap of the nurses' own, coming shifts. Each is listed once, in order of name, giving up the shift that starts nearest to the one they'd take (the earlier, in a tie).
+- Roles aren't saved. They're matched afresh, so a swap can change the roles of others on its shifts.
