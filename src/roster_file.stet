@@ -33,7 +33,10 @@ pub data Draft { revision: Size, roster: Roster }
 pub data Invalid { reason: Text }
 
 pub fn decode(bytes: [u8]) -> Draft fails Invalid {
-  document = json.decode_strict<Document>(bytes) catch e { fail Invalid { reason: "{e}" } }
+  document = json.decode_strict<Document>(bytes) catch e {
+    fail Invalid { reason: "{e.path} {e.reason}".trim() }
+  }
+
   if document.nurses.size > max_nurses or document.shifts.size > max_shifts {
     fail Invalid { reason: "a roster may have {max_nurses} nurses and {max_shifts} shifts at most" }
   }
