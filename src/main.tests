@@ -1,7 +1,7 @@
 // These tests run the real main on a simulated network, disk and clock.
 import server/scenarios {
-  checkpoint, power_loss, run_command, send_sigterm, set_disk_fault, start, udp_connect_to,
-  udp_listen_at, write_bytes, write_file,
+  checkpoint, move_clock, power_loss, run_command, send_sigterm, set_disk_fault, start,
+  udp_connect_to, udp_listen_at, write_bytes, write_file,
 }
 import ./fixtures { ward, ward_json }
 import ./wire { Message }
@@ -85,6 +85,49 @@ test "a refusal explains the obstacle, and lists exchanges that can be sent as t
   })
 }
 
+fn set_clock(to: Moment) { move_clock(to - Moment.from_ms(checkpoint().at)) }
+
+test "once a shift starts, the running server won't swap it or list it" {
+  with_server(() => {
+    monday = ward().shifts[0].period.start
+    set_clock(monday - 10s)
+    expect send("a", two_way.replace("SWAP", "CHECK")) == "ALLOWED 1\n{moves}"
+    expect send("a", "SHIFTS ann").contains("mon-early")
+
+    set_clock(monday)
+    expect send("a", two_way.replace("SWAP", each("SWAP", "CHECK")))
+      == "REFUSED 1\nobstacle started: mon-early has already started"
+    expect send("a", "SHIFTS ann") == "OK 1"
+  })
+}
+
+test "a swap made just before its shift starts is still approved when it's repeated afterwards" {
+  with_server(() => {
+    set_clock(ward().shifts[0].period.start - 10s)
+    expect send("a", two_way) == "APPROVED 2\n{moves}"
+
+    set_clock(ward().shifts[3].period.end)
+    expect send("a", two_way) == "APPROVED 2\n{moves}"
+    expect send("a", "SWAP 2 cat mon-early ann thu-early").lines() == [
+      "REFUSED 2",
+      "obstacle started: mon-early has already started",
+      "obstacle started: thu-early has already started",
+    ]
+  })
+}
+
+test "a colleague isn't asked for a shift that has started" {
+  with_server(() => {
+    request = "SWAP 1 eve thu-early fay sun-night"
+    option = "option eve thu-early fay sun-night ann mon-early"
+    expect send("a", request).contains(option)
+
+    set_clock(ward().shifts[0].period.start)
+    reply = send("a", request)
+    expect reply.contains("option") and not reply.contains("mon-early")
+  })
+}
+
 test "only a signed request gets an answer" {
   with_server(() => {
     message = Message { tag: "t", body: two_way }
@@ -118,6 +161,16 @@ test "a swap that can't be saved isn't approved, and can be sent again" {
 
     set_disk_fault(:ok)
     expect send("a", two_way) == "APPROVED 2\n{moves}"
+  })
+}
+
+test "a copy isn't approved while the first is still on its way to the disk" {
+  with_server(() => {
+    set_disk_fault(:slow(1m))
+    expect send("a", two_way) == ""
+    expect send("b", two_way) == ""
+    expect send("c", two_way.replace("SWAP", "CHECK")) == "ALLOWED 1\n{moves}"
+    expect send("d", "STAFF mon-early").starts_with("OK 1")
   })
 }
 
