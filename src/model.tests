@@ -72,7 +72,7 @@ pub fn is_allowed(take roster: Roster, ring: [Duty], now: Moment) -> Bool {
   })
 }
 
-fn can_fill(roster: Roster, roles: [Name], staff: [Name]) -> Bool {
+pub fn can_fill(roster: Roster, roles: [Name], staff: [Name]) -> Bool {
   role = roles.first() else return true
   staff.any(nurse => {
     roster.nurses[nurse].has(role)
@@ -81,7 +81,7 @@ fn can_fill(roster: Roster, roles: [Name], staff: [Name]) -> Bool {
 }
 
 // Reads through the nurse's diary in order, looking for a breach that involves this duty.
-fn is_rested(roster: Roster, duty: Duty) -> Bool {
+pub fn is_rested(roster: Roster, duty: Duty) -> Bool {
   recovery = roster.rules.rest_after_nights_hours * 1h
   diary = roster.shifts.filter(shift => shift.staff.has(duty.nurse)).map(shift => shift.period)
   for i, later in diary {

@@ -1,4 +1,6 @@
+import random
 import ./fixtures { ward }
+import ./model
 
 test "the example ward breaks no rule" { expect ward().all_obstacles() == [] }
 
@@ -10,4 +12,32 @@ test "a roster's own breaches and shortages are found" {
     :rest(Duty { nurse: "bob", shift: "wed-early" }, :short_rest("tue-late", 9h, 11)),
     :skills("wed-early", Shortage { roles: ["charge"], nurses: [] }),
   ]
+}
+
+test "on random wards, the warnings are for just the duties and shifts that the plain model faults" {
+  var rng = random.new(2), tired_count = 0, short_count = 0
+  for _ in 0..300 {
+    roster = model.random_ward(edit rng)
+    var tired = List<Duty>(), short = List<Name>()
+    for obstacle in roster.all_obstacles() {
+      match obstacle {
+        :rest(duty, _) => tired.push(duty)
+        :skills(shift, _) => short.push(shift)
+        else => panic("a roster can only break the rest rules or be short of skills")
+      }
+    }
+
+    expect tired.sorted_by(duty => duty.nurse)
+      == model.duties(roster)
+        .filter(duty => not model.is_rested(roster, duty))
+        .sorted_by(duty => duty.nurse)
+    expect short
+      == roster.shifts
+        .filter(shift => not model.can_fill(roster, shift.roles, shift.staff))
+        .map(shift => shift.period.shift)
+    tired_count += tired.size
+    short_count += short.size
+  }
+
+  expect tired_count > 100 and short_count > 100
 }
