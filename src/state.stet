@@ -29,13 +29,24 @@ pub fn State.new() -> State { State {} }
 pub State is saved_state.Stored {
   fn rules(before: State, after: State, edit tx: saved_state.Tx) {
     is_unchanged = after.revision == before.revision and after.roster == before.roster
-    tx.guard_rule(
+    kept_revisions = tx.keeps_rule(
       "each change to the roster takes the next revision",
       is_unchanged or after.revision == before.revision + 1,
     )
+    proved require kept_revisions
 
     approvals_are_kept = after.approvals.all_old_rows(before.approvals, _ => false)
-    tx.guard_rule("an approval is never changed or removed", approvals_are_kept)
+    kept_approvals = tx.keeps_rule("an approval is never changed or removed", approvals_are_kept)
+    proved require kept_approvals
+
+    // A repeat is answered from its approval, so each has to be the record of a swap that was made.
+    proved require tx.skips_proof or every revision: Int {
+      if before.approvals.row(revision) is none and after.approvals.row(revision) is some(made) {
+        revision == before.revision
+          and after.revision == revision + 1
+          and swap.is_exchanged(before.roster, after.roster, made)
+      }
+    }
   }
 }
 
@@ -44,7 +55,9 @@ pub State is saved_state.Stored {
 pub fn State.publish(edit self, revision: Size, roster: Roster) -> Bool {
   claim result == (revision == old @revision)
   claim if result {
-    @revision == revision + 1 and identical(@roster, roster)
+    @revision == revision + 1
+      and identical(@roster, roster)
+      and identical(@approvals, old @approvals)
   } else {
     identical(self, old self)
   }
@@ -63,6 +76,14 @@ pub type Verdict =
   | refused(List<Obstacle>)
   | stale(current: Size)
 
+// These very handovers, and no others, were approved at the revision that the proposal names.
+spec fn State.has_made(self, proposal: Proposal) -> Bool {
+  proposal.revision < @revision
+    and @approvals.row(proposal.revision) is some(made)
+    and made.is_within(proposal.exchange)
+    and proposal.exchange.is_within(made)
+}
+
 pub fn State.judge(self, proposal: Proposal, now: Moment) -> Verdict {
   claim if result is :allowed(after) {
     proposal.revision == @revision
@@ -71,7 +92,11 @@ pub fn State.judge(self, proposal: Proposal, now: Moment) -> Verdict {
       and every duty in proposal.exchange.duties { swap.is_theirs_to_give(duty, @roster, now) }
   }
 
+  claim (result is :approved(_)) == @has_made(proposal)
   claim if result is :approved(revision) { revision == proposal.revision + 1 <= @revision }
+  claim if proposal.revision != @revision and not @has_made(proposal) {
+    result == :stale(@revision)
+  }
 
   if proposal.revision != @revision {
     is_repeat = proposal.revision < @revision
@@ -91,6 +116,8 @@ pub fn State.submit(edit self, proposal: Proposal, now: Moment) -> Verdict {
   claim result is not :allowed(_)
   claim if result is :approved(_) and proposal.revision == old @revision {
     @revision == old @revision + 1
+      and @approvals.row(proposal.revision) == proposal.exchange
+      and @approvals.differs_only_at(old @approvals, proposal.revision)
       and swap.is_exchanged(old @roster, @roster, proposal.exchange)
       and swap.is_safe_change(old @roster, @roster)
       and every duty in proposal.exchange.duties { swap.is_theirs_to_give(duty, old @roster, now) }
@@ -100,6 +127,10 @@ pub fn State.submit(edit self, proposal: Proposal, now: Moment) -> Verdict {
 
   // Revisions only go up, so by the claim above no later copy of this proposal changes anything.
   claim if result is :approved(_) { proposal.revision < @revision }
+
+  // The answer is yes exactly when the swap has been made, whether just now or before.
+  claim (result is :approved(_)) == @has_made(proposal)
+  claim if result is :approved(revision) { revision == proposal.revision + 1 }
 
   verdict = @judge(proposal, now)
   :allowed(after) = verdict else return verdict

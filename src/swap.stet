@@ -18,12 +18,24 @@ pub fn Exchange.of(duties: [Duty]) -> Exchange? {
   if is_exchange(duties) { Exchange { duties } } else { none }
 }
 
+// The duty of the nurse who is handed the one at this position.
+pub spec fn Exchange.next(self, at: Int) -> Duty {
+  if 0 <= at < @duties.size - 1 { @duties[at + 1] } else { @duties[0] }
+}
+
+// Each handover in this exchange is in the other too: the same shift, from and to the same nurses.
+pub spec fn Exchange.is_within(self, other: Exchange) -> Bool {
+  every at, duty in @duties {
+    any other_at, other_duty in other.duties {
+      other_duty == duty and other.next(other_at).nurse == @next(at).nurse
+    }
+  }
+}
+
 // Who works this duty once the exchange is made.
 pub fn Exchange.worker(self, nurse: Name, shift: Name) -> Name {
   claim every i, duty in @duties {
-    if duty.nurse == nurse and duty.shift == shift {
-      result == @duties[if i == @duties.size - 1 { 0 } else { i + 1 }].nurse and result != nurse
-    }
+    if duty.nurse == nurse and duty.shift == shift { result == @next(i).nurse and result != nurse }
   }
 
   claim result == nurse or any duty in @duties { duty.nurse == nurse and duty.shift == shift }
@@ -35,6 +47,8 @@ pub fn Exchange.worker(self, nurse: Name, shift: Name) -> Name {
 // Whether both make the same handovers, whoever is named first. Each is a closed ring, so neither
 // can be just a part of the other.
 pub fn Exchange.is_same_as(self, other: Exchange) -> Bool {
+  claim result == (@is_within(other) and other.is_within(self))
+
   @duties.all(duty => other.worker(duty.nurse, duty.shift) == @worker(duty.nurse, duty.shift))
 }
 
