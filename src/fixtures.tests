@@ -13,6 +13,18 @@ pub fn ward() -> Roster {
   draft.roster
 }
 
+// The example, with other staff on some of its shifts.
+pub fn ward_with(changes: [(Name, List<Name>)]) -> Roster {
+  roster = ward()
+  var shifts = copy roster.shifts
+  for (name, staff) in changes {
+    edit shift = shifts.first_where(each => each.name() == name) else panic("no such shift")
+    shift.staff = staff
+  }
+
+  Roster(roster.rules, roster.nurses, shifts)
+}
+
 // Makes an exchange from words such as "ann mon-early cat thu-early".
 pub fn exchange_of(text: Str) -> Exchange {
   words = text.words().map(word => Name.of(word) else panic("not a name"))

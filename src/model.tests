@@ -1,5 +1,6 @@
 // A slow, plain version of the rules, which calls none of the real code's, and wards to try it on.
 import random
+import ./cover { Skills }
 import ./names { Name }
 import ./rest { Period, Rules }
 import ./roster { Duty, Roster, Shift }
@@ -12,9 +13,9 @@ pub fn random_ward(edit rng: random.Rng) -> Roster {
     rest_after_nights_hours: 24 + 8 * rng.below(4),
   }
 
-  var roster = Roster { rules, nurses: Map(), shifts: [] }
+  var skills = Skills(), shifts = List<Shift>()
   var nurses: List<Name> = ["h", "g", "f", "e", "d", "c", "b", "a", "i", "j", "k", "l"]
-  for nurse in nurses { roster.nurses[nurse] = random_skills(edit rng, 3) }
+  for nurse in nurses { skills[nurse] = random_skills(edit rng, 3) }
 
   for slot in 0..18 {
     start = Moment.epoch() + slot * 8h
@@ -22,14 +23,14 @@ pub fn random_ward(edit rng: random.Rng) -> Roster {
     rng.shuffle(edit nurses)
     size = 1 + rng.below(3)
     role_count = size - rng.below(2)
-    roster.shifts.push(Shift {
+    shifts.push(Shift {
       period: Period { shift: "s{slot}", start, end, is_night: slot % 3 == 2 },
       roles: random_skills(edit rng, role_count),
       staff: nurses[..size],
     })
   }
 
-  roster
+  Roster(rules, skills, shifts)
 }
 
 fn random_skills(edit rng: random.Rng, count: Int) -> List<Name> {
@@ -54,21 +55,22 @@ pub fn start_of(roster: Roster, duty: Duty) -> Moment {
 }
 
 // The duties have to be on the roster.
-pub fn is_allowed(take roster: Roster, ring: [Duty], now: Moment) -> Bool {
-  var taken = List<Duty>()
+pub fn is_allowed(roster: Roster, ring: [Duty], now: Moment) -> Bool {
+  var shifts = copy roster.shifts, taken = List<Duty>()
   for i, duty in ring {
     nurse = ring[(i + 1) % ring.size].nurse
     at = position(roster, duty)
-    edit shift = roster.shifts[at]
+    edit shift = shifts[at]
     if shift.period.start <= now or shift.staff.has(nurse) { return false }
     shift.staff.retain(other => other != duty.nurse)
     shift.staff.push(nurse)
     taken.push(Duty { nurse, shift: duty.shift })
   }
 
+  after = Roster(roster.rules, roster.nurses, shifts)
   taken.all(duty => {
-    shift = roster.shifts[position(roster, duty)]
-    can_fill(roster, shift.roles, shift.staff) and is_rested(roster, duty)
+    shift = after.shifts[position(after, duty)]
+    can_fill(after, shift.roles, shift.staff) and is_rested(after, duty)
   })
 }
 

@@ -1,4 +1,4 @@
-import ./fixtures { ward }
+import ./fixtures { ward, ward_with }
 import ./roster { Shift }
 
 fn state_with(roster: Roster) -> State {
@@ -18,8 +18,7 @@ test "a shift's staff are listed with their roles" {
 }
 
 test "a shift that was published short says so, and gives nobody a role" {
-  var roster = ward()
-  roster.shifts[0].staff = ["ann"]
+  roster = ward_with([("mon-early", ["ann"])])
   expect staff(state_with(roster), "mon-early").lines()[2..] == [
     "nurse ann",
     "obstacle skills: mon-early needs charge + iv, and only ann would be qualified",
@@ -27,14 +26,13 @@ test "a shift that was published short says so, and gives nobody a role" {
 }
 
 test "a nurse's coming shifts are listed in pages" {
-  var roster = ward()
-  roster.shifts = List.filled_by(14, day => {
+  nights = List.filled_by(14, day => {
     start = Moment.epoch() + day * 24h
     period = Period { shift: "s{day}", start, end: start + 8h, is_night: true }
     Shift { period, roles: [], staff: ["ann"] }
   })
 
-  state = state_with(roster)
+  state = state_with(Roster(ward().rules, ward().nurses, nights))
 
   page = shifts(state, "ann", none, Moment.epoch())
   expect page.starts_with("OK 1\nshift s1 ") and page.ends_with("\nmore s13")

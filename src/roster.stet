@@ -1,4 +1,5 @@
 // A ward's roster, and what can be wrong with putting someone on it.
+import bytes { Bytes }
 import ./cover { Cover, Shortage, Skills }
 import ./names { Name }
 import ./rest { Breach, Period, Rules }
@@ -6,9 +7,32 @@ import ./rest { Breach, Period, Rules }
 pub data Shift { period: Period, roles: List<Name>, staff: List<Name> }
   where Set.of(staff).size == staff.size
 
-// roster_file.stet sees to it that the shifts have different names, are in order of their starts,
-// and have only the ward's nurses on them.
-pub data Roster { rules: Rules, nurses: Skills, shifts: List<Shift> }
+pub type Roster {
+  pub readonly rules: Rules,
+  pub readonly nurses: Skills,
+  pub readonly shifts: List<Shift>,
+}
+  // allow(slow-guard): it's tested once, on opening the store, and a file has at most 1,200 shifts
+  claim is_well_formed(@nurses, @shifts)
+
+pub Roster is Bytes
+
+// The shifts have different names, are in order of their starts, and have only these nurses on
+// them.
+pub spec fn is_well_formed(nurses: Skills, shifts: [Shift]) -> Bool {
+  every at, shift in shifts {
+    shift.staff.all(nurse => nurses.has(nurse)) and every earlier in 0..at {
+      shifts[earlier].period.shift != shift.period.shift
+        and shifts[earlier].period.start <= shift.period.start
+    }
+  }
+}
+
+pub fn Roster.new(rules: Rules, take nurses: Skills, take shifts: List<Shift>) -> Roster {
+  proved require is_well_formed(nurses, shifts)
+
+  Roster { rules, nurses, shifts }
+}
 
 // One nurse on one shift.
 pub data Duty { nurse: Name, shift: Name }

@@ -1,12 +1,11 @@
 import random
-import ./fixtures { ward }
+import ./fixtures { ward, ward_with }
 import ./model
 
 test "the example ward breaks no rule" { expect ward().all_obstacles() == [] }
 
 test "a roster's own breaches and shortages are found" {
-  var roster = ward()
-  roster.shifts[2].staff = ["bob"]
+  roster = ward_with([("wed-early", ["bob"])])
   expect roster.all_obstacles() == [
     :rest(Duty { nurse: "bob", shift: "tue-late" }, :short_rest("wed-early", 9h, 11)),
     :rest(Duty { nurse: "bob", shift: "wed-early" }, :short_rest("tue-late", 9h, 11)),
@@ -40,4 +39,13 @@ test "on random wards, the warnings are for just the duties and shifts that the 
   }
 
   expect tired_count > 100 and short_count > 100
+}
+
+test "a roster isn't read back if it reuses a shift's name or lists a stranger" {
+  saved = bytes.encode(ward())
+  expect bytes.try_decode<Roster>(saved) == ward()
+  expect bytes.try_decode<Roster>(saved.replace("wed-early", "mon-early")) is none
+
+  (before, after) = saved.cut_bytes("gus")
+  expect bytes.try_decode<Roster>(concat([before, "hal", after else []])) is none
 }

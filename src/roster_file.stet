@@ -1,6 +1,7 @@
 // The JSON file in which a manager writes a roster.
 import json { Json }
 import time
+import ./cover { Skills }
 import ./names { Name }
 import ./rest { Period, Rules }
 import ./roster { Roster, Shift }
@@ -41,22 +42,30 @@ pub fn decode(bytes: [u8]) -> Draft fails Invalid {
     fail Invalid { reason: "a roster may have {max_nurses} nurses and {max_shifts} shifts at most" }
   }
 
-  var roster = Roster { rules: document.rules, nurses: Map(), shifts: [] }
-  for nurse, skills in document.nurses { roster.nurses[nurse] = skills }
-  for entry in document.shifts { roster.shifts.push(new_shift(entry, roster)) }
+  var nurses = Skills(), shifts = List<Shift>()
+  for nurse, skills in document.nurses { nurses[nurse] = skills }
+  for entry in document.shifts {
+    invariant shifts.all_distinct(shift => shift.period.shift)
+    invariant every shift in shifts { shift.staff.all(nurse => nurses.has(nurse)) }
 
-  roster.shifts.sort_by(shift => shift.period.start)
-  Draft { revision: document.revision, roster }
+    shifts.push(new_shift(entry, nurses, shifts))
+  }
+
+  shifts.sort_by(shift => shift.period.start)
+  Draft { revision: document.revision, roster: Roster(document.rules, nurses, shifts) }
 }
 
-fn new_shift(entry: ShiftEntry, roster: Roster) -> Shift fails Invalid {
+fn new_shift(entry: ShiftEntry, nurses: Skills, earlier: [Shift]) -> Shift fails Invalid {
   ShiftEntry { name, roles, staff, .. } = entry
   start = entry.start.moment()
   end = entry.end.moment()
-  if roster.shift(name) is not none { fail Invalid { reason: "two shifts are called {name}" } }
+  if earlier.any(shift => shift.name() == name) {
+    fail Invalid { reason: "two shifts are called {name}" }
+  }
+
   if end <= start { fail Invalid { reason: "{name} must end after it starts" } }
   if Set.of(staff).size != staff.size { fail Invalid { reason: "{name} lists a nurse twice" } }
-  if staff.first_where(nurse => not roster.nurses.has(nurse)) is some(stranger) {
+  if staff.first_where(nurse => not nurses.has(nurse)) is some(stranger) {
     fail Invalid { reason: "{name} lists {stranger}, who isn't one of the nurses" }
   }
 

@@ -6,11 +6,11 @@ import ./roster { Obstacle, Roster }
 import ./swap { Exchange }
 
 // Revision 0 has nobody on it, and is only a form for the first roster.
-const blank_roster = Roster {
+const blank_roster = Roster(
   rules: Rules { min_rest_hours: 11, max_nights_in_a_row: 4, rest_after_nights_hours: 46 },
   nurses: Map(),
   shifts: [],
-}
+)
 
 pub type State {
   pub readonly revision: Size = 0,

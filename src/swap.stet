@@ -39,6 +39,7 @@ pub fn Exchange.worker(self, nurse: Name, shift: Name) -> Name {
   }
 
   claim result == nurse or any duty in @duties { duty.nurse == nurse and duty.shift == shift }
+  claim result == nurse or any duty in @duties { duty.nurse == result }
 
   at = @duties.find_where(duty => duty.nurse == nurse and duty.shift == shift) else return nurse
   @duties[(at + 1) % @duties.size].nurse
@@ -130,13 +131,14 @@ fn double_bookings(roster: Roster, exchange: Exchange) -> List<Obstacle> {
 }
 
 fn exchanged(roster: Roster, exchange: Exchange) -> Roster {
+  proved require every duty in exchange.duties { roster.nurses.has(duty.nurse) }
   claim is_exchanged(roster, result, exchange)
 
   shifts = roster.shifts.map(shift => {
     Shift { ..shift, staff: shift.staff.map(nurse => exchange.worker(nurse, shift.name())) }
   })
 
-  Roster { ..roster, shifts }
+  Roster(roster.rules, roster.nurses, shifts)
 }
 
 // The rules are checked on the finished roster, so a shift that's given up counts against nobody.

@@ -1,5 +1,5 @@
 import ./cover { Shortage }
-import ./fixtures { exchange_of, ward }
+import ./fixtures { exchange_of, ward, ward_with }
 
 fn obstacles(text: Str, roster: Roster, now: Moment = Moment.epoch()) -> List<Obstacle> {
   match review(roster, exchange_of(text), now) {
@@ -9,18 +9,17 @@ fn obstacles(text: Str, roster: Roster, now: Moment = Moment.epoch()) -> List<Ob
 }
 
 test "a swap changes both of its shifts, and nothing else" {
-  var expected = ward()
-  expected.shifts[0].staff = ["cat", "dev"]
-  expected.shifts[3].staff = ["bob", "ann", "eve"]
+  expected = ward_with([("mon-early", ["cat", "dev"]), ("thu-early", ["bob", "ann", "eve"])])
   expect review(ward(), exchange_of("ann mon-early cat thu-early"), Moment.epoch())
     == :allowed(expected)
 }
 
 test "in a three-way exchange, each nurse hands their shift to the next" {
-  var expected = ward()
-  expected.shifts[0].staff = ["cat", "dev"]
-  expected.shifts[1].staff = ["bob", "dev", "ann"]
-  expected.shifts[3].staff = ["bob", "gus", "eve"]
+  expected = ward_with([
+    ("mon-early", ["cat", "dev"]),
+    ("tue-late", ["bob", "dev", "ann"]),
+    ("thu-early", ["bob", "gus", "eve"]),
+  ])
   expect review(ward(), exchange_of("ann mon-early cat thu-early gus tue-late"), Moment.epoch())
     == :allowed(expected)
 }
@@ -55,8 +54,7 @@ test "a shift can be swapped until the moment that it starts" {
 }
 
 test "a shortage elsewhere in the roster doesn't block a swap" {
-  var roster = ward()
-  roster.shifts[2].staff = ["cat"]
+  roster = ward_with([("wed-early", ["cat"])])
   expect obstacles("ann mon-early cat thu-early", roster) == []
 }
 
