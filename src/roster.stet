@@ -63,8 +63,13 @@ pub fn Roster.other_periods(self, nurse: Name, except: Name) -> List<Period> {
     .map(shift => shift.period)
 }
 
+pub spec fn Roster.is_covered(self, shift: Shift) -> Bool {
+  cover.can_be_staffed(shift.roles, shift.staff, @nurses)
+}
+
 pub fn Roster.cover(self, shift: Shift) -> Cover {
   claim if result is :filled(lineup) { cover.is_lineup(lineup, shift.roles, shift.staff, @nurses) }
+  claim (result is :filled(_)) == @is_covered(shift)
 
   cover.fill_roles(shift.roles, shift.staff, @nurses)
 }
@@ -76,7 +81,7 @@ pub spec fn Roster.is_rested(self, nurse: Name, shift: Shift) -> Bool {
 // Checks the rest of these nurses around one of the roster's shifts, and then the shift's roles.
 pub fn Roster.obstacles_on(self, shift: Shift, nurses: [Name]) -> List<Obstacle> {
   claim if result.is_empty() {
-    @cover(shift) is :filled(_) and every nurse in nurses { @is_rested(nurse, shift) }
+    @is_covered(shift) and every nurse in nurses { @is_rested(nurse, shift) }
   }
 
   var obstacles = List<Obstacle>()

@@ -45,6 +45,7 @@ pub State is saved_state.Stored {
         revision == before.revision
           and after.revision == revision + 1
           and swap.is_exchanged(before.roster, after.roster, made)
+          and swap.is_safe_change(before.roster, after.roster)
       }
     }
   }

@@ -83,7 +83,7 @@ pub spec fn is_safe_change(before: Roster, after: Roster) -> Bool {
 }
 
 spec fn is_safe_shift(was: Shift, shift: Shift, after: Roster) -> Bool {
-  (shift.staff == was.staff or after.cover(shift) is :filled(_))
+  (shift.staff == was.staff or after.is_covered(shift))
     and every nurse in shift.staff { was.staff.has(nurse) or after.is_rested(nurse, shift) }
 }
 
