@@ -33,12 +33,18 @@ pub spec fn Rules.may_follow(self, earlier: Period, later: Period) -> Bool {
     }
 }
 
+spec fn Run.spans(self, period: Period) -> Bool { @start <= period.start and period.end <= @end }
+
+spec fn Run.nights_among(self, periods: [Period]) -> Int {
+  periods.count(period => period.is_night and @spans(period))
+}
+
 // Whether this stretch of time has few enough nights in it, and a full recovery on each side.
 pub spec fn Rules.is_short_run(self, run: Run, night: Period, others: [Period]) -> Bool {
-  run.contains(night)
-    and 1 + others.count(other => other.is_night and run.contains(other)) <= @max_nights_in_a_row
+  run.spans(night)
+    and 1 + run.nights_among(others) <= @max_nights_in_a_row
     and every other in others {
-      if other.is_night and not run.contains(other) {
+      if other.is_night and not run.spans(other) {
         run.start - other.end >= @rest_after_nights_hours * 1h
           or other.start - run.end >= @rest_after_nights_hours * 1h
       }
@@ -52,12 +58,42 @@ pub spec fn Rules.is_rested(self, period: Period, others: [Period]) -> Bool {
     }
 }
 
+// All that the breach says is so: the other shift, the gap, and the rule that it falls short of.
+pub spec fn Rules.is_broken_by(self, breach: Breach, period: Period, others: [Period]) -> Bool {
+  if breach is :too_many_nights(allowed) {
+    allowed == @max_nights_in_a_row
+      and period.is_night
+      and every run: Run { not @is_short_run(run, period, others) }
+  } else {
+    any other in others { @is_too_close(breach, period, other) }
+  }
+}
+
+spec fn Rules.is_too_close(self, breach: Breach, period: Period, other: Period) -> Bool {
+  (earlier, later) = if period.start < other.start { (period, other) } else { (other, period) }
+  match breach {
+    :overlap(name) => name == other.shift and other.start < period.end and period.start < other.end
+    :short_rest(name, gap, needed) => name == other.shift
+      and needed == @min_rest_hours
+      and gap == later.start - earlier.end
+      and 0s <= gap < needed * 1h
+    :short_recovery(name, gap, needed) => name == other.shift
+      and needed == @rest_after_nights_hours
+      and earlier.is_night
+      and not later.is_night
+      and gap == later.start - earlier.end
+      and 0s <= gap < needed * 1h
+    :too_many_nights(_) => false
+  }
+}
+
 // ## Checking them
 
 // Returns a rule that a nurse would break by working `period` as well as `others`, which may be in
 // any order. A breach that's only among the others doesn't count.
 pub fn Rules.breach(self, period: Period, others: [Period]) -> Breach? {
-  claim if result is none { @is_rested(period, others) }
+  claim (result is none) == @is_rested(period, others)
+  claim if result is some(breach) { @is_broken_by(breach, period, others) }
 
   // Whatever the rules are, nobody has to be on two shifts at once.
   claim if result is none {
@@ -77,6 +113,7 @@ pub fn Rules.breach(self, period: Period, others: [Period]) -> Breach? {
 
 fn Rules.gap_breach(self, period: Period, other: Period) -> Breach? {
   claim (result is none) == (@may_follow(other, period) or @may_follow(period, other))
+  claim if result is some(breach) { @is_too_close(breach, period, other) }
 
   is_first = period.start < other.start
   gap = if is_first { other.start - period.end } else { period.start - other.end }
@@ -95,17 +132,25 @@ fn Rules.gap_breach(self, period: Period, other: Period) -> Breach? {
 // From the start of a run's first night to the end of its last.
 pub data Run { start: Moment, end: Moment }
 
-pub fn Run.contains(self, period: Period) -> Bool { @start <= period.start and period.end <= @end }
+fn Run.contains(self, period: Period) -> Bool { @start <= period.start and period.end <= @end }
 
 // Returns the run that `night` is part of, or none if it has too many nights.
 fn Rules.short_run(self, night: Period, others: [Period]) -> Run? {
   claim if result is some(run) { @is_short_run(run, night, others) }
+  claim if result is none {
+    every short: Run { not @is_short_run(short, night, others) }
+  }
 
   recovery = @rest_after_nights_hours * 1h
   var run = Run { start: night.start, end: night.end }
 
   // Each turn takes in at least one more night, so a run that outlasts the loop is too long.
-  for _ in 0..@max_nights_in_a_row {
+  for turn in 0..@max_nights_in_a_row {
+    invariant run.spans(night) and turn <= run.nights_among(others)
+    invariant every short: Run {
+      if @is_short_run(short, night, others) { short.start <= run.start and run.end <= short.end }
+    }
+
     neighbor = others.first_where(other => {
       other.is_night
         and not run.contains(other)
@@ -122,4 +167,17 @@ fn Rules.short_run(self, night: Period, others: [Period]) -> Run? {
   }
 
   none
+}
+
+proof fn wider_holds_more(narrow: Run, wide: Run, periods: [Period]) {
+  about narrow.nights_among(periods), wide.nights_among(periods)
+
+  require wide.start <= narrow.start and narrow.end <= wide.end
+
+  claim narrow.nights_among(periods) <= wide.nights_among(periods)
+  claim if periods.any(
+    period => period.is_night and wide.spans(period) and not narrow.spans(period)
+  ) {
+    narrow.nights_among(periods) < wide.nights_among(periods)
+  }
 }
