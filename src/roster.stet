@@ -51,6 +51,11 @@ pub type Obstacle =
 pub fn Shift.name(self) -> read Name { @period.shift }
 
 pub fn Roster.shift(self, name: Name) -> read Shift? {
+  claim if result is some(found) { found.period.shift == name and @shifts.has(found) }
+  claim every shift in @shifts {
+    if shift.period.shift == name { result == shift }
+  }
+
   @shifts.first_where(shift => shift.name() == name)
 }
 

@@ -93,6 +93,14 @@ pub fn State.judge(self, proposal: Proposal, now: Moment) -> Verdict {
       and every duty in proposal.exchange.duties { swap.is_theirs_to_give(duty, @roster, now) }
   }
 
+  claim if proposal.revision == @revision {
+    if swap.is_fair(@roster, proposal.exchange, now) {
+      result is :allowed(_)
+    } else {
+      result is :refused(_)
+    }
+  }
+
   claim (result is :approved(_)) == @has_made(proposal)
   claim if result is :approved(revision) { revision == proposal.revision + 1 <= @revision }
   claim if proposal.revision != @revision and not @has_made(proposal) {
@@ -124,6 +132,10 @@ pub fn State.submit(edit self, proposal: Proposal, now: Moment) -> Verdict {
       and every duty in proposal.exchange.duties { swap.is_theirs_to_give(duty, old @roster, now) }
   } else {
     identical(self, old self)
+  }
+
+  claim if proposal.revision == old @revision {
+    (result is :approved(_)) == swap.is_fair(old @roster, proposal.exchange, now)
   }
 
   // Revisions only go up, so by the claim above no later copy of this proposal changes anything.

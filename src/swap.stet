@@ -1,6 +1,9 @@
 // Reviews an exchange of shifts, and works out the roster that it would leave.
+part proofs/swap
+
+import ./cover
 import ./names { Name }
-import ./roster { Duty, Obstacle, Roster, Shift }
+import ./roster { Duty, Obstacle, periods_worked, Roster, Shift }
 
 // Each nurse hands their shift to the next, and the last hands theirs to the first.
 pub data Exchange { duties: List<Duty> } where is_exchange(duties)
@@ -87,6 +90,34 @@ spec fn is_safe_shift(was: Shift, shift: Shift, after: Roster) -> Bool {
     and every nurse in shift.staff { was.staff.has(nurse) or after.is_rested(nurse, shift) }
 }
 
+// ## When an exchange has to be allowed
+
+pub spec fn staff_after(shift: Shift, leaver: Name, joiner: Name) -> [Name] {
+  shift.staff.map(nurse => if nurse == leaver { joiner } else { nurse })
+}
+
+// The taker could have the given shift, in place of their own.
+pub spec fn can_hand_over(roster: Roster, given: Duty, taker: Duty, now: Moment) -> Bool {
+  any shift in roster.shifts {
+    shift.period.shift == given.shift and can_take(roster, shift, given.nurse, taker, now)
+  }
+}
+
+pub spec fn can_take(roster: Roster, shift: Shift, giver: Name, taker: Duty, now: Moment) -> Bool {
+  now < shift.period.start
+    and shift.staff.has(giver)
+    and not shift.staff.has(taker.nurse)
+    and roster.rules.is_rested(
+      shift.period,
+      periods_worked(roster.shifts, taker.nurse, taker.shift),
+    )
+    and cover.can_be_staffed(shift.roles, staff_after(shift, giver, taker.nurse), roster.nurses)
+}
+
+pub spec fn is_fair(roster: Roster, exchange: Exchange, now: Moment) -> Bool {
+  every at, given in exchange.duties { can_hand_over(roster, given, exchange.next(at), now) }
+}
+
 // ## Reviewing one
 
 pub fn review(roster: Roster, exchange: Exchange, now: Moment) -> Review {
@@ -96,6 +127,7 @@ pub fn review(roster: Roster, exchange: Exchange, now: Moment) -> Review {
 
   claim if result is :allowed(after) { is_exchanged(roster, after, exchange) }
   claim if result is :allowed(after) { is_safe_change(roster, after) }
+  claim (result is :allowed(_)) == is_fair(roster, exchange, now)
 
   mistakes = exchange.duties.filter_map(duty => obstacle_to_giving(roster, duty, now))
   if not mistakes.is_empty() { return :refused(mistakes) }
@@ -104,12 +136,13 @@ pub fn review(roster: Roster, exchange: Exchange, now: Moment) -> Review {
   if not doubled.is_empty() { return :refused(doubled) }
 
   after = exchanged(roster, exchange)
+  proof safe_is_fair(roster, after, exchange, now)
   obstacles = obstacles_to_change(roster, after)
   if obstacles.is_empty() { :allowed(after) } else { :refused(obstacles) }
 }
 
 pub fn obstacle_to_giving(roster: Roster, duty: Duty, now: Moment) -> Obstacle? {
-  claim if result is none { is_theirs_to_give(duty, roster, now) }
+  claim (result is none) == is_theirs_to_give(duty, roster, now)
 
   if not roster.nurses.has(duty.nurse) { return :unknown_nurse(duty.nurse) }
   shift = roster.shift(duty.shift) else return :unknown_shift(duty.shift)
@@ -119,6 +152,8 @@ pub fn obstacle_to_giving(roster: Roster, duty: Duty, now: Moment) -> Obstacle? 
 
 // Finds those who would be handed a place on a shift that they already work.
 fn double_bookings(roster: Roster, exchange: Exchange) -> List<Obstacle> {
+  claim result.is_empty() == is_nobody_doubled(roster, exchange)
+
   var obstacles = List<Obstacle>()
   for duty in exchange.duties {
     nurse = exchange.worker(duty.nurse, duty.shift)
@@ -144,7 +179,7 @@ fn exchanged(roster: Roster, exchange: Exchange) -> Roster {
 // The rules are checked on the finished roster, so a shift that's given up counts against nobody.
 fn obstacles_to_change(before: Roster, after: Roster) -> List<Obstacle> {
   require after.shifts.size == before.shifts.size
-  claim if result.is_empty() { is_safe_change(before, after) }
+  claim result.is_empty() == is_safe_change(before, after)
 
   var obstacles = List<Obstacle>()
   for at, shift in after.shifts {

@@ -1,0 +1,88 @@
+// Judging the finished roster, as `review` does, comes to the same as judging each handover.
+part of swap
+
+spec fn is_nobody_doubled(roster: Roster, exchange: Exchange) -> Bool {
+  every i, duty in exchange.duties {
+    every shift in roster.shifts {
+      if shift.period.shift == duty.shift { not shift.staff.has(exchange.next(i).nurse) }
+    }
+  }
+}
+
+// The exchange was made, from duties that were the nurses' own to shifts that they weren't on.
+spec fn is_made(before: Roster, after: Roster, exchange: Exchange, now: Moment) -> Bool {
+  is_exchanged(before, after, exchange)
+    and is_nobody_doubled(before, exchange)
+    and every duty in exchange.duties { is_theirs_to_give(duty, before, now) }
+}
+
+proof fn safe_is_fair(before: Roster, after: Roster, exchange: Exchange, now: Moment) {
+  require is_made(before, after, exchange, now)
+  claim is_safe_change(before, after) == is_fair(before, exchange, now)
+
+  prove every at, was in before.shifts {
+    every i, given in exchange.duties {
+      if was.period.shift == given.shift {
+        is_safe_shift(was, after.shifts[at], after)
+          == can_take(before, was, given.nurse, exchange.next(i), now)
+      }
+    }
+  } by {
+    one_handover(before, after, exchange, now, at, i)
+  }
+
+  prove every at, was in before.shifts {
+    after.shifts[at].staff == was.staff
+      or exchange.duties.any(duty => duty.shift == was.period.shift)
+  }
+}
+
+proof fn one_handover(
+  before: Roster,
+  after: Roster,
+  exchange: Exchange,
+  now: Moment,
+  at: Int,
+  i: Int,
+) {
+  require is_made(before, after, exchange, now)
+  require 0 <= at < before.shifts.size, 0 <= i < exchange.duties.size
+  require before.shifts[at].period.shift == exchange.duties[i].shift
+
+  spec was = before.shifts[at]
+  spec given = exchange.duties[i]
+  spec taker = exchange.next(i)
+  claim identical(after.shifts[at].staff, staff_after(was, given.nurse, taker.nurse))
+  claim identical(
+    periods_worked(after.shifts, taker.nurse, given.shift),
+    periods_worked(before.shifts, taker.nurse, taker.shift),
+  )
+  claim is_safe_shift(was, after.shifts[at], after)
+    == can_take(before, was, given.nurse, taker, now)
+
+  prove identical(after.shifts[at].staff, staff_after(was, given.nurse, taker.nurse))
+  prove every k, shift in before.shifts {
+    (after.shifts[k].staff.has(taker.nurse) and shift.period.shift != given.shift)
+      == (shift.staff.has(taker.nurse) and shift.period.shift != taker.shift)
+  }
+
+  same_periods(after.shifts, given.shift, before.shifts, taker.shift, taker.nurse)
+  prove was.staff.has(given.nurse) and now < was.period.start and not was.staff.has(taker.nurse)
+  prove after.shifts[at].staff.has(taker.nurse)
+  prove every nurse in after.shifts[at].staff { nurse == taker.nurse or was.staff.has(nurse) }
+}
+
+proof fn same_periods(a: [Shift], a_except: Name, b: [Shift], b_except: Name, nurse: Name) {
+  require a.size == b.size,
+    every k in 0..a.size {
+      a[k].period == b[k].period
+        and (a[k].staff.has(nurse) and a[k].period.shift != a_except)
+          == (b[k].staff.has(nurse) and b[k].period.shift != b_except)
+    }
+
+  claim identical(periods_worked(a, nurse, a_except), periods_worked(b, nurse, b_except))
+
+  if not a.is_empty() {
+    same_periods(a[..a.size - 1], a_except, b[..b.size - 1], b_except, nurse)
+  }
+}
