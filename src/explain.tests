@@ -1,3 +1,9 @@
+test "a mistaken request is told which nurse or shift is wrong" {
+  duty = Duty { nurse: "ann", shift: "tue" }
+  expect explain(:not_working(duty)) == "not-working: ann isn't on tue"
+  expect explain(:already_working(duty)) == "already-working: ann is already on tue"
+}
+
 test "a breach names the nurse, the shifts and the rule" {
   duty = Duty { nurse: "ann", shift: "tue" }
   expect explain(:rest(duty, :overlap("mon"))) == "overlap: ann would be on tue and mon at once"

@@ -101,6 +101,7 @@ pub fn State.judge(self, proposal: Proposal, now: Moment) -> Verdict {
     }
   }
 
+  claim if result is :refused(found) { swap.are_reasons(found, @roster, proposal.exchange, now) }
   claim (result is :approved(_)) == @has_made(proposal)
   claim if result is :approved(revision) { revision == proposal.revision + 1 <= @revision }
   claim if proposal.revision != @revision and not @has_made(proposal) {
@@ -137,6 +138,8 @@ pub fn State.submit(edit self, proposal: Proposal, now: Moment) -> Verdict {
   claim if proposal.revision == old @revision {
     (result is :approved(_)) == swap.is_fair(old @roster, proposal.exchange, now)
   }
+
+  claim if result is :refused(found) { swap.are_reasons(found, @roster, proposal.exchange, now) }
 
   // Revisions only go up, so by the claim above no later copy of this proposal changes anything.
   claim if result is :approved(_) { proposal.revision < @revision }

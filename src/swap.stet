@@ -90,7 +90,7 @@ spec fn is_safe_shift(was: Shift, shift: Shift, after: Roster) -> Bool {
     and every nurse in shift.staff { was.staff.has(nurse) or after.is_rested(nurse, shift) }
 }
 
-// ## When an exchange has to be allowed
+// ## When an exchange has to be allowed, and what a refusal may say
 
 pub spec fn staff_after(shift: Shift, leaver: Name, joiner: Name) -> [Name] {
   shift.staff.map(nurse => if nurse == leaver { joiner } else { nurse })
@@ -118,6 +118,54 @@ pub spec fn is_fair(roster: Roster, exchange: Exchange, now: Moment) -> Bool {
   every at, given in exchange.duties { can_hand_over(roster, given, exchange.next(at), now) }
 }
 
+pub spec fn are_reasons(
+  found: [Obstacle],
+  roster: Roster,
+  exchange: Exchange,
+  now: Moment,
+) -> Bool {
+  not found.is_empty() and every obstacle in found { is_real(obstacle, roster, exchange, now) }
+}
+
+// All that the obstacle says is so, of one of the exchange's handovers.
+spec fn is_real(obstacle: Obstacle, roster: Roster, exchange: Exchange, now: Moment) -> Bool {
+  any at, given in exchange.duties {
+    stops_giving(obstacle, roster, given, now) or any shift in roster.shifts {
+      shift.period.shift == given.shift
+        and stops_taking(obstacle, roster, shift, given.nurse, exchange.next(at))
+    }
+  }
+}
+
+spec fn stops_giving(obstacle: Obstacle, roster: Roster, given: Duty, now: Moment) -> Bool {
+  shift = roster.shifts.first_where(each => each.period.shift == given.shift)
+  match obstacle {
+    :unknown_nurse(nurse) => nurse == given.nurse and not roster.nurses.has(nurse)
+    :unknown_shift(name) => name == given.shift and shift is none
+    :not_working(duty) => duty == given and shift is some(found) and not found.staff.has(duty.nurse)
+    :started(name) => name == given.shift and shift is some(found) and found.period.start <= now
+    else => false
+  }
+}
+
+spec fn stops_taking(
+  obstacle: Obstacle,
+  roster: Roster,
+  shift: Shift,
+  giver: Name,
+  taker: Duty,
+) -> Bool {
+  taken = Duty { nurse: taker.nurse, shift: shift.period.shift }
+  kept = periods_worked(roster.shifts, taker.nurse, taker.shift)
+  match obstacle {
+    :already_working(duty) => duty == taken and shift.staff.has(taker.nurse)
+    :rest(duty, breach) => duty == taken and roster.rules.is_broken_by(breach, shift.period, kept)
+    :skills(name, shortage) => name == taken.shift
+      and shortage.is_real(shift.roles, staff_after(shift, giver, taker.nurse), roster.nurses)
+    else => false
+  }
+}
+
 // ## Reviewing one
 
 pub fn review(roster: Roster, exchange: Exchange, now: Moment) -> Review {
@@ -128,6 +176,7 @@ pub fn review(roster: Roster, exchange: Exchange, now: Moment) -> Review {
   claim if result is :allowed(after) { is_exchanged(roster, after, exchange) }
   claim if result is :allowed(after) { is_safe_change(roster, after) }
   claim (result is :allowed(_)) == is_fair(roster, exchange, now)
+  claim if result is :refused(found) { are_reasons(found, roster, exchange, now) }
 
   mistakes = exchange.duties.filter_map(duty => obstacle_to_giving(roster, duty, now))
   if not mistakes.is_empty() { return :refused(mistakes) }
@@ -138,11 +187,16 @@ pub fn review(roster: Roster, exchange: Exchange, now: Moment) -> Review {
   after = exchanged(roster, exchange)
   proof safe_is_fair(roster, after, exchange, now)
   obstacles = obstacles_to_change(roster, after)
+  prove every obstacle in obstacles { is_real(obstacle, roster, exchange, now) } by {
+    fault_is_real(obstacle, roster, after, exchange, now)
+  }
+
   if obstacles.is_empty() { :allowed(after) } else { :refused(obstacles) }
 }
 
 pub fn obstacle_to_giving(roster: Roster, duty: Duty, now: Moment) -> Obstacle? {
   claim (result is none) == is_theirs_to_give(duty, roster, now)
+  claim if result is some(obstacle) { stops_giving(obstacle, roster, duty, now) }
 
   if not roster.nurses.has(duty.nurse) { return :unknown_nurse(duty.nurse) }
   shift = roster.shift(duty.shift) else return :unknown_shift(duty.shift)
@@ -153,6 +207,9 @@ pub fn obstacle_to_giving(roster: Roster, duty: Duty, now: Moment) -> Obstacle? 
 // Finds those who would be handed a place on a shift that they already work.
 fn double_bookings(roster: Roster, exchange: Exchange) -> List<Obstacle> {
   claim result.is_empty() == is_nobody_doubled(roster, exchange)
+  claim every now: Moment {
+    every obstacle in result { is_real(obstacle, roster, exchange, now) }
+  }
 
   var obstacles = List<Obstacle>()
   for duty in exchange.duties {
@@ -180,6 +237,7 @@ fn exchanged(roster: Roster, exchange: Exchange) -> Roster {
 fn obstacles_to_change(before: Roster, after: Roster) -> List<Obstacle> {
   require after.shifts.size == before.shifts.size
   claim result.is_empty() == is_safe_change(before, after)
+  claim every obstacle in result { is_fault_of_change(obstacle, before, after) }
 
   var obstacles = List<Obstacle>()
   for at, shift in after.shifts {

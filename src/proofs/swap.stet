@@ -86,3 +86,39 @@ proof fn same_periods(a: [Shift], a_except: Name, b: [Shift], b_except: Name, nu
     same_periods(a[..a.size - 1], a_except, b[..b.size - 1], b_except, nurse)
   }
 }
+
+spec fn is_fault_of_change(obstacle: Obstacle, before: Roster, after: Roster) -> Bool {
+  after.shifts.size == before.shifts.size and any at, shift in after.shifts {
+    shift.staff != before.shifts[at].staff
+      and after.is_fault_of(obstacle, shift, shift.staff)
+      and if obstacle is :rest(duty, _) { not before.shifts[at].staff.has(duty.nurse) }
+  }
+}
+
+proof fn fault_is_real(
+  obstacle: Obstacle,
+  before: Roster,
+  after: Roster,
+  exchange: Exchange,
+  now: Moment,
+) {
+  require is_made(before, after, exchange, now), is_fault_of_change(obstacle, before, after)
+  claim is_real(obstacle, before, exchange, now)
+
+  prove every at, was in before.shifts {
+    after.shifts[at].staff == was.staff
+      or exchange.duties.any(duty => duty.shift == was.period.shift)
+  }
+
+  prove every at, was in before.shifts {
+    every i, given in exchange.duties {
+      if was.period.shift == given.shift
+          and after.is_fault_of(obstacle, after.shifts[at], after.shifts[at].staff)
+          and (if obstacle is :rest(duty, _) { not was.staff.has(duty.nurse) }) {
+        stops_taking(obstacle, before, was, given.nurse, exchange.next(i))
+      }
+    }
+  } by {
+    one_handover(before, after, exchange, now, at, i)
+  }
+}
