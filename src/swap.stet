@@ -90,6 +90,18 @@ spec fn is_safe_shift(was: Shift, shift: Shift, after: Roster) -> Bool {
     and every nurse in shift.staff { was.staff.has(nurse) or after.is_rested(nurse, shift) }
 }
 
+// No safe change leaves a nurse with two shifts that clash, unless they already had both. This goes
+// by the shifts' positions, so it can't miss one because of its name.
+pub proof fn nobody_gains_a_clash(before: Roster, after: Roster, nurse: Name, i: Size, j: Size) {
+  require is_safe_change(before, after), i < j < after.shifts.size
+  require after.shifts[i].staff.has(nurse) and after.shifts[j].staff.has(nurse)
+  require not (before.shifts[i].staff.has(nurse) and before.shifts[j].staff.has(nurse))
+
+  claim after.shifts[j].period.start - after.shifts[i].period.end
+    >= after.rules.min_rest_hours * 1h
+    >= 0s
+}
+
 // ## When an exchange has to be allowed, and what a refusal may say
 
 pub spec fn staff_after(shift: Shift, leaver: Name, joiner: Name) -> [Name] {
