@@ -12,6 +12,8 @@ const shifts_per_page = 12  // so that a page fits in one Ethernet frame
 
 // For a refusal, `roster` has to be at the proposal's revision.
 pub fn verdict(roster: Roster, proposal: Proposal, found: Verdict, now: Moment) -> Text {
+  claim result.starts_with("APPROVED") == (found is :approved(_))
+
   match found {
     :allowed(_) => "ALLOWED {proposal.revision}\n{handovers(proposal.exchange)}"
     :approved(revision) => "APPROVED {revision}\n{handovers(proposal.exchange)}"

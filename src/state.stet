@@ -78,7 +78,7 @@ pub type Verdict =
   | stale(current: Size)
 
 // These very handovers, and no others, were approved at the revision that the proposal names.
-spec fn State.has_made(self, proposal: Proposal) -> Bool {
+pub spec fn State.has_made(self, proposal: Proposal) -> Bool {
   proposal.revision < @revision
     and @approvals.row(proposal.revision) is some(made)
     and made.is_within(proposal.exchange)

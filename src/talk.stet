@@ -4,9 +4,10 @@ import net
 import settings
 import tasks
 import server/rules
+import server/saved_state
 import ./protocol
 import ./replies
-import ./state { database, Proposal }
+import ./state { database, Proposal, State, Verdict }
 import ./wire { Message }
 
 // Later requests wait in the socket's buffer, and any that overflow it are sent again.
@@ -16,6 +17,9 @@ data Datagram { sender: net.Peer, bytes: List<u8> }
 
 // Returns true once it's canceled, or false if the socket fails.
 pub fn serve(socket: net.Socket, key: settings.Secret) -> Bool {
+  // No request can replace the roster.
+  claim State.publish never called
+
   tasks.workers<Datagram>(
     max_tasks: max_requests_at_once,
     limits: tasks.request_limits,
@@ -35,6 +39,10 @@ fn receive(socket: net.Socket) -> tasks.Next<Datagram> {
 }
 
 fn handle(socket: net.Socket, key: settings.Secret, datagram: Datagram) {
+  claim before answer(asked) {
+    last wire.open(_, :request, _) returned some(opened) and asked == opened.body
+  }
+
   request = wire.open(key.expose(), :request, datagram.bytes) else return
   body = answer(request.body) else return
   reply = wire.seal(key.expose(), :reply, Message { tag: request.tag, body })
@@ -45,6 +53,11 @@ fn handle(socket: net.Socket, key: settings.Secret, datagram: Datagram) {
 
 // Returns none if the server stops first.
 fn answer(body: Str) -> Text? {
+  // Only a SWAP changes anything, and it submits what was asked.
+  claim before State.submit(_, submitted, _) {
+    any protocol.parse(_) returned request { request == :swap(submitted) }
+  }
+
   request = protocol.parse(body) catch e { return "BAD {e.message}" }
   match request {
     :swap(proposal) => answer_proposal(proposal, should_make: true)
@@ -55,6 +68,16 @@ fn answer(body: Str) -> Text? {
 }
 
 fn answer_proposal(proposal: Proposal, should_make: Bool) -> Text? {
+  claim before State.submit(_, submitted, _) { should_make and submitted == proposal }
+
+  // A yes is sent only for an approval that was already on disk, or that has just been saved.
+  claim if result is some(reply) and reply.starts_with("APPROVED") {
+    (any saved_state.Database<State>.state(_) returned saved { saved.has_made(proposal) })
+      or any saved_state.Database<State>.change<Verdict>(_, _) returned made {
+        made is :approved(_)
+      }
+  }
+
   now = Clock.now()
   seen = database.state()
   var verdict = seen.judge(proposal, now)
