@@ -24,6 +24,7 @@ spec fn is_offered(nurse: Name, options: [Exchange]) -> Bool {
 
 // Returns one exchange for each colleague who could complete one, in order of their names.
 pub fn three_way_exchanges(roster: Roster, refused: Exchange, now: Moment) -> List<Exchange> {
+  claim never panics except ["deep recursion"]
   claim every option in result {
     extends(option, refused) and swap.is_fair(roster, option, now)
   }
@@ -166,6 +167,7 @@ fn can_join(roster: Roster, nurse: Name, shift: Shift, others: [Period]) -> Bool
 }
 
 fn stays_covered(roster: Roster, shift: Shift, leaver: Name, joiner: Name) -> Bool {
+  proved require not shift.staff.has(joiner)
   claim result
     == cover.can_be_staffed(shift.roles, swap.staff_after(shift, leaver, joiner), roster.nurses)
 

@@ -181,6 +181,9 @@ spec fn stops_taking(
 // ## Reviewing one
 
 pub fn review(roster: Roster, exchange: Exchange, now: Moment) -> Review {
+  // A request that panicked would get no answer. Only the matching recurses.
+  claim never panics except ["deep recursion"]
+
   claim if result is :allowed(_) {
     every duty in exchange.duties { is_theirs_to_give(duty, roster, now) }
   }
@@ -236,10 +239,14 @@ fn double_bookings(roster: Roster, exchange: Exchange) -> List<Obstacle> {
 
 fn exchanged(roster: Roster, exchange: Exchange) -> Roster {
   proved require every duty in exchange.duties { roster.nurses.has(duty.nurse) }
+  proved require is_nobody_doubled(roster, exchange)
   claim is_exchanged(roster, result, exchange)
 
   shifts = roster.shifts.map(shift => {
-    Shift { ..shift, staff: shift.staff.map(nurse => exchange.worker(nurse, shift.name())) }
+    staff = shift.staff.map(nurse => exchange.worker(nurse, shift.name()))
+    prove shift.staff.all_distinct(nurse => nurse)
+    prove staff.all_distinct(nurse => nurse)
+    Shift { ..shift, staff }
   })
 
   Roster(roster.rules, roster.nurses, shifts)
