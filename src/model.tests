@@ -5,8 +5,9 @@ import ./names { Name }
 import ./rest { Period, Rules }
 import ./roster { Duty, Roster, Shift }
 
-// Six days of shifts, some of which overlap. The roster may well break its own rules.
-pub fn random_ward(edit rng: random.Rng) -> Roster {
+// Six days of shifts, some of which overlap. The roster may well break its own rules. In an odd
+// ward, shifts also start together, lie inside one another, and are nights at any time of day.
+pub fn random_ward(edit rng: random.Rng, is_odd: Bool) -> Roster {
   rules = Rules {
     min_rest_hours: 4 * rng.below(4),
     max_nights_in_a_row: 1 + rng.below(3),
@@ -18,13 +19,19 @@ pub fn random_ward(edit rng: random.Rng) -> Roster {
   for nurse in nurses { skills[nurse] = random_skills(edit rng, 3) }
 
   for slot in 0..18 {
-    start = Moment.epoch() + slot * 8h
-    end = start + 8h + rng.below(2) * 1h
+    var start = Moment.epoch() + slot * 8h, length = 8h + rng.below(2) * 1h
+    var is_night = slot % 3 == 2
+    if is_odd {
+      if shifts.last() is some(last) and rng.below(4) == 0 { start = last.period.start }
+      length = [1h, 4h, 8h, 32h][rng.below(4)]
+      is_night = rng.below(2) == 0
+    }
+
     rng.shuffle(edit nurses)
     size = 1 + rng.below(3)
     role_count = size - rng.below(2)
     shifts.push(Shift {
-      period: Period { shift: "s{slot}", start, end, is_night: slot % 3 == 2 },
+      period: Period { shift: "s{slot}", start, end: start + length, is_night },
       roles: random_skills(edit rng, role_count),
       staff: nurses[..size],
     })
@@ -98,7 +105,7 @@ pub fn is_rested(roster: Roster, duty: Duty) -> Bool {
 
   var run = List<Period>()
   for night in diary.filter(period => period.is_night) {
-    if run.last() is some(last) and night.start >= last.end + recovery { run.clear() }
+    if run.all(earlier => night.start >= earlier.end + recovery) { run.clear() }
     run.push(night)
     if run.size > roster.rules.max_nights_in_a_row and run.any(each => each.shift == duty.shift) {
       return false

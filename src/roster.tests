@@ -14,9 +14,10 @@ test "a roster's own breaches and shortages are found" {
 }
 
 test "on random wards, the warnings are for just the duties and shifts that the plain model faults" {
+  is_odd = each(false, true)
   var rng = random.new(2), tired_count = 0, short_count = 0
   for _ in 0..300 {
-    roster = model.random_ward(edit rng)
+    roster = model.random_ward(edit rng, is_odd)
     var tired = List<Duty>(), short = List<Name>()
     for obstacle in roster.all_obstacles() {
       match obstacle {
