@@ -59,6 +59,24 @@ test "a file that's out of date or invalid isn't published" {
   })
 }
 
+test "a file from before a swap can't undo it, whether or not the server is running" {
+  with_roster(() => {
+    write_file("old.json", run_command("export").stdout)
+    start(["serve", "--listen", "127.0.0.1:8090"])
+    expect run_command("publish old.json").exit_code == 3  // The store is in use.
+    expect send("a", two_way) == "APPROVED 2\n{moves}"
+
+    send_sigterm()
+    expect run_command("publish old.json").stderr.contains("the roster is at revision 2")
+    write_file("new.json", run_command("export").stdout)
+    expect run_command("publish new.json").stdout == "published revision 3\n"
+
+    start([])
+    expect send("b", "STAFF mon-early").contains("nurse cat")
+    expect send("b", two_way) == "APPROVED 2\n{moves}"
+  })
+}
+
 test "a swap can be checked and then made, and is approved again after a power loss" {
   with_server(() => {
     expect send("a", two_way.replace("SWAP", "CHECK")) == "ALLOWED 1\n{moves}"
@@ -81,7 +99,15 @@ test "a refusal explains the obstacle, and lists exchanges that can be sent as t
       "option gus tue-late ann mon-early cat thu-early",
       "option gus tue-late ann mon-early eve thu-early",
     ]
-    expect send("a", "SWAP 1 gus tue-late ann mon-early cat thu-early").starts_with("APPROVED 2")
+    expect send("a", "SWAP 1 gus tue-late ann mon-early cat thu-early").lines() == [
+      "APPROVED 2",
+      "move tue-late from gus to ann",
+      "move mon-early from ann to cat",
+      "move thu-early from cat to gus",
+    ]
+
+    // The same duties, passed the other way round, are not what was approved.
+    expect send("a", "SWAP 1 ann mon-early gus tue-late cat thu-early") == "STALE 2"
   })
 }
 
@@ -209,6 +235,14 @@ test "the terminal prints the reply, and its exit code says whether the answer w
     expect approved.exit_code == 0 and approved.stdout == "APPROVED 2\n{moves}\n"
     expect run_command("ask --server 127.0.0.1:8090 SWAP 1 a x b y").exit_code == 1
     expect run_command("ask --server 127.0.0.1:8091 {two_way}").exit_code == try_again
+  })
+}
+
+test "the terminal says to try again if the swap wasn't confirmed, but not if it's too long to send" {
+  with_server(() => {
+    set_disk_fault(:full)
+    expect run_command("ask --server 127.0.0.1:8090 {two_way}").exit_code == try_again
+    expect run_command("ask --server 127.0.0.1:8090 {"x".repeat(401)}").exit_code == 2
   })
 }
 

@@ -7,6 +7,11 @@ test "a proposal names a revision, and two or three nurses with their shifts" {
   expect parse("CHECK  7 {duties}\n") == :check(proposal)
 }
 
+test "a listing of shifts may name the one to start from" {
+  expect parse("SHIFTS ann") == :shifts("ann", none)
+  expect parse("SHIFTS ann mon") == :shifts("ann", "mon")
+}
+
 test "a malformed request says what's wrong with it" {
   expect parse(each("", "SWAP", "swap 1 a x b y")) fails :command
   expect parse("SWAP {each("one", "-1", "9223372036854775807")} a x b y") fails :revision
