@@ -152,6 +152,7 @@ fn fill_role(
       asked[other] or not can_do(skills, staff[other], roles[role])
     }
 
+    // Each nurse asked so far is stuck in a role, since all who could take it over have been asked.
     invariant every other in 0..staff.size {
       if asked[other] and not (old asked)[other] {
         role_of[other] is some(held) and are_all_asked(roles[held], asked, staff, skills)
@@ -199,7 +200,6 @@ fn shortage(
   spec var places: List<Size> = [unfilled]  // where each of `found.roles` is in `roles`
   for nurse, name in staff {
     invariant found.nurses.size + 1 == found.roles.size == places.size
-    invariant places.all_distinct(place => place)
     invariant every at, place in places {
       place < roles.size
         and found.roles[at] == roles[place]

@@ -244,7 +244,6 @@ fn exchanged(roster: Roster, exchange: Exchange) -> Roster {
 
   shifts = roster.shifts.map(shift => {
     staff = shift.staff.map(nurse => exchange.worker(nurse, shift.name()))
-    prove shift.staff.all_distinct(nurse => nurse)
     prove staff.all_distinct(nurse => nurse)
     Shift { ..shift, staff }
   })

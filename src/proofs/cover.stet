@@ -10,8 +10,6 @@ proof fn counts_within(part: [Name], places: [Size], whole: [Name], name: Name) 
   here = places.filter(place => whole[place] == name)
   there = range_list(0, whole.size).filter(at => whole[at] == name)
   prove here.size == part.count_of(name)
-  prove there.size == whole.count_of(name)
-  prove here.all_distinct(place => Int(place))
   prove every place in here { there.has(place) } by {
     prove range_list(0, whole.size)[place] == place
   }
@@ -34,10 +32,10 @@ proof fn no_lineup_if_short(
     places = range_list(0, roles.size).filter(at => found.roles.has(roles[at]))
     pigeonhole(places, at => lineup[at], found.nurses)
     no_longer(found.roles, roles.filter(role => found.roles.has(role)))
-    prove places.size == roles.count(role => found.roles.has(role))
   }
 }
 
+// A list is no longer than one that has each of its items at least as often.
 proof fn no_longer(part: [Name], whole: [Name]) {
   require every name in part { part.count_of(name) <= whole.count_of(name) }
   claim part.size <= whole.size

@@ -30,13 +30,10 @@ proof fn safe_is_fair(before: Roster, after: Roster, exchange: Exchange, now: Mo
   } by {
     one_handover(before, after, exchange, now, at, i)
   }
-
-  prove every at, was in before.shifts {
-    after.shifts[at].staff == was.staff
-      or exchange.duties.any(duty => duty.shift == was.period.shift)
-  }
 }
 
+// The shift at position `at` is the one that duty `i` hands over. Its new nurse's other shifts are
+// just those that they had before, less the one that they gave up.
 proof fn one_handover(
   before: Roster,
   after: Roster,
@@ -104,11 +101,6 @@ proof fn fault_is_real(
 ) {
   require is_made(before, after, exchange, now), is_fault_of_change(obstacle, before, after)
   claim is_real(obstacle, before, exchange, now)
-
-  prove every at, was in before.shifts {
-    after.shifts[at].staff == was.staff
-      or exchange.duties.any(duty => duty.shift == was.period.shift)
-  }
 
   prove every at, was in before.shifts {
     every i, given in exchange.duties {
