@@ -78,7 +78,7 @@ fn has_skill(skills: Skills, nurse: Name, skill: Name) -> Bool {
 spec fn are_qualified(role_of: [Size?], roles: [Name], staff: [Name], skills: Skills) -> Bool {
   every nurse, held in role_of {
     if held is some(role) {
-      role < roles.size and nurse < staff.size and has_skill(skills, staff[nurse], roles[role])
+      role < roles.size and nurse < staff.size and can_do(skills, staff[nurse], roles[role])
     }
   }
 }
