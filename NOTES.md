@@ -13,10 +13,14 @@
 5. Receiving the same request twice never swaps the shifts back.
 6. A swap that was approved isn't lost, by a crash or by publishing an older roster.
 7. A suggested three-way exchange would be approved, and no colleague who could complete one is left out.
+8. A request is told APPROVED only if its very handovers were made, at the revision that it names.
+9. A fair swap at the current revision is never refused, and every obstacle that a refusal gives is real.
+10. A roster's shifts have different names, are in order of their starts, and have only the ward's nurses on them.
 
 ## Other rules
 - Any change makes every earlier revision stale, even for a swap of other shifts.
 - A repeat is a request with the same revision and handovers, whichever terminal sends it and whoever is named first.
+- Whether a shift has started is judged when the server takes up the request, and not when the swap reaches the disk.
 - Everyone in an exchange gives one shift and takes one. A shift can't just be given away.
 - A breach that's already in the roster blocks a swap only if it involves a shift that someone takes. So a short-staffed shift can be swapped only if that fills its roles.
 - A refusal gives at most one rest breach for each nurse, and one shortage for each shift.

@@ -67,18 +67,38 @@ Each datagram is the text `SIGNATURE TAG BODY`. The tag is any name, and the rep
 
 ## What's proved
 
-These are proved of the functions that decide and apply a change (cover, rest, roster, swap and state in src/), taking the store's word for what it holds.
+A swap is *fair* if each shift in it is the giver's own and hasn't started, its taker isn't already on it and would keep the rest rules, and its roles could then be filled.
 
-- When a shift's roles are filled, each has a different nurse, who is on that shift and has the skill.
-- After an approved swap, each changed shift has its roles filled. Each nurse has the configured rest around the shift that they took, and it isn't part of too long a run of nights.
-- An approved swap hands over all of its shifts, which were those nurses' own and hadn't started, and leaves the rest of the roster as it was. A refused or stale one changes nothing.
+Swaps:
+
+- At the current revision, a swap is approved if it's fair. Otherwise it's refused with at least one obstacle, and each obstacle is true, down to the shifts, hours and nurses that it names.
+- An approved swap hands over all of its shifts, and leaves the rest of the roster as it was. A refused or stale one changes nothing.
+- After an approved swap, each changed shift can have its roles filled. Each nurse has the configured rest around the shift that they took, and it isn't part of too long a run of nights.
+- When a shift's roles are filled, each has a different nurse, who is on that shift and has the skill. A shift is called short only if there's no way to fill them.
+- Each suggested exchange is fair, and so would be approved at that revision and time. Every colleague who could complete the swap is suggested.
+- Judging a swap and searching for colleagues don't panic, unless memory or stack runs out.
+
+Repeats and saved data:
+
 - A swap changes the roster only at the revision that it names, and moves that on, so a second copy changes nothing.
-- A roster is published only if it names the current revision.
+- A request for an old revision is approved if exactly its handovers were made at that revision, and is stale otherwise.
+- Every change to the roster takes the next revision. No approval is changed or removed, and each new one is the record of the swap that's saved with it.
+- A roster is published only if it names the current revision. Its list of warnings has every duty that breaks a rest rule and every shift that's short, and nothing untrue.
+- A roster's shifts have different names, are in order of their starts, and have only the ward's nurses on them.
 
-The store also checks on every change that no revision is reused and no approval is forgotten.
+The server:
 
-The rest is only tested:
+- It acts only on a datagram that passed the signature check. It submits a swap only for a request that was parsed as that `SWAP`, and never publishes a roster.
+- It answers a swap with `APPROVED` only if the store already held that approval, or has just saved a change that reported one.
 
-- That a fair swap isn't refused, that each suggestion would be approved, and that no colleague is missed. These are compared with a plain model on random wards.
-- That a repeat gets the same reply, and that approved swaps survive crashes, power losses, failing disks and races between terminals.
-- Signatures, parsing, the roster file, and the wording of replies.
+### Where the proofs stop
+
+They take the store's word for what it holds and what it has saved, and they say nothing about how long a call takes. These are only tested:
+
+- That the rules in the claims are the ones that we meant. Verdicts, suggestions and warnings are compared with a separate, plain model on random wards.
+- That the server judges by the current time, so that a shift that has started can't be swapped, listed or suggested.
+- That approved swaps survive crashes, power losses, failing disks and races between terminals.
+- Which shift each colleague is asked for, and that each is listed once and in order.
+- The signature check, parsing, the text of replies and warnings, the listings, the terminal, and that a roster is what its file says.
+
+These are checked as the program runs: the form of names, the ranges of the rules, the limits on a roster file's size, and that a roster read from disk is well formed. The store also checks its rules on revisions and on keeping approvals at every change.
