@@ -69,13 +69,13 @@ Each datagram is the text `SIGNATURE TAG BODY`. The tag is any name, and the rep
 
 A swap is *fair* if each shift in it is the giver's own and hasn't started, its taker isn't already on it and would keep the rest rules, and its roles could then be filled.
 
-Swaps:
+Of the functions that judge and make a swap:
 
 - At the current revision, a swap is approved if it's fair. Otherwise it's refused with at least one obstacle, and each obstacle is true, down to the shifts, hours and nurses that it names.
 - An approved swap hands over all of its shifts, and leaves the rest of the roster as it was. A refused or stale one changes nothing.
 - After an approved swap, each changed shift can have its roles filled. Each nurse has the configured rest around the shift that they took, and it isn't part of too long a run of nights.
 - When a shift's roles are filled, each has a different nurse, who is on that shift and has the skill. A shift is called short only if there's no way to fill them.
-- Each suggested exchange is fair, and so would be approved at that revision and time. Every colleague who could complete the swap is suggested.
+- Each suggested exchange is fair, and so would be approved at that revision and time. Every colleague who could complete a refused two-way swap is suggested.
 - Judging a swap and searching for colleagues don't panic, unless memory or stack runs out.
 
 Repeats and saved data:
@@ -93,7 +93,7 @@ The server:
 
 ### Where the proofs stop
 
-They take the store's word for what it holds and what it has saved, and they say nothing about how long a call takes. These are only tested:
+They take the store's word for what it holds and what it has saved, and they say nothing about how long a call takes. A fair swap still gets `RETRY` if it can't be saved. These are only tested:
 
 - That the rules in the claims are the ones that we meant. Verdicts, suggestions and warnings are compared with a separate, plain model on random wards.
 - That the server judges by the current time, so that a shift that has started can't be swapped, listed or suggested.
