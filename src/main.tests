@@ -1,7 +1,7 @@
 // These tests run the real main on a simulated network, disk and clock.
 import server/scenarios {
   checkpoint, move_clock, power_loss, run_command, send_sigterm, set_disk_fault, start,
-  udp_connect_to, udp_listen_at, write_bytes, write_file,
+  udp_connect_to, udp_listen_at, wait, write_bytes, write_file,
 }
 import ./fixtures { ward, ward_json }
 import ./wire { Message }
@@ -197,6 +197,18 @@ test "a copy isn't approved while the first is still on its way to the disk" {
     expect send("b", two_way) == ""
     expect send("c", two_way.replace("SWAP", "CHECK")) == "ALLOWED 1\n{moves}"
     expect send("d", "STAFF mon-early").starts_with("OK 1")
+  })
+}
+
+test "a swap isn't refused if its shift starts while it's on its way to the disk" {
+  with_server(() => {
+    set_clock(ward().shifts[0].period.start - 1s)
+    set_disk_fault(:slow(3s))  // so that the terminal sends a copy, after the shift has started
+    asked = run_command("ask --server 127.0.0.1:8090 {two_way}")
+
+    wait(1m)
+    expect send("b", "STAFF mon-early").contains("nurse cat")
+    expect asked.stdout == "APPROVED 2\n{moves}\n"
   })
 }
 
