@@ -1,6 +1,6 @@
 // These tests run the real main on a simulated network, disk and clock.
 import server/scenarios {
-  checkpoint, move_clock, power_loss, run_command, send_sigterm, set_disk_fault, start,
+  checkpoint, kill, move_clock, power_loss, run_command, send_sigterm, set_disk_fault, start,
   udp_connect_to, udp_listen_at, wait, write_bytes, write_file,
 }
 import ./fixtures { ward, ward_json }
@@ -209,6 +209,47 @@ test "a swap isn't refused if its shift starts while it's on its way to the disk
     wait(1m)
     expect send("b", "STAFF mon-early").contains("nurse cat")
     expect asked.stdout == "APPROVED 2\n{moves}\n"
+  })
+}
+
+// What can come between two copies of a request.
+type Event = pause | slow_disk | full_disk | failing_disk | good_disk | crash | rival_swap
+
+fn Event.happen(self) {
+  match self {
+    :pause => wait(2s)
+    :slow_disk => set_disk_fault(:slow(8s), optional: true)
+    :full_disk => set_disk_fault(:full, optional: true)
+    :failing_disk => set_disk_fault(:error, optional: true)
+    :good_disk => set_disk_fault(:ok, optional: true)
+    :crash => {
+      kill()
+      Event.good_disk.happen()
+      start([])
+    }
+    :rival_swap => _ = send("rival", "SWAP 1 eve fri-night fay sun-night")
+  }
+}
+
+test "every yes or no to a copy of a swap is the truth about it, whatever comes between them" (
+  events: [Event; 4],
+  is_in_time: Bool,
+) {
+  set_time_limit(120s)
+  with_server(() => {
+    set_clock(ward().shifts[0].period.start - (if is_in_time { 1s } else { 0s }))
+    var answers = List<Text>()
+    for at, event in events {
+      event.happen()
+      answers.push(send("terminal-{at}", two_way))
+    }
+
+    Event.good_disk.happen()
+    wait(30s)
+    was_made = send("a", "STAFF mon-early").contains("nurse cat")
+    for answer in answers.filter(answer => answer != "" and not answer.starts_with("RETRY")) {
+      expect answer.starts_with("APPROVED") == was_made
+    }
   })
 }
 

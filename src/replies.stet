@@ -13,6 +13,7 @@ const shifts_per_page = 12  // so that a page fits in one Ethernet frame
 // For a refusal, `roster` has to be at the proposal's revision.
 pub fn verdict(roster: Roster, proposal: Proposal, found: Verdict, now: Moment) -> Text {
   claim result.starts_with("APPROVED") == (found is :approved(_))
+  claim result.starts_with("REFUSED") == (found is :refused(_))
 
   match found {
     :allowed(_) => "ALLOWED {proposal.revision}\n{handovers(proposal.exchange)}"

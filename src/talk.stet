@@ -78,6 +78,11 @@ fn answer_proposal(proposal: Proposal, should_make: Bool) -> Text? {
       }
   }
 
+  // A copy may be on its way to the disk, so only the store can refuse a SWAP.
+  claim if should_make and result is some(reply) and reply.starts_with("REFUSED") {
+    any saved_state.Database<State>.change<Verdict>(_, _) returned made { made is :refused(_) }
+  }
+
   now = Clock.now()
   seen = database.state()
   var verdict = seen.judge(proposal, now)
