@@ -16,11 +16,13 @@
 8. A request is told APPROVED only if its very handovers were made, at the revision that it names.
 9. A fair swap at the current revision is never refused, and every obstacle that a refusal gives is real.
 10. A roster's shifts have different names, are in order of their starts, and have only the ward's nurses on them.
+11. A `SWAP` isn't told REFUSED if an earlier copy of it is saved, or may yet be.
 
 ## Other rules
 - Any change makes every earlier revision stale, even for a swap of other shifts.
 - A repeat is a request with the same revision and handovers, whichever terminal sends it and whoever is named first.
-- Whether a shift has started is judged when the server takes up the request, and not when the swap reaches the disk.
+- Whether a shift has started is judged when the store takes up a `SWAP`, and not when the swap reaches the disk.
+- A `SWAP` at the current revision waits for earlier swaps to be saved, even if it's then refused. So while the disk is failing, it may get RETRY instead. `CHECK` doesn't wait.
 - Everyone in an exchange gives one shift and takes one. A shift can't just be given away.
 - A breach that's already in the roster blocks a swap only if it involves a shift that someone takes. So a short-staffed shift can be swapped only if that fills its roles.
 - A refusal gives at most one rest breach for each nurse, and one shortage for each shift.

@@ -90,6 +90,7 @@ The server:
 
 - It acts only on a datagram that passed the signature check. It submits a swap only for a request that was parsed as that `SWAP`, and never publishes a roster.
 - It answers a swap with `APPROVED` only if the store already held that approval, or has just saved a change that reported one.
+- It answers a `SWAP` with `REFUSED` only if the store refused it, in its turn among the other swaps.
 
 ### Where the proofs stop
 
@@ -97,7 +98,7 @@ They take the store's word for what it holds and what it has saved, and they say
 
 - That the rules in the claims are the ones that we meant. Verdicts, suggestions and warnings are compared with a separate, plain model on random wards.
 - That the server judges by the current time, so that a shift that has started can't be swapped, listed or suggested.
-- That approved swaps survive crashes, power losses, failing disks and races between terminals.
+- That approved swaps survive crashes, power losses, failing disks and races between terminals, and that a swap which is still being saved isn't refused when it's sent again.
 - Which shift each colleague is asked for, and that each is listed once and in order.
 - The signature check, parsing, the text of replies and warnings, the listings, the terminal, and that a roster is what its file says.
 

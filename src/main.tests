@@ -190,6 +190,16 @@ test "a swap that can't be saved isn't approved, and can be sent again" {
   })
 }
 
+test "a full disk doesn't hold up a refusal or a repeat" {
+  with_server(() => {
+    expect send("a", two_way) == "APPROVED 2\n{moves}"
+    set_disk_fault(:full)
+    expect send("a", "SWAP 2 eve fri-night fay sun-night").starts_with("RETRY")
+    expect send("a", two_way) == "APPROVED 2\n{moves}"
+    expect send("a", "SWAP 2 cat mon-early gus tue-late").starts_with("REFUSED 2")
+  })
+}
+
 test "a copy isn't approved while the first is still on its way to the disk" {
   with_server(() => {
     set_disk_fault(:slow(1m))

@@ -67,40 +67,46 @@ fn answer(body: Str) -> Text? {
   }
 }
 
+// A verdict, and the time that it was judged by.
+data Ruling { verdict: Verdict, at: Moment }
+
 fn answer_proposal(proposal: Proposal, should_make: Bool) -> Text? {
   claim before State.submit(_, submitted, _) { should_make and submitted == proposal }
 
   // A yes is sent only for an approval that was already on disk, or that has just been saved.
   claim if result is some(reply) and reply.starts_with("APPROVED") {
     (any saved_state.Database<State>.state(_) returned saved { saved.has_made(proposal) })
-      or any saved_state.Database<State>.change<Verdict>(_, _) returned made {
-        made is :approved(_)
+      or any saved_state.Database<State>.change<Ruling>(_, _) returned made {
+        made.verdict is :approved(_)
       }
   }
 
   // A copy may be on its way to the disk, so only the store can refuse a SWAP.
   claim if should_make and result is some(reply) and reply.starts_with("REFUSED") {
-    any saved_state.Database<State>.change<Verdict>(_, _) returned made { made is :refused(_) }
+    any saved_state.Database<State>.change<Ruling>(_, _) returned made {
+      made.verdict is :refused(_)
+    }
   }
 
-  now = Clock.now()
   seen = database.state()
-  var verdict = seen.judge(proposal, now)
-  if should_make and verdict is :allowed(_) {
-    // This judges it again, since another swap may be saved first.
-    verdict = database.change(
-      rules.no_caller(),
-      (state, _) => state.submit(proposal, now),
-    ) catch e {
+  Ruling { verdict, at } = if should_make and proposal.revision == seen.revision {
+    // The store judges it after any copy that it's still saving, and by the time of its turn.
+    database.change(rules.no_caller(), (state, tx) => Ruling {
+      verdict: state.submit(proposal, tx.now),
+      at: tx.now,
+    }) catch e {
       Log.line("couldn't save a swap: {e}")
       return "RETRY the swap couldn't be confirmed, so send the same request again"
     }
+  } else {
+    now = Clock.now()
+    Ruling { verdict: seen.judge(proposal, now), at: now }
   }
 
   // On a large roster, the search for colleagues would hold up other requests.
   if verdict is :refused(_) {
-    return cores.compute(() => replies.verdict(seen.roster, proposal, verdict, now))
+    return cores.compute(() => replies.verdict(seen.roster, proposal, verdict, at))
   }
 
-  replies.verdict(seen.roster, proposal, verdict, now)
+  replies.verdict(seen.roster, proposal, verdict, at)
 }
