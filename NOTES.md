@@ -1,9 +1,12 @@
 # Notes
 
 ## Open questions
-- **Who confirms that each nurse agrees?** The brief doesn't say. The server trusts any terminal that has the ward's key to have asked them.
+- **Who confirms that each nurse agrees?** The brief doesn't say. The server trusts any terminal that has the ward's key to have asked them, so anyone at a terminal can swap anyone's shifts.
 - **What ends a run of nights?** We take it to be a full recovery rest (`rest_after_nights_hours`). So one night off doesn't start a new run unless the gap is that long.
 - **Where does the roster come from?** A manager publishes a file while the server is stopped. It may break rules, since real rosters do when someone is ill, and publishing warns of each.
+- **Should publishing check what a file leaves out?** It trusts any file that names the current revision. An old file with its revision edited undoes swaps without a warning, and their repeats are still told APPROVED. A file without last night's shift lets its nurse swap onto this morning's. We could warn of both, or refuse the file.
+- **Should a no be final?** Only approvals are saved, and a request doesn't expire. So a copy that's delayed or replayed is judged afresh, and may be approved: after STALE, if it named a future revision and the roster has reached it, or after REFUSED, if the clock is set back to before the shift's start. Stopping that needs saved refusals, or an expiry time in the protocol.
+- **Must the largest rosters get an immediate answer?** With 40 staff on each of 1,200 shifts, the search for colleagues takes seconds, and each copy that a terminal sends starts another. If several terminals search at once, some give up unanswered. We could lower the limits, or make the search faster.
 
 ## What must always hold
 1. One nurse never fills two required roles at once, and nobody fills a role without its skill.

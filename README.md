@@ -40,9 +40,9 @@ Gus can't take Ann's Monday, but Cat can, if Gus takes Cat's Thursday:
 | `max_nights_in_a_row` (1 to 31) | The most nights in one run |
 | `rest_after_nights_hours` (24 to 744) | The gap between nights that ends a run, and the rest that's due between a night and a later day shift |
 
-To change the roster, stop the server, run `tmp/main export > next.json`, edit that, and `publish` it. Leave its `revision` alone, since that stops an old file from overwriting newer swaps. Keep recent past shifts in it, because the rest rules see only what's listed. The data is kept in `data`, or in `--data FOLDER`.
+To change the roster, stop the server, run `tmp/main export > next.json`, edit that, and `publish` it. Leave its `revision` alone, since that stops an old file from overwriting newer swaps. Keep recent past shifts in it, because the rest rules see only what's listed. The data is kept in `data`, or in `--data FOLDER`. While the server is using it, `export` and `publish` do nothing, and exit with 3.
 
-A roster may have 200 nurses with 40 skills each, and 1,200 shifts with 40 staff and 40 roles each. At that size a swap took about 40 ms, and the slowest search for colleagues that we tried took 1.2 s. A name is 1 to 32 of `a-z 0-9 . - _`.
+A roster may have 200 nurses with 40 skills each, and 1,200 shifts with 40 staff and 40 roles each. At that size a swap took about 45 ms, and a search for colleagues took 1 to 4 s, or 9 s with the most awkward skills that we tried. With 60 nurses and 270 shifts, a search took 20 ms. A name is 1 to 32 of `a-z 0-9 . - _`.
 
 ## The protocol
 
