@@ -7,6 +7,7 @@ import server/rules
 import server/saved_state
 import ./protocol
 import ./replies
+import ./roster { Roster }
 import ./state { database, Proposal, State, Verdict }
 import ./wire { Message }
 
@@ -89,7 +90,7 @@ fn answer_proposal(proposal: Proposal, should_make: Bool) -> Text? {
   }
 
   seen = database.state()
-  Ruling { verdict, at } = if should_make and proposal.revision == seen.revision {
+  ruling = if should_make and proposal.revision == seen.revision {
     // The store judges it after any copy that it's still saving, and by the time of its turn.
     database.change(rules.no_caller(), (state, tx) => Ruling {
       verdict: state.submit(proposal, tx.now),
@@ -103,10 +104,22 @@ fn answer_proposal(proposal: Proposal, should_make: Bool) -> Text? {
     Ruling { verdict: seen.judge(proposal, now), at: now }
   }
 
-  // On a large roster, the search for colleagues would hold up other requests.
-  if verdict is :refused(_) {
-    return cores.compute(() => replies.verdict(seen.roster, proposal, verdict, at))
+  write_reply(seen.roster, proposal, ruling)
+}
+
+// Returns none if the server stops first.
+fn write_reply(roster: Roster, proposal: Proposal, ruling: Ruling) -> Text? {
+  claim if result is some(reply) {
+    reply.starts_with("APPROVED") == (ruling.verdict is :approved(_))
+      and reply.starts_with("REFUSED") == (ruling.verdict is :refused(_))
   }
 
-  replies.verdict(seen.roster, proposal, verdict, at)
+  Ruling { verdict, at } = ruling
+
+  // On a large roster, the search for colleagues would hold up other requests.
+  if verdict is :refused(_) {
+    return cores.compute(() => replies.verdict(roster, proposal, verdict, at))
+  }
+
+  replies.verdict(roster, proposal, verdict, at)
 }
