@@ -59,6 +59,14 @@ test "a file that's out of date or invalid isn't published" {
   })
 }
 
+test "a bad roster's reason is printed without quotation marks" {
+  with_roster(() => {
+    write_file("new.json", ward_json().replace(`["ann", "dev"]`, `["ann", "dev", "zed"]`))
+    expect run_command("publish new.json").stderr
+      == "bad roster: mon-early lists zed, who isn't one of the nurses\n"
+  })
+}
+
 test "a file from before a swap can't undo it, whether or not the server is running" {
   with_roster(() => {
     write_file("old.json", run_command("export").stdout)
