@@ -83,7 +83,10 @@ fn ask(server: settings.Peer, request: Str) -> u8 {
 
 fn publish(data: Path, file: Path) -> u8 {
   contents = io.read(file)
-  draft = roster_file.decode(contents) catch e { return io.report(1, "bad roster: {e.reason}") }
+  draft = roster_file.decode(contents) catch e {
+    return io.report(1, "bad roster: {system.unquoted_line(e.reason)}")
+  }
+
   with saved_state.Store = database.open_in(data) {
     is_published =
       database.change(rules.no_caller(), (state, _) => state.publish(draft.revision, draft.roster))
