@@ -85,6 +85,29 @@ test "a file from before a swap can't undo it, whether or not the server is runn
   })
 }
 
+// Publishes the sample ward, under this revision.
+fn publish_sample(revision: Int, command: Str = "publish") -> scenarios.CommandResult {
+  write_file("new.json", ward_json().replace(`"revision": 0`, `"revision": ` + "{revision}"))
+  run_command("{command} new.json")
+}
+
+// The scene begins at revision 2, with the server stopped.
+fn with_three_way_swap(scene: fn()) {
+  with_server(() => {
+    expect send("a", "SWAP 1 gus tue-late ann mon-early cat thu-early").starts_with("APPROVED 2")
+    send_sigterm()
+    scene()
+  })
+}
+
+test "an old file can't undo a swap, even with its revision brought up to date" {
+  with_three_way_swap(() => {
+    exported = run_command("export").stdout
+    expect publish_sample(2).exit_code == 1
+    expect run_command("export").stdout == exported
+  })
+}
+
 test "a swap can be checked and then made, and is approved again after a power loss" {
   with_server(() => {
     expect send("a", two_way.replace("SWAP", "CHECK")) == "ALLOWED 1\n{moves}"
