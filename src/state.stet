@@ -2,7 +2,7 @@
 import server/saved_state
 import server/store
 import ./rest { Rules }
-import ./roster { Obstacle, Roster }
+import ./roster { Duty, Obstacle, Roster }
 import ./swap { Exchange }
 
 // Revision 0 has nobody on it, and is only a form for the first roster.
@@ -51,6 +51,32 @@ pub State is saved_state.Stored {
   }
 }
 
+// The approved swap that led to this revision handed the nurse a shift of this name.
+spec fn State.has_given(self, duty: Duty, revision: Int) -> Bool {
+  0 < revision <= @revision
+    and @approvals.row(revision - 1) is some(made)
+    and any at, given in made.duties {
+      given.shift == duty.shift and made.next(at).nurse == duty.nurse
+    }
+}
+
+// In the next roster, each nurse still has every coming shift that a swap gave them.
+spec fn State.keeps_swaps(self, next: Roster, now: Moment) -> Bool {
+  every shift in @roster.shifts {
+    every nurse in shift.staff {
+      every revision: Int {
+        if now < shift.period.start and @has_given(Duty { nurse, shift: shift.name() }, revision) {
+          any kept in next.shifts {
+            kept.name() == shift.name()
+              and kept.period.start == shift.period.start
+              and kept.staff.has(nurse)
+          }
+        }
+      }
+    }
+  }
+}
+
 // Replaces the roster. Returns false if it has changed since the revision that its author saw, so
 // that nobody undoes a swap without knowing of it.
 pub fn State.publish(edit self, revision: Size, roster: Roster) -> Bool {
@@ -61,6 +87,10 @@ pub fn State.publish(edit self, revision: Size, roster: Roster) -> Bool {
       and identical(@approvals, old @approvals)
   } else {
     identical(self, old self)
+  }
+
+  claim if result {
+    every now: Moment { (old self).keeps_swaps(@roster, now) }
   }
 
   if revision != @revision { return false }
