@@ -1,5 +1,6 @@
-// Puts an obstacle into words.
+// Puts an obstacle or a lost duty into words.
 import ./cover { Shortage }
+import ./loss { Loss }
 import ./names { Name }
 import ./rest { Breach }
 import ./roster { Duty, Obstacle }
@@ -39,6 +40,13 @@ fn explain_shortage(shift: Name, shortage: Shortage) -> Text {
   }
 
   "skills: {shift} needs {shortage.roles.join(" + ")}, and {who} would be qualified"
+}
+
+pub fn explain_loss(loss: Loss) -> Text {
+  Loss { nurse, period, kind } = loss
+  match kind {
+    :swap(revision) => "loses swap: {nurse} was given {period.shift} at revision {revision}"
+  }
 }
 
 // Rounds down, so that a gap that's too short never looks long enough.

@@ -9,7 +9,7 @@ import tasks
 import server/config
 import server/rules
 import server/saved_state
-import ./explain { explain }
+import ./explain { explain, explain_loss }
 import ./roster_file { Draft }
 import ./state { database }
 import ./talk
@@ -27,11 +27,15 @@ data Ask {
   server: settings.Peer,  // where the server listens
 }
 
+data Publish {
+  anyway: Bool,  // publish a file that loses duties, with a warning for each
+}
+
 type Action =
-  | serve(Serve)                   // answer the ward's terminals
-  | ask(request: List<Text>, Ask)  // send a request to the server, and print its reply
-  | publish(file: cli.File)        // replace the roster, while the server is stopped
-  | export                         // print the roster for editing, while the server is stopped
+  | serve(Serve)                      // answer the ward's terminals
+  | ask(request: List<Text>, Ask)     // send a request to the server, and print its reply
+  | publish(file: cli.File, Publish)  // replace the roster, while the server is stopped
+  | export                            // print the roster for editing, while the server is stopped
 
 // Checks and makes swaps between nurses' shifts.
 data Options {
@@ -81,21 +85,30 @@ fn ask(server: settings.Peer, request: Str) -> u8 {
   }
 }
 
-fn publish(data: Path, file: Path) -> u8 {
+fn publish(data: Path, file: Path, anyway: Bool) -> u8 {
   contents = io.read(file)
   draft = roster_file.decode(contents) catch e {
     return io.report(1, "bad roster: {system.unquoted_line(e.reason)}")
   }
 
   with saved_state.Store = database.open_in(data) {
-    is_published =
-      database.change(rules.no_caller(), (state, _) => state.publish(draft.revision, draft.roster))
-    revision = database.state().revision
-    if not is_published {
-      return io.report(1, "the roster is at revision {revision}, so export it and edit that")
-    }
+    publication = database.change(rules.no_caller(), (state, tx) => {
+      state.publish(draft.revision, draft.roster, tx.now, anyway)
+    })
 
-    Console.print("published revision {revision}")
+    revision = database.state().revision
+    match publication {
+      :stale =>
+        return io.report(1, "the roster is at revision {revision}, so export it and edit that")
+      :refused(losses) => {
+        for loss in losses { io.print_error(explain_loss(loss)) }
+        return io.report(1, "put these duties back, or publish with --anyway")
+      }
+      :published(losses) => {
+        Console.print("published revision {revision}")
+        for loss in losses { Console.print("warning {explain_loss(loss)}") }
+      }
+    }
   }
 
   for obstacle in draft.roster.all_obstacles() { Console.print("warning {explain(obstacle)}") }
@@ -118,7 +131,7 @@ fn main() -> u8 {
   match options.action {
     :serve(serve_options) => serve(data, serve_options.listen)
     :ask(words, ask_options) => ask(ask_options.server, words.join(" "))
-    :publish(file) => publish(data, file.path())
+    :publish(file, publish_options) => publish(data, file.path(), publish_options.anyway)
     :export => export(data)
   }
 }

@@ -62,8 +62,9 @@ test "a file that's out of date or invalid isn't published" {
 test "a bad roster's reason is printed without quotation marks" {
   with_roster(() => {
     write_file("new.json", ward_json().replace(`["ann", "dev"]`, `["ann", "dev", "zed"]`))
-    expect run_command("publish new.json").stderr
-      == "bad roster: mon-early lists zed, who isn't one of the nurses\n"
+    refused = run_command(each("publish new.json", "publish --anyway new.json"))
+    expect refused.exit_code == 1
+    expect refused.stderr == "bad roster: mon-early lists zed, who isn't one of the nurses\n"
   })
 }
 
@@ -100,11 +101,39 @@ fn with_three_way_swap(scene: fn()) {
   })
 }
 
+const lost_swaps: List<Str> = [
+  "loses swap: cat was given mon-early at revision 2",
+  "loses swap: ann was given tue-late at revision 2",
+  "loses swap: gus was given thu-early at revision 2",
+]
+
+const advice = "put these duties back, or publish with --anyway"
+
 test "an old file can't undo a swap, even with its revision brought up to date" {
   with_three_way_swap(() => {
     exported = run_command("export").stdout
-    expect publish_sample(2).exit_code == 1
+    refused = publish_sample(2)
+    expect refused.exit_code == 1 and refused.stdout == ""
+    expect refused.stderr.lines() == lost_swaps + [advice]
     expect run_command("export").stdout == exported
+
+    write_file("new.json", exported)
+    unedited = run_command("publish new.json")
+    expect unedited.stdout == "published revision 3\n" and unedited.stderr == ""
+    expect publish_sample(3).stderr.lines() == lost_swaps + [advice]
+
+    stale = publish_sample(2, each("publish", "publish --anyway"))
+    expect stale.exit_code == 1
+    expect stale.stderr == "the roster is at revision 3, so export it and edit that\n"
+  })
+}
+
+test "a swap can be undone with --anyway, which warns of it once" {
+  with_three_way_swap(() => {
+    undone = publish_sample(2, "publish --anyway")
+    expect undone.exit_code == 0 and undone.stderr == ""
+    expect undone.stdout == "published revision 3\nwarning {lost_swaps.join("\nwarning ")}\n"
+    expect publish_sample(3).stdout == "published revision 4\n"
   })
 }
 

@@ -3,7 +3,7 @@ import ./roster { Shift }
 
 fn state_with(roster: Roster) -> State {
   var state = State.new()
-  expect state.publish(0, roster)
+  expect state.publish(0, roster, Moment.epoch()) == :published([])
   state
 }
 

@@ -1,6 +1,7 @@
 // What's saved, and the only ways to change it.
 import server/saved_state
 import server/store
+import ./loss { Loss }
 import ./rest { Rules }
 import ./roster { Duty, Obstacle, Roster }
 import ./swap { Exchange }
@@ -77,11 +78,32 @@ spec fn State.keeps_swaps(self, next: Roster, now: Moment) -> Bool {
   }
 }
 
-// Replaces the roster. Returns false if it has changed since the revision that its author saw, so
-// that nobody undoes a swap without knowing of it.
-pub fn State.publish(edit self, revision: Size, roster: Roster) -> Bool {
-  claim result == (revision == old @revision)
-  claim if result {
+fn State.handovers(self) -> loss.Handovers {
+  var handovers = loss.Handovers()
+  for revision in 0..@revision {
+    made = @approvals.get(revision) else continue
+    for given in made.duties {
+      taker = made.worker(given.nurse, given.shift)
+      handovers[Duty { nurse: taker, shift: given.shift }] = revision + 1
+    }
+  }
+
+  handovers
+}
+
+pub type Publication = published(List<Loss>) | refused(List<Loss>) | stale
+
+// Replaces the roster, if it's still at the revision that the new one's author saw. A roster that
+// loses a duty is refused, unless it's to be published anyway.
+pub fn State.publish(
+  edit self,
+  revision: Size,
+  roster: Roster,
+  now: Moment,
+  anyway: Bool = false,
+) -> Publication {
+  claim (result is :stale) == (revision != old @revision)
+  claim if result is :published(_) {
     @revision == revision + 1
       and identical(@roster, roster)
       and identical(@approvals, old @approvals)
@@ -89,14 +111,18 @@ pub fn State.publish(edit self, revision: Size, roster: Roster) -> Bool {
     identical(self, old self)
   }
 
-  claim if result {
-    every now: Moment { (old self).keeps_swaps(@roster, now) }
+  claim if result is :refused(losses) { not anyway and not losses.is_empty() }
+  claim if result is :published(losses) { anyway or losses.is_empty() }
+  claim if result is :published(losses) and losses.is_empty() {
+    (old self).keeps_swaps(@roster, now)
   }
 
-  if revision != @revision { return false }
+  if revision != @revision { return :stale }
+  losses = loss.find(@roster, roster, @handovers(), now)
+  if not losses.is_empty() and not anyway { return :refused(losses) }
   @roster = roster
   @revision += 1
-  true
+  :published(losses)
 }
 
 pub data Proposal { revision: Size, exchange: Exchange }

@@ -1,10 +1,12 @@
-import ./fixtures { exchange_of, ward }
+import ./explain { explain_loss }
+import ./fixtures { exchange_of, ward, ward_with }
+import ./roster_file
 
 const two_way = "ann mon-early cat thu-early"
 
 fn published() -> State {
   var state = State.new()
-  expect state.publish(0, ward())
+  expect state.publish(0, ward(), Moment.epoch()) == :published([])
   state
 }
 
@@ -28,7 +30,7 @@ test "a late copy doesn't redo a swap that has since been undone" {
   if each(true, false) {
     expect state.request(2, "cat mon-early ann thu-early") == :approved(3)
   } else {
-    expect state.publish(2, ward())
+    expect state.publish(2, ward(), Moment.epoch(), anyway: true) is :published(_)
   }
 
   expect state.request(1, two_way) == :approved(2)
@@ -50,7 +52,40 @@ test "a proposal for any other revision is stale" {
 test "a roster from before a swap can't be published over it" {
   var state = published()
   expect state.request(1, two_way) == :approved(2)
-  expect not state.publish(1, ward())
+  expect state.publish(1, ward(), Moment.epoch(), anyway: each(false, true)) == :stale
+}
+
+// The lines that publishing this roster would be refused with.
+fn State.objections(self, next: Roster, now: Moment = Moment.epoch()) -> List<Text> {
+  var state = copy self
+  :refused(losses) = state.publish(@revision, next, now) else return []
+  losses.map(loss => explain_loss(loss))
+}
+
+test "a lost swap gives the latest revision that handed the shift to its present nurse" {
+  var state = published()
+  expect state.request(1, two_way) == :approved(2)
+  expect state.request(2, "cat mon-early ann thu-early") == :approved(3)
+  expect state.request(3, two_way) == :approved(4)
+  expect state.objections(ward_with([("mon-early", ["dev"]), ("thu-early", [])])) == [
+    "loses swap: cat was given mon-early at revision 4",
+    "loses swap: ann was given thu-early at revision 4",
+  ]
+}
+
+test "a swapped duty needs its shift's name and start, and its nurse on the ward" {
+  var state = published()
+  expect state.request(1, two_way) == :approved(2)
+  file = roster_file.encode(roster_file.Draft { revision: 2, roster: state.roster })
+  (text, replacement, is_lost) = each(
+    ("mon-early", "monday", true),
+    ("01T07:00", "01T07:01", true),
+    ("cat", "kit", true),
+    ("01T15:00", "01T16:00", false),
+    ("dev", "dee", false),
+  )
+  lines = state.objections(roster_file.decode(file.replace(text, replacement)).roster)
+  expect lines == if is_lost { ["loses swap: cat was given mon-early at revision 2"] } else { [] }
 }
 
 fn breaks_a_rule(make_edit: fn(edit State)) -> Bool {
@@ -66,5 +101,5 @@ test "the store refuses a change that reuses a revision or forgets an approval" 
   expect breaks_a_rule(state => { state.roster = ward() })
   expect breaks_a_rule(state => { state.revision = 1 })
   expect breaks_a_rule(state => state.approvals.remove(1))
-  expect not breaks_a_rule(state => { _ = state.publish(2, ward()) })
+  expect not breaks_a_rule(state => { _ = state.publish(2, ward(), Moment.epoch(), anyway: true) })
 }
