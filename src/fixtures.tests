@@ -1,6 +1,8 @@
-// The README's example ward, for the other tests.
+// The README's example ward and a smaller one, for the other tests.
+import ./cover { Skills }
 import ./names { Name }
-import ./roster { Duty, Roster }
+import ./rest { Period, Rules }
+import ./roster { Duty, Roster, Shift }
 import ./roster_file
 import ./swap { Exchange }
 
@@ -29,4 +31,43 @@ pub fn ward_with(changes: [(Name, List<Name>)]) -> Roster {
 pub fn exchange_of(text: Str) -> Exchange {
   words = text.words().map(word => Name.of(word) else panic("not a name"))
   Exchange { duties: words.chunks(2).map(pair => Duty { nurse: pair[0], shift: pair[1] }) }
+}
+
+// The small ward's times are in hours from this moment.
+pub const morning = Moment.from_seconds(2_000_000_000)
+
+pub fn day_shift(name: Name, start: Int, end: Int, staff: [Name]) -> Shift {
+  period = Period {
+    shift: name,
+    start: morning + start * 1h,
+    end: morning + end * 1h,
+    is_night: false,
+  }
+
+  Shift { period, roles: ["rn"], staff }
+}
+
+pub fn night_shift(name: Name, start: Int, end: Int, staff: [Name]) -> Shift {
+  shift = day_shift(name, start, end, staff)
+  Shift { ..shift, period: Period { ..shift.period, is_night: true } }
+}
+
+pub const last_night = night_shift("last-night", -11, -1, ["ann"])
+
+pub const coming_days: List<Shift> = [
+  day_shift("today", 1, 9, ["bob"]),
+  day_shift("later", 100, 108, ["ann"]),
+]
+
+pub const usual_rules = Rules {
+  min_rest_hours: 11,
+  max_nights_in_a_row: 4,
+  rest_after_nights_hours: 46,
+}
+
+// A ward of whoever is on these shifts.
+pub fn small_ward(shifts: [Shift], rules: Rules = usual_rules) -> Roster {
+  var nurses = Skills()
+  for nurse in shifts.flat_map(shift => shift.staff) { nurses[nurse] = ["rn"] }
+  Roster(rules, nurses, shifts.sorted_by(shift => shift.period.start))
 }

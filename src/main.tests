@@ -3,7 +3,8 @@ import server/scenarios {
   checkpoint, kill, move_clock, power_loss, run_command, send_sigterm, set_disk_fault, start,
   udp_connect_to, udp_listen_at, wait, write_bytes, write_file,
 }
-import ./fixtures { ward, ward_json }
+import ./fixtures { coming_days, last_night, morning, small_ward, ward, ward_json }
+import ./roster { Shift }
 import ./wire { Message }
 
 with scenarios
@@ -134,6 +135,38 @@ test "a swap can be undone with --anyway, which warns of it once" {
     expect undone.exit_code == 0 and undone.stderr == ""
     expect undone.stdout == "published revision 3\nwarning {lost_swaps.join("\nwarning ")}\n"
     expect publish_sample(3).stdout == "published revision 4\n"
+  })
+}
+
+fn publish_shifts(
+  revision: Size,
+  shifts: [Shift],
+  command: Str = "publish",
+) -> scenarios.CommandResult {
+  write_file("new.json", roster_file.encode(Draft { revision, roster: small_ward(shifts) }))
+  run_command("{command} new.json")
+}
+
+// The scene begins at revision 1, in the morning, with the server stopped.
+fn with_small_ward(shifts: [Shift], scene: fn()) {
+  scenarios.run(main, autostart: false, settings: ["WARD_KEY={key}"], () => {
+    set_clock(morning)
+    expect publish_shifts(0, shifts).exit_code == 0
+    scene()
+  })
+}
+
+fn is_today_refused_for_recovery(revision: Size) -> Bool {
+  start(["serve", "--listen", "127.0.0.1:8090"])
+  send("a", "SWAP {revision} ann later bob today")
+    .starts_with("REFUSED {revision}\nobstacle recovery: ann would have 2h")
+}
+
+test "a file without last night's shift can't let its nurse swap onto this morning's" {
+  with_small_ward(coming_days + [last_night], () => {
+    refused = publish_shifts(1, coming_days)
+    expect refused.exit_code == 1
+    expect is_today_refused_for_recovery(1)
   })
 }
 
