@@ -117,6 +117,10 @@ pub fn State.publish(
     (old self).keeps_swaps(@roster, now)
   }
 
+  claim if result is :published(losses) and losses.is_empty() {
+    every nurse, _ in @roster.nurses { loss.keeps_rest(old @roster, @roster, nurse, now) }
+  }
+
   if revision != @revision { return :stale }
   losses = loss.find(@roster, roster, @handovers(), now)
   if not losses.is_empty() and not anyway { return :refused(losses) }

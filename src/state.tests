@@ -1,12 +1,15 @@
+import random
 import ./explain { explain_loss }
-import ./fixtures { exchange_of, ward, ward_with }
+import ./fixtures { day_shift, exchange_of, morning, night_shift, small_ward, ward, ward_with }
+import ./model
+import ./roster { Shift }
 import ./roster_file
 
 const two_way = "ann mon-early cat thu-early"
 
-fn published() -> State {
+fn published(roster: Roster = ward()) -> State {
   var state = State.new()
-  expect state.publish(0, ward(), Moment.epoch()) == :published([])
+  expect state.publish(0, roster, Moment.epoch()) == :published([])
   state
 }
 
@@ -86,6 +89,53 @@ test "a swapped duty needs its shift's name and start, and its nurse on the ward
   )
   lines = state.objections(roster_file.decode(file.replace(text, replacement)).roster)
   expect lines == if is_lost { ["loses swap: cat was given mon-early at revision 2"] } else { [] }
+}
+
+test "no file that's published lets a swap through that its dropped shifts would have stopped" {
+  var rng = random.new(3), harmless_count = 0
+  for _ in 0..4_000 {
+    rules = Rules {
+      min_rest_hours: [0, 11, 60][rng.below(3)],
+      max_nights_in_a_row: 1 + rng.below(5),
+      rest_after_nights_hours: 24 + 11 * rng.below(3),
+    }
+
+    soon = 1 + rng.below(24)
+    var file: List<Shift> = [
+      day_shift("today", soon, soon + 8, ["bob"]),
+      night_shift("tonight", soon, soon + 8, ["cat"]),
+      day_shift("later", 200, 208, ["ann"]),
+    ]
+
+    // Each of Ann's past shifts is kept, dropped or added, or was listed twice and now isn't.
+    var current = copy file, dropped = List<Shift>()
+    for day in 0..5 {
+      start = -24 * day - rng.below(24)
+      end = start + [1, 10, 10, 60][rng.below(4)]
+      var shift = night_shift("past{day}", start, end, ["ann"])
+      shift.period.is_night = rng.below(5) > 0
+      fate = rng.below(6)
+      if fate > 0 { current.push(shift) }
+      if fate == 1 or fate == 2 { dropped.push(shift) } else { file.push(shift) }
+      if fate == 3 {
+        shift.period.shift = "twin{day}"
+        current.push(shift)
+        dropped.push(shift)
+      }
+    }
+
+    next = small_ward(file, rules)
+    if not published(small_ward(current)).objections(next, morning).is_empty() { continue }
+    for swap in ["ann later bob today", "ann later cat tonight"] {
+      ring = exchange_of(swap).duties
+      if model.is_allowed(next, ring, morning) {
+        expect model.is_allowed(small_ward(file + dropped, rules), ring, morning)
+        if not dropped.is_empty() { harmless_count += 1 }
+      }
+    }
+  }
+
+  expect harmless_count > 100
 }
 
 fn breaks_a_rule(make_edit: fn(edit State)) -> Bool {

@@ -1,7 +1,7 @@
 // Two ways to list the same periods.
 part of roster
 
-spec fn diary(shifts: [Shift], nurse: Name) -> [Period] {
+pub spec fn diary(shifts: [Shift], nurse: Name) -> [Period] {
   shifts.filter(shift => shift.staff.has(nurse)).map(shift => shift.period)
 }
 
