@@ -46,6 +46,7 @@ pub fn explain_loss(loss: Loss) -> Text {
   Loss { nurse, period, kind } = loss
   match kind {
     :swap(revision) => "loses swap: {nurse} was given {period.shift} at revision {revision}"
+    :rest => "loses rest: {nurse} worked {period.shift}"
   }
 }
 

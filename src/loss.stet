@@ -1,12 +1,12 @@
 // Finds the duties that a new roster would lose from the current one.
 import ./names { Name }
-import ./rest { Period }
+import ./rest { Period, Rules }
 import ./roster { diary, Duty, Roster }
 
 // One nurse's duty in the current roster, and why it matters.
 pub data Loss { nurse: Name, period: Period, kind: Kind }
 
-pub type Kind = swap(revision: Size)
+pub type Kind = swap(revision: Size) | rest
 
 // Each duty that a swap has handed to its nurse, with the revision that the latest one gave.
 pub type Handovers = Map<Duty, Size>
@@ -40,8 +40,13 @@ pub spec fn keeps_rest(current: Roster, next: Roster, nurse: Name, now: Moment) 
 // ## Finding the losses
 
 pub fn find(current: Roster, next: Roster, handovers: Handovers, now: Moment) -> List<Loss> {
-  lost_swaps(current, next, handovers, now)
-    .sorted_by(loss => (loss.period.start, loss.period.shift[..], loss.nurse[..]))
+  var losses = lost_swaps(current, next, handovers, now)
+  for nurse, _ in next.nurses {
+    forgotten = lost_rest(next.rules, current.periods(nurse), next.periods(nurse), now)
+    losses.append(forgotten.map(period => Loss { nurse, period, kind: :rest }))
+  }
+
+  losses.sorted_by(loss => (loss.period.start, loss.period.shift[..], loss.nurse[..]))
 }
 
 fn lost_swaps(current: Roster, next: Roster, handovers: Handovers, now: Moment) -> List<Loss> {
@@ -60,4 +65,41 @@ fn lost_swaps(current: Roster, next: Roster, handovers: Handovers, now: Moment) 
   }
 
   losses
+}
+
+// Returns the recent periods that one nurse worked, and that aren't among those kept.
+fn lost_rest(rules: Rules, worked: [Period], kept: [Period], now: Moment) -> List<Period> {
+  day_cutoff = now - max(rules.min_rest_hours, rules.rest_after_nights_hours) * 1h
+
+  // A night that the next roster adds can join older nights to a recent run.
+  night_cutoff = before_runs(rules, worked + kept, day_cutoff)
+  worked.filter(period => {
+    period.start <= now
+      and period.end > (if period.is_night { night_cutoff } else { day_cutoff })
+      and not is_still_listed(period, worked, kept)
+  })
+}
+
+// Moves a cutoff back, until the nights that end after it make up whole runs.
+fn before_runs(rules: Rules, periods: [Period], cutoff: Moment) -> Moment {
+  recovery = rules.rest_after_nights_hours * 1h
+  var earliest = cutoff
+  while periods.first_where(each => each.is_night and each.start - recovery < earliest < each.end)
+      is some(night) {
+    earliest = night.start - recovery
+  }
+
+  earliest
+}
+
+// Two nights at the same times count as two in a run, so one can't stand in for both.
+fn is_still_listed(period: Period, worked: [Period], kept: [Period]) -> Bool {
+  needed = if period.is_night { count_alike(worked, period) } else { 1 }
+  kept.has(period) or count_alike(kept, period) >= needed
+}
+
+fn count_alike(periods: [Period], period: Period) -> Int {
+  periods.count(other => {
+    other.start == period.start and other.end == period.end and other.is_night == period.is_night
+  })
 }

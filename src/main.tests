@@ -3,7 +3,9 @@ import server/scenarios {
   checkpoint, kill, move_clock, power_loss, run_command, send_sigterm, set_disk_fault, start,
   udp_connect_to, udp_listen_at, wait, write_bytes, write_file,
 }
-import ./fixtures { coming_days, last_night, morning, small_ward, ward, ward_json }
+import ./fixtures {
+  coming_days, day_shift, last_night, morning, night_shift, small_ward, ward, ward_json,
+}
 import ./roster { Shift }
 import ./wire { Message }
 
@@ -164,9 +166,59 @@ fn is_today_refused_for_recovery(revision: Size) -> Bool {
 
 test "a file without last night's shift can't let its nurse swap onto this morning's" {
   with_small_ward(coming_days + [last_night], () => {
-    refused = publish_shifts(1, coming_days)
+    instead = each<List<Shift>>(
+      [],
+      [night_shift("last-night", 157, 167, ["ann"])],
+      [night_shift("last-night", -11, -1, ["bob"])],
+    )
+    refused = publish_shifts(1, coming_days + instead)
     expect refused.exit_code == 1
+    expect refused.stderr == "loses rest: ann worked last-night\n{advice}\n"
     expect is_today_refused_for_recovery(1)
+  })
+}
+
+test "a recent shift may be renamed, and still counts" {
+  with_small_ward(coming_days + [last_night], () => {
+    renamed = night_shift("old-night", -11, -1, ["ann"])
+    expect publish_shifts(1, coming_days + [renamed]).stdout == "published revision 2\n"
+    expect is_today_refused_for_recovery(2)
+  })
+}
+
+test "the recent shifts of a nurse who has left may be dropped" {
+  with_small_ward(coming_days + [last_night], () => {
+    bobs = coming_days.map(shift => Shift { ..shift, staff: ["bob"] })
+    expect publish_shifts(1, bobs).stdout == "published revision 2\n"
+  })
+}
+
+test "a recent night's whole run has to stay, and older shifts needn't" {
+  run = [night_shift("n1", -59, -49, ["ann"]), night_shift("n2", -35, -25, ["ann"]), last_night]
+  older = [night_shift("n0", -160, -150, ["ann"]), day_shift("d1", -58, -50, ["bob"])]
+  with_small_ward(coming_days + run + older, () => {
+    expect publish_shifts(1, coming_days).stderr.lines() == [
+      "loses rest: ann worked n1",
+      "loses rest: ann worked n2",
+      "loses rest: ann worked last-night",
+      advice,
+    ]
+    expect publish_shifts(1, coming_days + run).stdout == "published revision 2\n"
+  })
+}
+
+test "with --anyway, a lost duty's warning comes before the others" {
+  with_small_ward(coming_days + [last_night], () => {
+    expect publish_shifts(
+      1,
+      coming_days + [day_shift("empty", -30, -22, [])],
+      "publish --anyway",
+    ).stdout.lines()
+      == [
+        "published revision 2",
+        "warning loses rest: ann worked last-night",
+        "warning skills: empty needs rn, and nobody on it would be qualified",
+      ]
   })
 }
 

@@ -65,6 +65,12 @@ pub spec fn periods_worked(shifts: [Shift], nurse: Name, except: Name) -> [Perio
     .map(shift => shift.period)
 }
 
+pub fn Roster.periods(self, nurse: Name) -> List<Period> {
+  claim identical(result, diary(@shifts, nurse))
+
+  @shifts.filter(shift => shift.staff.has(nurse)).map(shift => shift.period)
+}
+
 // All that a nurse works, apart from one shift.
 pub fn Roster.other_periods(self, nurse: Name, except: Name) -> List<Period> {
   claim identical(result, periods_worked(@shifts, nurse, except))
@@ -172,8 +178,7 @@ fn Roster.breaches_by(self, nurse: Name) -> List<Obstacle> {
   }
 
   var obstacles = List<Obstacle>()
-  periods = @shifts.filter(shift => shift.staff.has(nurse)).map(shift => shift.period)
-  prove identical(periods, diary(@shifts, nurse))
+  periods = @periods(nurse)
   for at, period in periods {
     invariant every done in periods[..at] {
       @rules.is_rested(done, periods_worked(@shifts, nurse, done.shift))

@@ -1,7 +1,11 @@
 import random
 import ./explain { explain_loss }
-import ./fixtures { day_shift, exchange_of, morning, night_shift, small_ward, ward, ward_with }
+import ./fixtures {
+  coming_days, day_shift, exchange_of, last_night, morning, night_shift, small_ward, ward,
+  ward_with,
+}
 import ./model
+import ./rest { Period }
 import ./roster { Shift }
 import ./roster_file
 
@@ -89,6 +93,22 @@ test "a swapped duty needs its shift's name and start, and its nurse on the ward
   )
   lines = state.objections(roster_file.decode(file.replace(text, replacement)).roster)
   expect lines == if is_lost { ["loses swap: cat was given mon-early at revision 2"] } else { [] }
+}
+
+test "a night that a file adds makes the earlier nights of its run recent" {
+  earlier = night_shift("earlier", -59, -49, ["ann"])
+  state = published(small_ward(coming_days + [earlier]))
+  expect state.objections(small_ward(coming_days), morning) == []
+  expect state.objections(small_ward(coming_days + [last_night]), morning)
+    == ["loses rest: ann worked earlier"]
+}
+
+test "a shift can stand in for a day at the same times, but not for a second night" {
+  var first = copy last_night
+  first.period.is_night = each(false, true)
+  twin = Shift { ..first, period: Period { ..first.period, shift: "twin" } }
+  expect published(small_ward([first, twin])).objections(small_ward([first]), morning)
+    == if first.period.is_night { ["loses rest: ann worked twin"] } else { [] }
 }
 
 test "no file that's published lets a swap through that its dropped shifts would have stopped" {
