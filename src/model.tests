@@ -92,7 +92,7 @@ pub fn can_fill(roster: Roster, roles: [Name], staff: [Name]) -> Bool {
 // Reads through the nurse's diary in order, looking for a breach that involves this duty.
 pub fn is_rested(roster: Roster, duty: Duty) -> Bool {
   recovery = roster.rules.rest_after_nights_hours * 1h
-  diary = roster.shifts.filter(shift => shift.staff.has(duty.nurse)).map(shift => shift.period)
+  diary = diary_of(roster, duty.nurse)
   for i, later in diary {
     for earlier in diary[..i] {
       if earlier.shift != duty.shift and later.shift != duty.shift { continue }
@@ -113,4 +113,56 @@ pub fn is_rested(roster: Roster, duty: Duty) -> Bool {
   }
 
   true
+}
+
+// A ring of duties that was swapped, and the revision that gave.
+pub data Swap { ring: List<Duty>, revision: Size }
+
+// The lines that publishing `file` should be refused with. The swaps are oldest first.
+pub fn losses(roster: Roster, swaps: [Swap], file: Roster, now: Moment) -> List<Text> {
+  var lines = List<Text>()
+  for duty in duties(roster)
+      .sorted_by(each => (start_of(roster, each), each.shift[..], each.nurse[..])) {
+    period = roster.shifts[position(roster, duty)].period
+    listed = diary_of(file, duty.nurse)
+    if now < period.start {
+      swap = swaps.last_where(each => hands_over(each.ring, duty)) else continue
+      if not listed.any(each => each.shift == period.shift and each.start == period.start) {
+        lines.push("loses swap: {duty.nurse} was given {duty.shift} at revision {swap.revision}")
+      }
+    } else if file.nurses.has(duty.nurse) {
+      worked = diary_of(roster, duty.nurse)
+      copies = listed.count(each => Period { ..each, shift: period.shift } == period)
+      originals = worked.count(each => Period { ..each, shift: period.shift } == period)
+      is_lost = copies == 0 or (period.is_night and copies < originals and not listed.has(period))
+      if is_lost and is_recent(period, worked + listed, file.rules, now) {
+        lines.push("loses rest: {duty.nurse} worked {duty.shift}")
+      }
+    }
+  }
+
+  lines
+}
+
+fn diary_of(roster: Roster, nurse: Name) -> List<Period> {
+  roster.shifts.filter(shift => shift.staff.has(nurse)).map(shift => shift.period)
+}
+
+fn hands_over(ring: [Duty], duty: Duty) -> Bool {
+  at = ring.find_where(given => given.shift == duty.shift) else return false
+  ring[(at + 1) % ring.size].nurse == duty.nurse
+}
+
+fn is_recent(period: Period, diary: [Period], rules: Rules, now: Moment) -> Bool {
+  recovery = rules.rest_after_nights_hours * 1h
+  var run: List<Period> = [period]
+  if period.is_night {
+    for night in diary
+        .filter(each => each.is_night and each.start <= now)
+        .sorted_by(each => each.start) {
+      if run.any(each => night.start < each.end + recovery) { run.push(night) }
+    }
+  }
+
+  run.any(each => now - each.end < recovery or now - each.end < rules.min_rest_hours * 1h)
 }

@@ -111,15 +111,18 @@ test "a shift can stand in for a day at the same times, but not for a second nig
     == if first.period.is_night { ["loses rest: ann worked twin"] } else { [] }
 }
 
+fn random_rules(edit rng: random.Rng) -> Rules {
+  Rules {
+    min_rest_hours: [0, 11, 60][rng.below(3)],
+    max_nights_in_a_row: 1 + rng.below(5),
+    rest_after_nights_hours: 24 + 11 * rng.below(3),
+  }
+}
+
 test "no file that's published lets a swap through that its dropped shifts would have stopped" {
   var rng = random.new(3), harmless_count = 0
   for _ in 0..4_000 {
-    rules = Rules {
-      min_rest_hours: [0, 11, 60][rng.below(3)],
-      max_nights_in_a_row: 1 + rng.below(5),
-      rest_after_nights_hours: 24 + 11 * rng.below(3),
-    }
-
+    rules = random_rules(edit rng)
     soon = 1 + rng.below(24)
     var file: List<Shift> = [
       day_shift("today", soon, soon + 8, ["bob"]),
@@ -156,6 +159,60 @@ test "no file that's published lets a swap through that its dropped shifts would
   }
 
   expect harmless_count > 100
+}
+
+// Drops, renames, moves and restaffs some shifts, changes the rules, and may lose a nurse.
+fn edited(roster: Roster, edit rng: random.Rng) -> Roster {
+  var nurses = copy roster.nurses, shifts = List<Shift>()
+  if rng.below(2) == 0 { nurses.swap_remove("a") }
+  for shift in roster.shifts {
+    var next = copy shift
+    match rng.below(12) {
+      0 | 1 => continue
+      2 => next.period.shift = "new-{shift.name()}"
+      3 => next.period = Period { ..shift.period, start: shift.period.start - 1h }
+      4 => next.period = Period { ..shift.period, end: shift.period.end + 1h }
+      5 => next.period.is_night = not shift.period.is_night
+      6 => next.staff = roster.shifts[rng.below(roster.shifts.size)].staff
+      else => {}
+    }
+
+    shifts.push(Shift { ..next, staff: next.staff.filter(nurse => nurses.has(nurse)) })
+  }
+
+  Roster(random_rules(edit rng), nurses, shifts.sorted_by(shift => shift.period.start))
+}
+
+test "on random wards, a file is refused for just the duties that the plain model says it loses" {
+  is_odd = each(false, true)
+  var rng = random.new(4), all_lines = List<Text>()
+  for _ in 0..400 {
+    var state = published(model.random_ward(edit rng, is_odd)), swaps = List<model.Swap>()
+    for _ in 0..40 {
+      var duties = model.duties(state.roster)
+      rng.shuffle(edit duties)
+      exchange = Exchange.of(duties[..2 + rng.below(2)]) else continue
+      if state.submit(Proposal { revision: state.revision, exchange }, Moment.epoch())
+          is :approved(revision) {
+        swaps.push(model.Swap { ring: exchange.duties, revision })
+      }
+    }
+
+    now = Moment.epoch() + rng.below(180) * 1h
+    file = edited(state.roster, edit rng)
+    lines = state.objections(file, now)
+    expect lines == model.losses(state.roster, swaps, file, now)
+    all_lines.append(lines)
+
+    exported =
+      roster_file.encode(roster_file.Draft { revision: state.revision, roster: state.roster })
+    draft = roster_file.decode(exported)
+    expect state.publish(draft.revision, draft.roster, now) == :published([])
+  }
+
+  for kind in ["loses swap", "loses rest"] {
+    expect all_lines.count(line => line.starts_with(kind)) > 100
+  }
 }
 
 fn breaks_a_rule(make_edit: fn(edit State)) -> Bool {

@@ -96,3 +96,38 @@ with serving("loose") as server:
 
 exported = json.loads(subprocess.check_output([PROGRAM, "--data", "loose", "export"]))
 assert exported["revision"] == 2 and exported["shifts"][0]["staff"][0] == NURSES[41]
+
+
+def republish(folder, roster, *flags):
+    with open("roster.json", "w") as file:
+        json.dump(roster, file, indent=2)
+    started = time.monotonic()
+    command = [PROGRAM, "--data", folder, "publish", *flags, "roster.json"]
+    done = subprocess.run(command, capture_output=True, text=True)
+    print(f"publish: exit {done.returncode}, {time.monotonic() - started:.3f}s")
+    # The store logs remarks of its own on a roster this large.
+    errors = [line for line in done.stderr.splitlines() if not line.startswith(("journal:", "store:"))]
+    return done.returncode, done.stdout.splitlines(), errors
+
+
+assert republish("loose", exported) == (0, ["published revision 3"], [])
+code, _, errors = republish("loose", {**exported, "revision": 3, "shifts": []})
+assert code == 1 and [line[:10] for line in errors[:-1]] == ["loses swap"] * 3
+
+# The same 40 nurses have worked every shift, as one run of nights that's still going on.
+now = datetime.datetime.now(datetime.timezone.utc)
+nights = [{
+    **shift,
+    "start": (now + datetime.timedelta(hours=24 * (i - 1199) - 1)).isoformat(),
+    "end": (now + datetime.timedelta(hours=24 * (i - 1199) + 1)).isoformat(),
+    "night": True,
+    "staff": NURSES[1:41],
+} for i, shift in enumerate(exported["shifts"])]
+assert republish("nights", {**exported, "revision": 0, "shifts": nights})[0] == 0
+
+restaffed = {**exported, "revision": 1, "shifts": [{**night, "staff": []} for night in nights]}
+lost = [f"loses rest: {nurse} worked {shift}" for shift in SHIFTS for nurse in NURSES[1:41]]
+code, _, errors = republish("nights", restaffed)
+assert code == 1 and errors[:-1] == lost
+code, lines, _ = republish("nights", restaffed, "--anyway")
+assert code == 0 and lines[1:1 + len(lost)] == [f"warning {line}" for line in lost]
