@@ -1,4 +1,6 @@
 // Finds the duties that a new roster would lose from the current one.
+part proofs/loss
+
 import ./names { Name }
 import ./rest { Period, Rules }
 import ./roster { diary, Duty, Roster }
@@ -13,6 +15,29 @@ pub type Handovers = Map<Duty, Size>
 
 // ## What losing nothing promises
 
+pub spec fn keeps_duty(next: Roster, nurse: Name, period: Period) -> Bool {
+  any kept in next.shifts {
+    kept.period.shift == period.shift
+      and kept.period.start == period.start
+      and kept.staff.has(nurse)
+  }
+}
+
+pub spec fn keeps_handovers(
+  current: Roster,
+  next: Roster,
+  handovers: Handovers,
+  now: Moment,
+) -> Bool {
+  every shift in current.shifts {
+    every nurse in shift.staff {
+      if now < shift.period.start and handovers.has(Duty { nurse, shift: shift.period.shift }) {
+        keeps_duty(next, nurse, shift.period)
+      }
+    }
+  }
+}
+
 // The past shifts that a nurse worked, and that the next roster no longer shows them working.
 spec fn dropped(worked: [Period], kept: [Period], now: Moment) -> [Period] {
   worked.filter(period => {
@@ -25,13 +50,16 @@ spec fn dropped(worked: [Period], kept: [Period], now: Moment) -> [Period] {
 // If the rest rules let a nurse take a coming shift, they would with the dropped shifts listed too.
 // `others` is what the nurse works by then, after any swaps.
 pub spec fn keeps_rest(current: Roster, next: Roster, nurse: Name, now: Moment) -> Bool {
-  kept = diary(next.shifts, nurse)
+  is_harmless(next.rules, diary(current.shifts, nurse), diary(next.shifts, nurse), now)
+}
+
+spec fn is_harmless(rules: Rules, worked: [Period], kept: [Period], now: Moment) -> Bool {
   every taken: Period {
     every others: List<Period> {
       if now < taken.start
           and others.all(other => now < other.start or kept.has(other))
-          and next.rules.is_rested(taken, others) {
-        next.rules.is_rested(taken, others + dropped(diary(current.shifts, nurse), kept, now))
+          and rules.is_rested(taken, others) {
+        rules.is_rested(taken, others + dropped(worked, kept, now))
       }
     }
   }
@@ -40,6 +68,13 @@ pub spec fn keeps_rest(current: Roster, next: Roster, nurse: Name, now: Moment) 
 // ## Finding the losses
 
 pub fn find(current: Roster, next: Roster, handovers: Handovers, now: Moment) -> List<Loss> {
+  claim if result.is_empty() { keeps_handovers(current, next, handovers, now) }
+  claim if result.is_empty() {
+    every nurse, _ in next.nurses { keeps_rest(current, next, nurse, now) }
+  }
+
+  claim if next == current { result.is_empty() }
+
   var losses = lost_swaps(current, next, handovers, now)
   for nurse, _ in next.nurses {
     forgotten = lost_rest(next.rules, current.periods(nurse), next.periods(nurse), now)
@@ -50,6 +85,8 @@ pub fn find(current: Roster, next: Roster, handovers: Handovers, now: Moment) ->
 }
 
 fn lost_swaps(current: Roster, next: Roster, handovers: Handovers, now: Moment) -> List<Loss> {
+  claim result.is_empty() == keeps_handovers(current, next, handovers, now)
+
   var losses = List<Loss>()
   for shift in current.shifts {
     if shift.period.start <= now { continue }
@@ -69,27 +106,49 @@ fn lost_swaps(current: Roster, next: Roster, handovers: Handovers, now: Moment) 
 
 // Returns the recent periods that one nurse worked, and that aren't among those kept.
 fn lost_rest(rules: Rules, worked: [Period], kept: [Period], now: Moment) -> List<Period> {
-  day_cutoff = now - max(rules.min_rest_hours, rules.rest_after_nights_hours) * 1h
+  claim if result.is_empty() { is_harmless(rules, worked, kept, now) }
+  claim if kept == worked { result.is_empty() }
 
   // A night that the next roster adds can join older nights to a recent run.
-  night_cutoff = before_runs(rules, worked + kept, day_cutoff)
-  worked.filter(period => {
-    period.start <= now
-      and period.end > (if period.is_night { night_cutoff } else { day_cutoff })
-      and not is_still_listed(period, worked, kept)
-  })
-}
+  first_night = start_of_recent_nights(rules, worked + kept, now)
+  lost = worked.filter(period => {
+    is_recent = if period.is_night {
+      first_night <= period.start
+    } else {
+      is_fresh(rules, period, now)
+    }
 
-// Moves a cutoff back, until the nights that end after it make up whole runs.
-fn before_runs(rules: Rules, periods: [Period], cutoff: Moment) -> Moment {
-  recovery = rules.rest_after_nights_hours * 1h
-  var earliest = cutoff
-  while periods.first_where(each => each.is_night and each.start - recovery < earliest < each.end)
-      is some(night) {
-    earliest = night.start - recovery
+    period.start <= now and is_recent and not is_still_listed(period, worked, kept)
+  })
+
+  proof if lost.is_empty() {
+    old_drops_are_harmless(rules, worked, kept, first_night, now)
   }
 
-  earliest
+  lost
+}
+
+// Whether some rest may still be due after this period.
+fn is_fresh(rules: Rules, period: Period, now: Moment) -> Bool {
+  now - period.end < max(rules.min_rest_hours, rules.rest_after_nights_hours) * 1h
+}
+
+// Returns when the earliest run with a fresh night in it began, or `now` if none has.
+fn start_of_recent_nights(rules: Rules, periods: [Period], now: Moment) -> Moment {
+  claim result <= now and are_over(rules, periods, result, now)
+
+  recovery = rules.rest_after_nights_hours * 1h
+  var start = now
+  loop {
+    earlier = periods.first_where(period => {
+      period.is_night
+        and period.start < start
+        and (is_fresh(rules, period, now) or start - period.end < recovery)
+    })
+
+    night = earlier else return start
+    start = night.start
+  }
 }
 
 // Two nights at the same times count as two in a run, so one can't stand in for both.

@@ -181,3 +181,36 @@ proof fn wider_holds_more(narrow: Run, wide: Run, periods: [Period]) {
     narrow.nights_among(periods) < wide.nights_among(periods)
   }
 }
+
+// Past periods make no difference to a later one, if the rest after each is over, and every run of
+// nights from before `start` has ended by then.
+pub proof fn past_is_irrelevant(
+  rules: Rules,
+  period: Period,
+  others: [Period],
+  past: [Period],
+  start: Moment,
+) {
+  spec recovery = rules.rest_after_nights_hours * 1h
+
+  require rules.is_rested(period, others), start <= period.start
+  require every other in others {
+    if other.is_night and other.start < start { start - other.end >= recovery }
+  }
+
+  require every other in past {
+    rules.may_follow(other, period) and if other.is_night { start - other.end >= recovery }
+  }
+
+  claim rules.is_rested(period, others + past)
+
+  prove every run: Run {
+    if rules.is_short_run(run, period, others) {
+      rules.is_short_run(Run { start: max(run.start, start), end: run.end }, period, others + past)
+    }
+  } by {
+    spec later = Run { start: max(run.start, start), end: run.end }
+    wider_holds_more(later, run, others)
+    prove later.nights_among(past) == 0
+  }
+}

@@ -67,22 +67,35 @@ spec fn State.keeps_swaps(self, next: Roster, now: Moment) -> Bool {
     every nurse in shift.staff {
       every revision: Int {
         if now < shift.period.start and @has_given(Duty { nurse, shift: shift.name() }, revision) {
-          any kept in next.shifts {
-            kept.name() == shift.name()
-              and kept.period.start == shift.period.start
-              and kept.staff.has(nurse)
-          }
+          loss.keeps_duty(next, nurse, shift.period)
         }
       }
     }
   }
 }
 
+spec fn State.are_listed(self, handovers: loss.Handovers, last: Int) -> Bool {
+  every duty: Duty {
+    every revision: Int {
+      if revision <= last and @has_given(duty, revision) { handovers.has(duty) }
+    }
+  }
+}
+
 fn State.handovers(self) -> loss.Handovers {
+  claim @are_listed(result, @revision)
+
   var handovers = loss.Handovers()
   for revision in 0..@revision {
+    invariant @are_listed(handovers, revision)
+
     made = @approvals.get(revision) else continue
-    for given in made.duties {
+    for at, given in made.duties {
+      invariant @are_listed(handovers, revision)
+      invariant every done in 0..at {
+        handovers.has(Duty { nurse: made.next(done).nurse, shift: made.duties[done].shift })
+      }
+
       taker = made.worker(given.nurse, given.shift)
       handovers[Duty { nurse: taker, shift: given.shift }] = revision + 1
     }
@@ -120,6 +133,9 @@ pub fn State.publish(
   claim if result is :published(losses) and losses.is_empty() {
     every nurse, _ in @roster.nurses { loss.keeps_rest(old @roster, @roster, nurse, now) }
   }
+
+  // An unedited roster loses nothing, so it's never refused.
+  claim if revision == old @revision and roster == old @roster { result == :published([]) }
 
   if revision != @revision { return :stale }
   losses = loss.find(@roster, roster, @handovers(), now)
