@@ -48,11 +48,11 @@ spec fn dropped(worked: [Period], kept: [Period], now: Moment) -> [Period] {
 }
 
 // If the rest rules let a nurse take a coming shift, they would with the dropped shifts listed too.
-// `others` is what the nurse works by then, after any swaps.
 pub spec fn keeps_rest(current: Roster, next: Roster, nurse: Name, now: Moment) -> Bool {
   is_harmless(next.rules, diary(current.shifts, nurse), diary(next.shifts, nurse), now)
 }
 
+// `others` is whatever else the nurse works when they take the shift, after any other swaps.
 spec fn is_harmless(rules: Rules, worked: [Period], kept: [Period], now: Moment) -> Bool {
   every taken: Period {
     every others: List<Period> {

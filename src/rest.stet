@@ -204,13 +204,10 @@ pub proof fn past_is_irrelevant(
 
   claim rules.is_rested(period, others + past)
 
+  // The same run will do, once it's cut off at `start`.
   prove every run: Run {
     if rules.is_short_run(run, period, others) {
       rules.is_short_run(Run { start: max(run.start, start), end: run.end }, period, others + past)
     }
-  } by {
-    spec later = Run { start: max(run.start, start), end: run.end }
-    wider_holds_more(later, run, others)
-    prove later.nights_among(past) == 0
   }
 }

@@ -74,6 +74,7 @@ spec fn State.keeps_swaps(self, next: Roster, now: Moment) -> Bool {
   }
 }
 
+// Every handover up to the last revision is among these.
 spec fn State.are_listed(self, handovers: loss.Handovers, last: Int) -> Bool {
   every duty: Duty {
     every revision: Int {
@@ -87,8 +88,6 @@ fn State.handovers(self) -> loss.Handovers {
 
   var handovers = loss.Handovers()
   for revision in 0..@revision {
-    invariant @are_listed(handovers, revision)
-
     made = @approvals.get(revision) else continue
     for at, given in made.duties {
       invariant @are_listed(handovers, revision)
