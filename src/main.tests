@@ -13,6 +13,7 @@ with scenarios
 
 const key = "0123456789abcdef0123456789abcdef"
 const two_way = "SWAP 1 ann mon-early cat thu-early"
+const three_way = "SWAP 1 gus tue-late ann mon-early cat thu-early"
 const moves = "move mon-early from ann to cat\nmove thu-early from cat to ann"
 
 fn with_roster(scene: fn()) {
@@ -98,7 +99,7 @@ fn publish_sample(revision: Int, command: Str = "publish") -> scenarios.CommandR
 // The scene begins at revision 2, with the server stopped.
 fn with_three_way_swap(scene: fn()) {
   with_server(() => {
-    expect send("a", "SWAP 1 gus tue-late ann mon-early cat thu-early").starts_with("APPROVED 2")
+    expect send("a", three_way).starts_with("APPROVED 2")
     send_sigterm()
     scene()
   })
@@ -131,12 +132,19 @@ test "an old file can't undo a swap, even with its revision brought up to date" 
   })
 }
 
-test "a swap can be undone with --anyway, which warns of it once" {
+test "a swap can be undone with --anyway, which warns of it once, and a repeat doesn't redo it" {
   with_three_way_swap(() => {
-    undone = publish_sample(2, "publish --anyway")
+    write_file("new.json", run_command("export").stdout)
+    expect run_command("publish new.json").exit_code == 0
+
+    undone = publish_sample(3, "publish --anyway")
     expect undone.exit_code == 0 and undone.stderr == ""
-    expect undone.stdout == "published revision 3\nwarning {lost_swaps.join("\nwarning ")}\n"
-    expect publish_sample(3).stdout == "published revision 4\n"
+    expect undone.stdout == "published revision 4\nwarning {lost_swaps.join("\nwarning ")}\n"
+    expect publish_sample(4).stdout == "published revision 5\n"
+
+    start([])
+    expect send("b", three_way).starts_with("APPROVED 2")
+    expect send("b", "STAFF mon-early").contains("nurse ann")
   })
 }
 
