@@ -40,9 +40,28 @@ Gus can't take Ann's Monday, but Cat can, if Gus takes Cat's Thursday:
 | `max_nights_in_a_row` (1 to 31) | The most nights in one run |
 | `rest_after_nights_hours` (24 to 744) | The gap between nights that ends a run, and the rest that's due between a night and a later day shift |
 
-To change the roster, stop the server, run `tmp/main export > next.json`, edit that, and `publish` it. Leave its `revision` alone, since that stops an old file from overwriting newer swaps. Keep recent past shifts in it, because the rest rules see only what's listed. The data is kept in `data`, or in `--data FOLDER`. While the server is using it, `export` and `publish` do nothing, and exit with 3.
+To change the roster, stop the server, run `tmp/main export > next.json`, edit that, and `publish` it. Leave its `revision` alone, since a file for any other revision is refused. A roster may break the rules, as when someone is ill, and publishing warns of each breach and shortage. The data is kept in `data`, or in `--data FOLDER`. While the server is using it, `export` and `publish` do nothing, and exit with 3.
+
+`publish` refuses a file that loses either of two kinds of duty from the current roster. It changes nothing, lists them on standard error, and exits with 1.
+
+| Line | The duty | To keep it, the file needs |
+|-|-|-|
+| `loses swap: cat was given mon-early at revision 2` | The nurse is on a shift that hasn't started, and a swap gave it to them | The nurse on a shift with the same name and start |
+| `loses rest: ann worked last-night` | The nurse's shift is running, or ended less than the longer of the file's two rests ago, or is an earlier night in the same run as such a night | The nurse on a shift with the same start, end and `night`, under any name, or else gone from `nurses` |
+
+Nights that the file adds count toward a run, and two nights at the same times both have to stay. If you mean to lose a duty, `publish --anyway FILE` publishes, and prints each of those lines as a warning.
 
 A roster may have 200 nurses with 40 skills each, and 1,200 shifts with 40 staff and 40 roles each. At that size a swap took about 45 ms, and a search for colleagues took 1 to 4 s, or 9 s with the most awkward skills that we tried. With 60 nurses and 270 shifts, a search took 20 ms. A name is 1 to 32 of `a-z 0-9 . - _`.
+
+## Limits
+
+- Any terminal with the key is trusted to have asked each nurse, so anyone at one can swap anyone's shifts.
+- Only a full recovery rest ends a run of nights. One night off doesn't, unless the gap is that long.
+- A swap is known by its shift's name, so reusing a name can bring up an old swap when you publish.
+- The rest rules see only the shifts that are listed, and a file is checked by its own rules and nurses. So shifts that it drops stay forgotten if you later lengthen a rest, or put a nurse back.
+- A no isn't saved, so a later copy of a request is judged afresh. It may be approved if the roster has since reached the revision that it names, or the clock has been set back.
+- A repeat of an approved swap gets `APPROVED` even after `--anyway` undid it, and doesn't redo it. Tell those nurses yourself.
+- On the largest rosters, if several terminals search for colleagues at once, some may give up unanswered.
 
 ## The protocol
 
@@ -83,8 +102,14 @@ Repeats and saved data:
 - A swap changes the roster only at the revision that it names, and moves that on, so a second copy changes nothing.
 - A request for an old revision is approved if exactly its handovers were made at that revision, and is stale otherwise.
 - Every change to the roster takes the next revision. No approval is changed or removed, and each new one is the record of the swap that's saved with it.
-- A roster is published only if it names the current revision. Its list of warnings has every duty that breaks a rest rule and every shift that's short, and nothing untrue.
+- A roster is published only if it names the current revision. Its list of breaches and shortages has every duty that breaks a rest rule and every shift that's short, and nothing untrue.
 - A roster's shifts have different names, are in order of their starts, and have only the ward's nurses on them.
+
+Publishing:
+
+- A roster that's published without `--anyway`, or with no lost duty to warn of, keeps each nurse on every coming shift that a swap gave them.
+- In such a roster, a nurse who has the rest to take a coming shift would have it with their dropped past shifts listed too. Here a shift counts as dropped if they're on none with the same start, end and `night`.
+- A refused roster changes nothing. The current roster, at the current revision, is never refused.
 
 The server:
 
@@ -99,6 +124,8 @@ They take the store's word for what it holds and what it has saved, and they say
 - That the rules in the claims are the ones that we meant. Verdicts, suggestions and warnings are compared with a separate, plain model on random wards.
 - That the server judges by the current time, so that a shift that has started can't be swapped, listed or suggested.
 - That approved swaps survive crashes, power losses, failing disks and races between terminals, and that a swap which is still being saved isn't refused when it's sent again.
+- That `publish` goes by the current time and the `--anyway` flag, and that an export reads back as the same roster.
+- Exactly which duties a file loses, with their order and revisions, and that dropping one of two nights at the same times is refused. The lines are compared with the plain model.
 - Which shift each colleague is asked for, and that each is listed once and in order.
 - The signature check, parsing, the text of replies and warnings, the listings, the terminal, and that a roster is what its file says.
 
