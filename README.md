@@ -107,7 +107,7 @@ Repeats and saved data:
 
 Publishing:
 
-- A roster that's published without `--anyway`, or with no lost duty to warn of, keeps each nurse on every coming shift that a swap gave them.
+- A roster that's published without `--anyway`, or with no lost duty to warn of, takes from no nurse a coming shift that a swap gave them.
 - In such a roster, a nurse who has the rest to take a coming shift would have it with their dropped past shifts listed too. Here a shift counts as dropped if they're on none with the same start, end and `night`.
 - A refused roster changes nothing. The current roster, at the current revision, is never refused.
 
