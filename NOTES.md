@@ -1,11 +1,11 @@
 # Notes
 
 ## Open questions
-- **Are these two refusals wanted?** The owner's definition of a recent duty lets both files through, but each would then break rule 13, so they're refused:
-  - A file that adds a recent night for a nurse, and drops their earlier nights in its run.
-  - A file that drops one of two recent nights that a nurse is on at the very same times.
+- **Is this refusal wanted too?** A file has a limit on hours, and drops one of two day shifts that a nurse was on at the very same times, less than 168 hours ago. One day shift can usually stand in for the other, but both count toward the limit, so that would break rule 13. It's refused, as it is for two nights.
 
 ## What must always hold
+Each rule for a swap holds for a gift too, and each rule for `SWAP` holds for `GIVE`.
+
 1. One nurse never fills two required roles at once, and nobody fills a role without its skill.
 2. An approved swap leaves every shift that it changes with all of its required roles filled.
 3. An approved swap never puts a nurse on a shift without the configured rest, or in too long a run of nights.
@@ -19,6 +19,8 @@
 11. A `SWAP` isn't told REFUSED if an earlier copy of it is saved, or may yet be.
 12. A refused file changes nothing, and an unedited export always publishes.
 13. Without `--anyway`, dropping past shifts from the file never lets a swap through that the rest rules would refuse with those shifts listed.
+14. No approved swap leaves a nurse over the limit on hours in a week that holds the shift that they took.
+15. All that `FIND` lists would be approved at that revision and time, and its pages leave out no colleague who could help.
 
 ## Other rules
 - Terminals with the key are trusted to have asked each nurse.
@@ -29,11 +31,14 @@
 - A bad roster or a wrong revision is refused before any lost duty is looked for, with or without `--anyway`.
 - Lost duties are listed in order of the shift's start, then its name, then the nurse's name. A lost swap gives the revision of the latest swap that handed that nurse a shift of that name.
 - Any change makes every earlier revision stale, even for a swap of other shifts.
-- A repeat is a request with the same revision and handovers, whichever terminal sends it and whoever is named first.
-- Whether a shift has started is judged when the store takes up a `SWAP`, and not when the swap reaches the disk.
-- A `SWAP` at the current revision waits for earlier swaps to be saved, even if it's then refused. So while the disk is failing, it may get RETRY instead. `CHECK` doesn't wait.
-- Everyone in an exchange gives one shift and takes one. A shift can't just be given away.
+- A repeat is a request with the same revision and handovers, whichever terminal sends it and whoever is named first. So a gift is never a repeat of a swap that has the same handover, nor that swap of the gift.
+- Whether a shift has started is judged when the store takes up a `SWAP` or `GIVE`, and not when the swap reaches the disk.
+- A `SWAP` or `GIVE` at the current revision waits for earlier ones to be saved, even if it's then refused. So while the disk is failing, it may get RETRY instead. `CHECK` and `FIND` don't wait.
+- A gift of the wrong shift to an unknown taker gets both obstacles, the giver's first.
 - A breach that's already in the roster blocks a swap only if it involves a shift that someone takes. So a short-staffed shift can be swapped only if that fills its roles.
 - A refusal gives at most one rest breach for each nurse, and one shortage for each shift.
-- Colleagues are suggested only for a two-way swap of the nurses' own, coming shifts. Each is listed once, in order of name, giving up the shift that starts nearest to the one they'd take (the earlier, in a tie).
+- `max_hours_in_7_days` may be left out, but a `null` there is a bad roster.
+- A night that's recent only because of the limit on hours doesn't make the earlier nights of its run recent.
+- The `from` of a `FIND` needn't be a nurse's name, but has to have the form of one. Names are in ASCII order, so `h10` comes before `h2`.
+- A refusal suggests colleagues only for a two-way swap of the nurses' own, coming shifts. Each is listed once, in order of name, giving up the shift that starts nearest to the one they'd take (the earlier, in a tie).
 - Roles aren't saved. They're matched afresh, so a swap can change the roles of others on its shifts.
