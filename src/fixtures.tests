@@ -27,9 +27,13 @@ pub fn ward_with(changes: [(Name, List<Name>)]) -> Roster {
   Roster(roster.rules, roster.nurses, shifts)
 }
 
-// Makes an exchange from words such as "ann mon-early cat thu-early".
+// Makes an exchange from words such as "ann mon-early cat thu-early", or a gift from three words.
 pub fn exchange_of(text: Str) -> Exchange {
   words = text.words().map(word => Name.of(word) else panic("not a name"))
+  if words[..] is [nurse, shift, taker] {
+    return Exchange { duties: [Duty { nurse, shift }], taker }
+  }
+
   Exchange { duties: words.chunks(2).map(pair => Duty { nurse: pair[0], shift: pair[1] }) }
 }
 

@@ -264,6 +264,46 @@ test "a refusal explains the obstacle, and lists exchanges that can be sent as t
   })
 }
 
+const gift = "GIVE 1 ann mon-early cat"
+
+test "a gift is refused with a swap's obstacles and no options, and can't be to oneself" {
+  with_server(() => {
+    expect send("a", "GIVE 1 ann mon-early gus")
+      == "REFUSED 1\nobstacle skills: mon-early needs iv, and nobody on it would be qualified"
+    expect send("a", "GIVE 1 ann mon-early dev")
+      == "REFUSED 1\nobstacle already-working: dev is already on mon-early"
+    expect send("a", "GIVE 1 ann mon-early zed")
+      == "REFUSED 1\nobstacle unknown: there's no nurse called zed"
+    expect send("a", "GIVE 1 ann mon-early ann").starts_with("BAD ")
+    expect send("a", "SWAP 1 ann mon-early cat").starts_with("BAD ")
+  })
+}
+
+test "a repeat of a gift gets its first reply after a restart, and doesn't give the shift again" {
+  with_server(() => {
+    approval = "APPROVED 2\nmove mon-early from ann to cat"
+    expect send("a", gift) == approval
+    expect send("a", "GIVE 2 cat mon-early ann") == "APPROVED 3\nmove mon-early from cat to ann"
+
+    power_loss()
+    start([])
+    expect send("b", gift) == approval
+    expect send("b", "STAFF mon-early").contains("nurse ann")
+    expect send("b", "SWAP 3 ann mon-early bob tue-late").starts_with("APPROVED 4")
+    expect send("b", "GIVE 3 ann mon-early bob") == "STALE 4"
+  })
+}
+
+test "an old file can't undo a gift" {
+  with_server(() => {
+    expect send("a", gift).starts_with("APPROVED 2")
+    send_sigterm()
+    refused = publish_sample(2)
+    expect refused.exit_code == 1
+    expect refused.stderr == "loses swap: cat was given mon-early at revision 2\n{advice}\n"
+  })
+}
+
 fn set_clock(to: Moment) { move_clock(to - Moment.from_ms(checkpoint().at)) }
 
 test "once a shift starts, the running server won't swap it or list it" {

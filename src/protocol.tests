@@ -24,3 +24,12 @@ test "a malformed request says what's wrong with it" {
 test "no text makes the parser panic" (words: List<Text>) {
   _ = parse("SWAP 1 {words.join(" ")}") catch _ { return }
 }
+
+test "a gift names a revision, a nurse with their shift, and someone else" {
+  expect parse("GIVE 7 a x b") == :swap(Proposal { revision: 7, exchange: exchange_of("a x b") })
+  expect parse("GIVE 7 a x a") fails :gift
+  expect parse("GIVE {each("7 a x", "7 a x b y", "a x b")}") fails :command
+  expect parse("GIVE -1 a x b") fails :revision
+  expect parse("GIVE 7 a x Bob") fails :bad_name
+  expect parse("{each("SWAP", "CHECK")} 7 a x b") fails :exchange
+}

@@ -51,6 +51,16 @@ test "a repeat may start from any of its nurses, but must make the same handover
   expect state.request(1, each("ann mon-early gus tue-late cat thu-early", two_way)) == :stale(2)
 }
 
+test "a gift isn't a repeat of a swap that it's part of, nor that swap of the gift" {
+  requests = ["ann mon-early cat", "ann mon-early eve", two_way]
+  made = requests[each(0..3)]
+  var state = published()
+  expect state.request(1, made) == :approved(2)
+  for request in requests {
+    expect state.request(1, request) == if request == made { :approved(2) } else { :stale(2) }
+  }
+}
+
 test "a proposal for any other revision is stale" {
   var state = published()
   expect state.request(each(0, 2), two_way) == :stale(1)

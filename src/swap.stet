@@ -5,8 +5,12 @@ import ./cover
 import ./names { Name }
 import ./roster { Duty, Obstacle, periods_worked, Roster, Shift }
 
-// Each nurse hands their shift to the next, and the last hands theirs to the first.
-pub data Exchange { duties: List<Duty> } where is_exchange(duties)
+// In a swap, each nurse hands their shift to the next, and the last hands theirs to the first. A
+// gift has one duty, which goes to its taker.
+pub data Exchange { duties: List<Duty>, taker: Name? = none }
+  where if taker is some(nurse) { is_gift(duties, nurse) } else { is_exchange(duties) }
+
+fn is_gift(duties: [Duty], taker: Name) -> Bool { duties.size == 1 and duties[0].nurse != taker }
 
 fn is_exchange(duties: [Duty]) -> Bool {
   2 <= duties.size <= 3 and every i in 0..duties.size {
@@ -21,8 +25,15 @@ pub fn Exchange.of(duties: [Duty]) -> Exchange? {
   if is_exchange(duties) { Exchange { duties } } else { none }
 }
 
-// The duty of the nurse who is handed the one at this position.
+// Returns none if the nurse would be giving the shift to themselves.
+pub fn Exchange.gift(duty: Duty, taker: Name) -> Exchange? {
+  if is_gift([duty], taker) { Exchange { duties: [duty], taker } } else { none }
+}
+
+// The duty of the nurse who is handed the one at this position. Their rest is judged by their other
+// shifts, and a gift's taker keeps every shift, so their duty is the one that they take.
 pub spec fn Exchange.next(self, at: Int) -> Duty {
+  if @taker is some(nurse) { return Duty { nurse, shift: @duties[0].shift } }
   if 0 <= at < @duties.size - 1 { @duties[at + 1] } else { @duties[0] }
 }
 
@@ -42,18 +53,19 @@ pub fn Exchange.worker(self, nurse: Name, shift: Name) -> Name {
   }
 
   claim result == nurse or any duty in @duties { duty.nurse == nurse and duty.shift == shift }
-  claim result == nurse or any duty in @duties { duty.nurse == result }
+  claim result == nurse or @taker == result or any duty in @duties { duty.nurse == result }
 
   at = @duties.find_where(duty => duty.nurse == nurse and duty.shift == shift) else return nurse
-  @duties[(at + 1) % @duties.size].nurse
+  @taker else @duties[(at + 1) % @duties.size].nurse
 }
 
-// Whether both make the same handovers, whoever is named first. Each is a closed ring, so neither
-// can be just a part of the other.
+// Whether both make the same handovers, whoever is named first. The sizes are compared because a
+// gift can be just a part of a swap.
 pub fn Exchange.is_same_as(self, other: Exchange) -> Bool {
   claim result == (@is_within(other) and other.is_within(self))
 
-  @duties.all(duty => other.worker(duty.nurse, duty.shift) == @worker(duty.nurse, duty.shift))
+  @duties.size == other.duties.size
+    and @duties.all(duty => other.worker(duty.nurse, duty.shift) == @worker(duty.nurse, duty.shift))
 }
 
 pub type Review = allowed(after: Roster) | refused(List<Obstacle>)
@@ -118,6 +130,7 @@ pub spec fn can_hand_over(roster: Roster, given: Duty, taker: Duty, now: Moment)
 pub spec fn can_take(roster: Roster, shift: Shift, giver: Name, taker: Duty, now: Moment) -> Bool {
   now < shift.period.start
     and shift.staff.has(giver)
+    and roster.nurses.has(taker.nurse)
     and not shift.staff.has(taker.nurse)
     and roster.rules.is_rested(
       shift.period,
@@ -142,10 +155,14 @@ pub spec fn are_reasons(
 // All that the obstacle says is so, of one of the exchange's handovers.
 spec fn is_real(obstacle: Obstacle, roster: Roster, exchange: Exchange, now: Moment) -> Bool {
   any at, given in exchange.duties {
-    stops_giving(obstacle, roster, given, now) or any shift in roster.shifts {
-      shift.period.shift == given.shift
-        and stops_taking(obstacle, roster, shift, given.nurse, exchange.next(at))
-    }
+    stops_giving(obstacle, roster, given, now)
+      or (obstacle is :unknown_nurse(nurse)
+        and nurse == exchange.next(at).nurse
+        and not roster.nurses.has(nurse))
+      or any shift in roster.shifts {
+        shift.period.shift == given.shift
+          and stops_taking(obstacle, roster, shift, given.nurse, exchange.next(at))
+      }
   }
 }
 
@@ -193,7 +210,11 @@ pub fn review(roster: Roster, exchange: Exchange, now: Moment) -> Review {
   claim (result is :allowed(_)) == is_fair(roster, exchange, now)
   claim if result is :refused(found) { are_reasons(found, roster, exchange, now) }
 
-  mistakes = exchange.duties.filter_map(duty => obstacle_to_giving(roster, duty, now))
+  var mistakes = exchange.duties.filter_map(duty => obstacle_to_giving(roster, duty, now))
+  if exchange.taker is some(taker) and not roster.nurses.has(taker) {
+    mistakes.push(:unknown_nurse(taker))
+  }
+
   if not mistakes.is_empty() { return :refused(mistakes) }
 
   doubled = double_bookings(roster, exchange)
@@ -239,6 +260,7 @@ fn double_bookings(roster: Roster, exchange: Exchange) -> List<Obstacle> {
 
 fn exchanged(roster: Roster, exchange: Exchange) -> Roster {
   proved require every duty in exchange.duties { roster.nurses.has(duty.nurse) }
+  proved require if exchange.taker is some(taker) { roster.nurses.has(taker) }
   proved require is_nobody_doubled(roster, exchange)
   claim is_exchanged(roster, result, exchange)
 

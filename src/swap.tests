@@ -64,3 +64,23 @@ test "an exchange can't name a nurse or a shift twice" {
   expect Exchange.of([first, Duty { nurse: "ann", shift: "tue" }]) is none
   expect Exchange.of([first, Duty { nurse: "bob", shift: "mon" }]) is none
 }
+
+test "a gift changes its shift, and nothing comes back" {
+  expect review(ward(), exchange_of("ann mon-early cat"), Moment.epoch())
+    == :allowed(ward_with([("mon-early", ["cat", "dev"])]))
+}
+
+test "a gift's taker keeps all of their shifts, which count against their rest" {
+  expect obstacles("bob tue-late cat", ward())
+    == [:rest(Duty { nurse: "cat", shift: "tue-late" }, :short_rest("wed-early", 9h, 11))]
+  expect obstacles("fay sun-night eve", ward())
+    == [:rest(Duty { nurse: "eve", shift: "sun-night" }, :too_many_nights(2))]
+}
+
+test "a gift has to be a nurse's own coming shift, and go to one of the ward's nurses" {
+  expect obstacles("ann mon-early cat", ward(), ward().shifts[0].period.start)
+    == [:started("mon-early")]
+  expect obstacles("gus tue-late zed", ward()) == [:unknown_nurse("zed")]
+  expect obstacles("gus mon-early zed", ward())
+    == [:not_working(Duty { nurse: "gus", shift: "mon-early" }), :unknown_nurse("zed")]
+}

@@ -54,7 +54,7 @@ fn handle(socket: net.Socket, key: settings.Secret, datagram: Datagram) {
 
 // Returns none if the server stops first.
 fn answer(body: Str) -> Text? {
-  // Only a SWAP changes anything, and it submits what was asked.
+  // Only a SWAP or a GIVE changes anything, and it submits what was asked.
   claim before State.submit(_, submitted, _) {
     any protocol.parse(_) returned request { request == :swap(submitted) }
   }
@@ -82,7 +82,7 @@ fn answer_proposal(proposal: Proposal, should_make: Bool) -> Text? {
       }
   }
 
-  // A copy may be on its way to the disk, so only the store can refuse a SWAP.
+  // A copy may be on its way to the disk, so only the store can refuse a SWAP or a GIVE.
   claim if should_make and result is some(reply) and reply.starts_with("REFUSED") {
     any saved_state.Database<State>.change<Ruling>(_, _) returned made {
       made.verdict is :refused(_)
