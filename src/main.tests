@@ -372,6 +372,16 @@ test "when terminals ask for the same shift at once, one swap wins and its copie
   })
 }
 
+test "when a shift is given and swapped at once, one request wins and its copies agree" {
+  with_server(() => {
+    requests = [gift, "GIVE 1 ann mon-early eve", two_way, gift]
+    replies = simulate(only: [], () => tasks.map_index(4, i => send("terminal-{i}", requests[i])))
+    verdicts = replies.map(reply => "{reply.lines()[0]}")
+    expect verdicts[..3].sorted() == ["APPROVED 2", "STALE 2", "STALE 2"]
+    expect replies[0] == replies[3]
+  })
+}
+
 test "a swap that can't be saved isn't approved, and can be sent again" {
   with_server(() => {
     set_disk_fault(:full)
@@ -434,17 +444,14 @@ fn Event.happen(self) {
   }
 }
 
-test "every yes or no to a copy of a swap is the truth about it, whatever comes between them" (
-  events: [Event; 4],
-  is_in_time: Bool,
-) {
-  set_time_limit(120s)
+// The request has to put Cat on mon-early.
+fn expect_true_answers(request: Str, events: [Event], is_in_time: Bool) {
   with_server(() => {
     set_clock(ward().shifts[0].period.start - (if is_in_time { 1s } else { 0s }))
     var answers = List<Text>()
     for at, event in events {
       event.happen()
-      answers.push(send("terminal-{at}", two_way))
+      answers.push(send("terminal-{at}", request))
     }
 
     Event.good_disk.happen()
@@ -454,6 +461,22 @@ test "every yes or no to a copy of a swap is the truth about it, whatever comes 
       expect answer.starts_with("APPROVED") == was_made
     }
   })
+}
+
+test "every yes or no to a copy of a swap is the truth about it, whatever comes between them" (
+  events: [Event; 4],
+  is_in_time: Bool,
+) {
+  set_time_limit(120s)
+  expect_true_answers(two_way, events, is_in_time)
+}
+
+test "every yes or no to a copy of a gift is the truth about it, whatever comes between them" (
+  events: [Event; 4],
+  is_in_time: Bool,
+) {
+  set_time_limit(120s)
+  expect_true_answers(gift, events, is_in_time)
 }
 
 test "the server needs a long key and a roster, and stops cleanly" {

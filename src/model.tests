@@ -61,11 +61,11 @@ pub fn start_of(roster: Roster, duty: Duty) -> Moment {
   roster.shifts[position(roster, duty)].period.start
 }
 
-// The duties have to be on the roster.
-pub fn is_allowed(roster: Roster, ring: [Duty], now: Moment) -> Bool {
+// The duties have to be on the roster. With a taker, the ring is one duty, which is given away.
+pub fn is_allowed(roster: Roster, ring: [Duty], now: Moment, taker: Name? = none) -> Bool {
   var shifts = copy roster.shifts, taken = List<Duty>()
   for i, duty in ring {
-    nurse = ring[(i + 1) % ring.size].nurse
+    nurse = taker else ring[(i + 1) % ring.size].nurse
     at = position(roster, duty)
     edit shift = shifts[at]
     if shift.period.start <= now or shift.staff.has(nurse) { return false }
@@ -115,8 +115,8 @@ pub fn is_rested(roster: Roster, duty: Duty) -> Bool {
   true
 }
 
-// A ring of duties that was swapped, and the revision that gave.
-pub data Swap { ring: List<Duty>, revision: Size }
+// A ring of duties that was swapped, or one that was given to a taker, and the revision that gave.
+pub data Swap { ring: List<Duty>, taker: Name?, revision: Size }
 
 // The lines that publishing `file` should be refused with. The swaps are oldest first.
 pub fn losses(roster: Roster, swaps: [Swap], file: Roster, now: Moment) -> List<Text> {
@@ -126,7 +126,7 @@ pub fn losses(roster: Roster, swaps: [Swap], file: Roster, now: Moment) -> List<
     period = roster.shifts[position(roster, duty)].period
     listed = diary_of(file, duty.nurse)
     if now < period.start {
-      swap = swaps.last_where(each => hands_over(each.ring, duty)) else continue
+      swap = swaps.last_where(each => hands_over(each, duty)) else continue
       if not listed.any(each => each.shift == period.shift and each.start == period.start) {
         lines.push("loses swap: {duty.nurse} was given {duty.shift} at revision {swap.revision}")
       }
@@ -148,9 +148,10 @@ fn diary_of(roster: Roster, nurse: Name) -> List<Period> {
   roster.shifts.filter(shift => shift.staff.has(nurse)).map(shift => shift.period)
 }
 
-fn hands_over(ring: [Duty], duty: Duty) -> Bool {
+fn hands_over(swap: Swap, duty: Duty) -> Bool {
+  Swap { ring, taker, .. } = swap
   at = ring.find_where(given => given.shift == duty.shift) else return false
-  ring[(at + 1) % ring.size].nurse == duty.nurse
+  (taker else ring[(at + 1) % ring.size].nurse) == duty.nurse
 }
 
 fn is_recent(period: Period, diary: [Period], rules: Rules, now: Moment) -> Bool {

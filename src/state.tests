@@ -198,13 +198,19 @@ test "on random wards, a file is refused for just the duties that the plain mode
   var rng = random.new(4), all_lines = List<Text>()
   for _ in 0..400 {
     var state = published(model.random_ward(edit rng, is_odd)), swaps = List<model.Swap>()
-    for _ in 0..40 {
+    for turn in 0..50 {
       var duties = model.duties(state.roster)
       rng.shuffle(edit duties)
-      exchange = Exchange.of(duties[..2 + rng.below(2)]) else continue
+      drawn = if turn % 5 == 0 {
+        Exchange.gift(duties[0], duties[1].nurse)
+      } else {
+        Exchange.of(duties[..2 + rng.below(2)])
+      }
+
+      exchange = drawn else continue
       if state.submit(Proposal { revision: state.revision, exchange }, Moment.epoch())
           is :approved(revision) {
-        swaps.push(model.Swap { ring: exchange.duties, revision })
+        swaps.push(model.Swap { ring: exchange.duties, taker: exchange.taker, revision })
       }
     }
 

@@ -1,5 +1,7 @@
+import random
 import ./cover { Shortage }
 import ./fixtures { exchange_of, ward, ward_with }
+import ./model
 
 fn obstacles(text: Str, roster: Roster, now: Moment = Moment.epoch()) -> List<Obstacle> {
   match review(roster, exchange_of(text), now) {
@@ -83,4 +85,23 @@ test "a gift has to be a nurse's own coming shift, and go to one of the ward's n
   expect obstacles("gus tue-late zed", ward()) == [:unknown_nurse("zed")]
   expect obstacles("gus mon-early zed", ward())
     == [:not_working(Duty { nurse: "gus", shift: "mon-early" }), :unknown_nurse("zed")]
+}
+
+test "on random wards, a gift is allowed just when the plain model allows it" {
+  is_odd = each(false, true)
+  var rng = random.new(5), allowed = 0
+  for _ in 0..100 {
+    roster = model.random_ward(edit rng, is_odd)
+    now = Moment.epoch() + rng.below(3) * 8h
+    nurses = roster.nurses.keys()
+    for duty in model.duties(roster) {
+      taker = nurses[rng.below(nurses.size)]
+      gift = Exchange.gift(duty, taker) else continue
+      is_allowed = review(roster, gift, now) is :allowed(_)
+      expect is_allowed == model.is_allowed(roster, [duty], now, taker)
+      if is_allowed { allowed += 1 }
+    }
+  }
+
+  expect allowed > 100
 }
