@@ -4,6 +4,7 @@ import ./loss { Loss }
 import ./names { Name }
 import ./rest { Breach }
 import ./roster { Duty, Obstacle }
+import ./week { Micros }
 
 // Returns one word for a program to act on, and then a sentence for the nurse.
 pub fn explain(obstacle: Obstacle) -> Text {
@@ -29,6 +30,9 @@ fn explain_breach(duty: Duty, breach: Breach) -> Text {
         + " and needs {needed}h after a night"
     :too_many_nights(allowed) =>
       "nights: {shift} would put {nurse} over the limit of {allowed} in a row"
+    :too_many_hours(worked, allowed) =>
+      "hours: {nurse} would work {hours_worked(worked)} in 7 days with {shift},"
+        + " and may work {allowed}h"
   }
 }
 
@@ -51,7 +55,14 @@ pub fn explain_loss(loss: Loss) -> Text {
 }
 
 // Rounds down, so that a gap that's too short never looks long enough.
-fn hours(gap: Duration) -> Text {
-  minutes = gap / 1m
+fn hours(gap: Duration) -> Text { hours_and_minutes(gap / 1m) }
+
+// Rounds up, so that a week that's too heavy never looks light enough.
+fn hours_worked(worked: Micros) -> Text {
+  minute = 1m.micros()
+  hours_and_minutes(Int((worked + minute - 1) / minute))
+}
+
+fn hours_and_minutes(minutes: Int) -> Text {
   if minutes % 60 == 0 { "{minutes / 60}h" } else { "{minutes / 60}h{(minutes % 60).zero_pad(2)}m" }
 }

@@ -21,3 +21,10 @@ test "a shortage names the roles, and who could fill them" {
   expect explain(:skills("mon", Shortage { roles: ["charge", "iv", "iv"], nurses: ["ann", "bob"] }))
     == "skills: mon needs charge + iv + iv, and only ann, bob would be qualified"
 }
+
+test "the hours in a week are rounded up to a minute" {
+  duty = Duty { nurse: "ann", shift: "tue" }
+  (worked, text) = each((21h, "21h"), (20h + 1us, "20h01m"), (21h - 59s, "21h"), (1470m, "24h30m"))
+  expect explain(:rest(duty, :too_many_hours(worked.micros(), 20)))
+    == "hours: ann would work {text} in 7 days with tue, and may work 20h"
+}

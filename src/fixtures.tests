@@ -10,6 +10,11 @@ const ward_bytes: [u8] = embed "../ward.json"
 
 pub fn ward_json() -> Text { ward_bytes.utf8_lossy() }
 
+// The example, with this JSON as its limit on hours.
+pub fn limited_ward_json(limit: Str) -> Text {
+  ward_json().replace(`"min_rest_hours"`, `"max_hours_in_7_days": ` + limit + `, "min_rest_hours"`)
+}
+
 pub fn ward() -> Roster {
   draft = roster_file.decode(ward_bytes) catch _ { panic("the example is valid") }
   draft.roster

@@ -4,7 +4,8 @@ import server/scenarios {
   udp_connect_to, udp_listen_at, wait, write_bytes, write_file,
 }
 import ./fixtures {
-  coming_days, day_shift, last_night, morning, night_shift, small_ward, ward, ward_json,
+  coming_days, day_shift, last_night, limited_ward_json, morning, night_shift, small_ward, ward,
+  ward_json,
 }
 import ./roster { Shift }
 import ./wire { Message }
@@ -301,6 +302,42 @@ test "an old file can't undo a gift" {
     refused = publish_sample(2)
     expect refused.exit_code == 1
     expect refused.stderr == "loses swap: cat was given mon-early at revision 2\n{advice}\n"
+  })
+}
+
+// Serves this file as revision 1, which has to be published with just these warnings.
+fn with_file(file: Str, warnings: [Text], scene: fn()) {
+  scenarios.run(main, autostart: false, settings: ["WARD_KEY={key}"], () => {
+    write_file("ward.json", file)
+    expect run_command("publish ward.json").stdout
+      == "published revision 1\n{warnings.map(line => "warning {line}\n").join("")}"
+    start(["serve", "--listen", "127.0.0.1:8090"])
+    scene()
+  })
+}
+
+test "a gift can't take a nurse over the limit on hours, though a swap may leave them at it" {
+  with_file(limited_ward_json("29"), [], () => {
+    expect send("a", "GIVE 1 ann mon-early eve")
+      == "REFUSED 1\nobstacle hours: eve would work 37h in 7 days with mon-early, and may work 29h"
+    expect send("a", "CHECK 1 ann mon-early eve thu-early").starts_with("ALLOWED 1")
+
+    send_sigterm()
+    expect run_command("export").stdout.contains(`"max_hours_in_7_days": 29`)
+  })
+}
+
+test "a nurse who is over the limit is warned of and isn't suggested, but can give a shift away" {
+  warnings = ["thu-early", "fri-night", "sat-night"].map(shift => {
+    "hours: eve would work 29h in 7 days with {shift}, and may work 28h"
+  })
+
+  with_file(limited_ward_json("28"), warnings, () => {
+    expect send("a", "CHECK 1 ann mon-early gus tue-late").lines()[2..] == [
+      "option gus tue-late ann mon-early bob thu-early",
+      "option gus tue-late ann mon-early cat thu-early",
+    ]
+    expect send("a", "GIVE 1 eve thu-early gus").starts_with("APPROVED 2")
   })
 }
 

@@ -1,5 +1,7 @@
 // The rest rules, which say whether one nurse may work a shift, given the others that they work.
+import json { Json }
 import ./names { Name }
+import ./week { Micros }
 
 // When a shift is worked.
 pub data Period { shift: Name, start: Moment, end: Moment, is_night: Bool } where start < end
@@ -11,11 +13,17 @@ pub type RecoveryHours = Int where 24 <= it <= 744
 
 pub type Nights = Int where 1 <= it <= 31
 
+pub type WeeklyHours = Int where 1 <= it <= 168
+
 pub data Rules {
   min_rest_hours: Hours,  // between any two shifts
   max_nights_in_a_row: Nights,
   rest_after_nights_hours: RecoveryHours,  // ends a run of nights, and is due before a day shift
+  max_hours_in_7_days: WeeklyHours? = none,
 }
+
+// So that a null can't quietly turn the limit on hours off.
+pub Rules is Json { null_is_none = false }
 
 // Each name is that of another shift that the nurse works.
 pub type Breach =
@@ -23,6 +31,7 @@ pub type Breach =
   | short_rest(other: Name, gap: Duration, needed: Hours)
   | short_recovery(other: Name, gap: Duration, needed: Hours)
   | too_many_nights(allowed: Nights)
+  | too_many_hours(worked: Micros, allowed: WeeklyHours)
 
 // ## What the rules mean
 
@@ -51,11 +60,20 @@ pub spec fn Rules.is_short_run(self, run: Run, night: Period, others: [Period]) 
     }
 }
 
-pub spec fn Rules.is_rested(self, period: Period, others: [Period]) -> Bool {
+// Every rule but the limit on hours.
+spec fn Rules.is_well_spaced(self, period: Period, others: [Period]) -> Bool {
   every other in others { @may_follow(other, period) or @may_follow(period, other) }
     and if period.is_night {
       any run: Run { @is_short_run(run, period, others) }
     }
+}
+
+spec fn Rules.is_within_hours(self, period: Period, others: [Period]) -> Bool {
+  if @max_hours_in_7_days is some(limit) { week.are_within((limit * 1h).micros(), period, others) }
+}
+
+pub spec fn Rules.is_rested(self, period: Period, others: [Period]) -> Bool {
+  @is_well_spaced(period, others) and @is_within_hours(period, others)
 }
 
 // All that the breach says is so: the other shift, the gap, and the rule that it falls short of.
@@ -64,6 +82,11 @@ pub spec fn Rules.is_broken_by(self, breach: Breach, period: Period, others: [Pe
     allowed == @max_nights_in_a_row
       and period.is_night
       and every run: Run { not @is_short_run(run, period, others) }
+  } else if breach is :too_many_hours(worked, allowed) {
+    allowed == @max_hours_in_7_days
+      and worked > (allowed * 1h).micros()
+      and week.is_heaviest(worked, period, others)
+      and @is_well_spaced(period, others)
   } else {
     any other in others { @is_too_close(breach, period, other) }
   }
@@ -83,7 +106,7 @@ spec fn Rules.is_too_close(self, breach: Breach, period: Period, other: Period) 
       and not later.is_night
       and gap == later.start - earlier.end
       and 0s <= gap < needed * 1h
-    :too_many_nights(_) => false
+    :too_many_nights(_) | :too_many_hours(_, _) => false
   }
 }
 
@@ -108,7 +131,9 @@ pub fn Rules.breach(self, period: Period, others: [Period]) -> Breach? {
     return :too_many_nights(@max_nights_in_a_row)
   }
 
-  none
+  limit = try @max_hours_in_7_days
+  worked = week.heaviest(period, others)
+  if worked > (limit * 1h).micros() { :too_many_hours(worked, limit) } else { none }
 }
 
 fn Rules.gap_breach(self, period: Period, other: Period) -> Breach? {

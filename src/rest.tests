@@ -65,3 +65,45 @@ test "every pattern of eleven nights is judged as it would be on a calendar" {
     expect (rules.breach(night(5), others) is not none) == is_too_long
   }
 }
+
+const limited = Rules { ..rules, max_hours_in_7_days: 20 }
+
+fn over_limit(worked: Duration) -> Breach { :too_many_hours(worked.micros(), 20) }
+
+test "exactly the limit on hours is fine, and without a limit so is anything" {
+  others = [period("old", 0h, 12h)]
+  expect limited.breach(period("new", 48h, 8h), others) is none
+  expect limited.breach(period("new", 48h, 8h + 1us), others) == over_limit(20h + 1us)
+  expect limited.breach(period("new", 0h, 200h), []) == over_limit(200h)
+  expect rules.breach(period("new", 48h, 200h), others) is none
+}
+
+test "a week holds the whole of each shift that starts less than 168 hours after its first" {
+  others = [period("old", 0h, 12h)]
+  expect limited.breach(period("new", each(168h, -168h), 12h), others) is none
+  expect limited.breach(period("new", each(168h - 1us, 1us - 168h), 12h), others) == over_limit(24h)
+}
+
+test "the heaviest week that holds a shift is reported, and no other week counts" {
+  others = [
+    period("c", 100h, 11h),
+    period("a", -100h, 9h),
+    period("d", 200h, 40h),
+    period("b", 30h, 5h),
+  ]
+  expect limited.breach(period("new", 0h, 8h), others) == over_limit(24h)
+  expect limited.breach(period("new", 0h, 4h), others) is none
+}
+
+test "the limit on hours is reported only if no other rule is broken" {
+  expect limited.breach(period("new", 20h, 12h), [period("old", 0h, 12h)])
+    == :short_rest("old", 8h, 11)
+  expect limited.breach(night(3), nights([0, 1, 2])) == :too_many_nights(3)
+}
+
+test "a week's total is exact, even for shifts that last thousands of years" {
+  ages = 7_000 * 365 * 24h
+  others = List.filled(1_199, period("long", 48h, ages))
+  expect limited.breach(period("new", 0h, 1h), others)
+    == :too_many_hours(i128(ages.micros()) * 1_199 + 1h.micros(), 20)
+}

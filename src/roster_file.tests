@@ -1,4 +1,4 @@
-import ./fixtures { ward, ward_json }
+import ./fixtures { limited_ward_json, ward, ward_json }
 
 // Says why the example is refused after an edit.
 fn complaint(text: Str, replacement: Str) -> Text {
@@ -28,6 +28,19 @@ test "a slip can't quietly turn a rule off" {
   expect complaint("min_rest_hours", "min_rest").contains("min_rest")
   expect complaint(`"night": true,`, "").contains("night")
   expect complaint("46", "11").contains("rest_after_nights_hours")
+}
+
+test "a limit on hours is optional, and is written back only if there is one" {
+  expect not encode(decode(ward_json())).contains("max_hours_in_7_days")
+
+  limit = each(1, 168)
+  draft = decode(limited_ward_json("{limit}"))
+  expect draft.roster.rules.max_hours_in_7_days == limit and decode(encode(draft)) == draft
+}
+
+test "a limit on hours is a whole number from 1 to 168" {
+  file = limited_ward_json(each("0", "169", "-1", "37.5", "null", `"29"`))
+  expect complaint(ward_json(), file).contains("max_hours_in_7_days")
 }
 
 test "a name has to be one that a request can carry" {
