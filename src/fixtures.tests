@@ -74,6 +74,8 @@ pub const usual_rules = Rules {
   rest_after_nights_hours: 46,
 }
 
+pub const limited_rules = Rules { ..usual_rules, max_hours_in_7_days: 20 }
+
 // A ward of whoever is on these shifts.
 pub fn small_ward(shifts: [Shift], rules: Rules = usual_rules) -> Roster {
   var nurses = Skills()

@@ -4,6 +4,7 @@ part proofs/loss
 import ./names { Name }
 import ./rest { Period, Rules }
 import ./roster { diary, Duty, Roster }
+import ./week
 
 // One nurse's duty in the current roster, and why it matters.
 pub data Loss { nurse: Name, period: Period, kind: Kind }
@@ -118,7 +119,10 @@ fn lost_rest(rules: Rules, worked: [Period], kept: [Period], now: Moment) -> Lis
       is_fresh(rules, period, now)
     }
 
-    period.start <= now and is_recent and not is_still_listed(period, worked, kept)
+    adds_hours = adds_to_coming_weeks(rules, period, now)
+    period.start <= now
+      and (is_recent or adds_hours)
+      and not is_still_listed(period, worked, kept, each_counts: period.is_night or adds_hours)
   })
 
   proof if lost.is_empty() {
@@ -131,6 +135,11 @@ fn lost_rest(rules: Rules, worked: [Period], kept: [Period], now: Moment) -> Lis
 // Whether some rest may still be due after this period.
 fn is_fresh(rules: Rules, period: Period, now: Moment) -> Bool {
   now - period.end < max(rules.min_rest_hours, rules.rest_after_nights_hours) * 1h
+}
+
+// Whether the limit on hours may count this period in the same week as a coming shift.
+fn adds_to_coming_weeks(rules: Rules, period: Period, now: Moment) -> Bool {
+  rules.max_hours_in_7_days is not none and now - period.start < week.length
 }
 
 // Returns when the earliest run with a fresh night in it began, or `now` if none has.
@@ -151,9 +160,10 @@ fn start_of_recent_nights(rules: Rules, periods: [Period], now: Moment) -> Momen
   }
 }
 
-// Two nights at the same times count as two in a run, so one can't stand in for both.
-fn is_still_listed(period: Period, worked: [Period], kept: [Period]) -> Bool {
-  needed = if period.is_night { count_alike(worked, period) } else { 1 }
+// Two periods at the same times may each count, in a run of nights or in a week's hours. Then one
+// can't stand in for both.
+fn is_still_listed(period: Period, worked: [Period], kept: [Period], each_counts: Bool) -> Bool {
+  needed = if each_counts { count_alike(worked, period) } else { 1 }
   kept.has(period) or count_alike(kept, period) >= needed
 }
 

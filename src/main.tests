@@ -4,10 +4,10 @@ import server/scenarios {
   udp_connect_to, udp_listen_at, wait, write_bytes, write_file,
 }
 import ./fixtures {
-  coming_days, day_shift, last_night, limited_ward_json, morning, night_shift, small_ward, ward,
-  ward_json,
+  coming_days, day_shift, last_night, limited_rules, limited_ward_json, morning, night_shift,
+  small_ward, ward, ward_json,
 }
-import ./roster { Shift }
+import ./roster { Roster, Shift }
 import ./wire { Message }
 
 with scenarios
@@ -149,13 +149,21 @@ test "a swap can be undone with --anyway, which warns of it once, and a repeat d
   })
 }
 
+fn publish_roster(
+  revision: Size,
+  roster: Roster,
+  command: Str = "publish",
+) -> scenarios.CommandResult {
+  write_file("new.json", roster_file.encode(Draft { revision, roster }))
+  run_command("{command} new.json")
+}
+
 fn publish_shifts(
   revision: Size,
   shifts: [Shift],
   command: Str = "publish",
 ) -> scenarios.CommandResult {
-  write_file("new.json", roster_file.encode(Draft { revision, roster: small_ward(shifts) }))
-  run_command("{command} new.json")
+  publish_roster(revision, small_ward(shifts), command)
 }
 
 // The scene begins at revision 1, in the morning, with the server stopped.
@@ -338,6 +346,25 @@ test "a nurse who is over the limit is warned of and isn't suggested, but can gi
       "option gus tue-late ann mon-early cat thu-early",
     ]
     expect send("a", "GIVE 1 eve thu-early gus").starts_with("APPROVED 2")
+  })
+}
+
+test "past shifts count toward the limit on hours, so a file can't drop last week's" {
+  past = day_shift("old", -100, -88, ["ann"])
+  var soon = day_shift("soon", 24, 36, ["bob"])
+  soon.period.end += 30m
+  coming: List<Shift> = [soon, day_shift("later", 68, 80, ["bob"])]
+  roster = small_ward(coming + [past], limited_rules)
+  scenarios.run(main, autostart: false, settings: ["WARD_KEY={key}"], () => {
+    set_clock(morning)
+    expect publish_roster(0, roster).exit_code == 0
+    refused = publish_roster(1, Roster(limited_rules, roster.nurses, coming))
+    expect refused.exit_code == 1 and refused.stderr == "loses rest: ann worked old\n{advice}\n"
+
+    start(["serve", "--listen", "127.0.0.1:8090"])
+    expect send("a", "GIVE 1 bob soon ann")
+      == "REFUSED 1\nobstacle hours: ann would work 24h30m in 7 days with soon, and may work 20h"
+    expect send("a", "GIVE 1 bob later ann").starts_with("APPROVED 2")
   })
 }
 

@@ -1,8 +1,8 @@
 import random
 import ./explain { explain_loss }
 import ./fixtures {
-  coming_days, day_shift, exchange_of, last_night, morning, night_shift, small_ward, ward,
-  ward_with,
+  coming_days, day_shift, exchange_of, last_night, limited_rules, morning, night_shift, small_ward,
+  ward, ward_with,
 }
 import ./model
 import ./rest { Period }
@@ -119,6 +119,28 @@ test "a shift can stand in for a day at the same times, but not for a second nig
   twin = Shift { ..first, period: Period { ..first.period, shift: "twin" } }
   expect published(small_ward([first, twin])).objections(small_ward([first]), morning)
     == if first.period.is_night { ["loses rest: ann worked twin"] } else { [] }
+}
+
+test "a duty is recent for 168 hours from its start, if the file has a limit on hours" {
+  shifts = coming_days + [day_shift("old", -168, -156, ["ann"])]
+  state = published(small_ward(shifts))
+  limited = small_ward(coming_days, limited_rules)
+  expect state.objections(limited, morning - 1us) == ["loses rest: ann worked old"]
+  expect state.objections(limited, morning) == []
+  expect published(small_ward(shifts, limited_rules))
+      .objections(small_ward(coming_days), morning - 1us)
+    == []
+}
+
+test "a shift can't stand in for a day at the same times while both add to a nurse's hours" {
+  first = day_shift("first", -100, -92, ["ann"])
+  state = published(small_ward([first, day_shift("twin", -100, -92, ["ann"])]))
+  expect state.objections(small_ward([first], limited_rules), morning)
+    == ["loses rest: ann worked twin"]
+
+  // A week on, they're still recent by this rest, for which one is as good as two.
+  long_rest = Rules { ..limited_rules, rest_after_nights_hours: 744 }
+  expect state.objections(small_ward([first], long_rest), morning + 168h) == []
 }
 
 fn random_rules(edit rng: random.Rng) -> Rules {
