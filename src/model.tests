@@ -7,19 +7,22 @@ import ./roster { Duty, Roster, Shift }
 
 // Six days of shifts, some of which overlap. The roster may well break its own rules. In an odd
 // ward, shifts also start together, lie inside one another, and are nights at any time of day.
-pub fn random_ward(edit rng: random.Rng, is_odd: Bool) -> Roster {
+// With a limit on hours, they're spread over more than a week.
+pub fn random_ward(edit rng: random.Rng, is_odd: Bool, has_limit: Bool) -> Roster {
   rules = Rules {
     min_rest_hours: 4 * rng.below(4),
     max_nights_in_a_row: 1 + rng.below(3),
     rest_after_nights_hours: 24 + 8 * rng.below(4),
+    max_hours_in_7_days: if has_limit { 16 + rng.below(20) } else { none },
   }
 
+  spacing = if has_limit { 14h } else { 8h }
   var skills = Skills(), shifts = List<Shift>()
   var nurses: List<Name> = ["h", "g", "f", "e", "d", "c", "b", "a", "i", "j", "k", "l"]
   for nurse in nurses { skills[nurse] = random_skills(edit rng, 3) }
 
   for slot in 0..18 {
-    var start = Moment.epoch() + slot * 8h, length = 8h + rng.below(2) * 1h
+    var start = Moment.epoch() + slot * spacing, length = 8h + rng.below(2) * 1h
     var is_night = slot % 3 == 2
     if is_odd {
       if shifts.last() is some(last) and rng.below(4) == 0 { start = last.period.start }
@@ -112,7 +115,21 @@ pub fn is_rested(roster: Roster, duty: Duty) -> Bool {
     }
   }
 
-  true
+  limit = roster.rules.max_hours_in_7_days else return true
+  heaviest_week(roster, duty) <= limit * 1h
+}
+
+pub fn heaviest_week(roster: Roster, duty: Duty) -> Duration {
+  diary = diary_of(roster, duty.nurse)
+  var heaviest = 0s
+  for first in diary {
+    week = diary.filter(each => first.start <= each.start and each.start < first.start + 168h)
+    var total = 0s
+    for each in week { total += each.end - each.start }
+    if week.any(each => each.shift == duty.shift) { heaviest = max(heaviest, total) }
+  }
+
+  heaviest
 }
 
 // A ring of duties that was swapped, or one that was given to a taker, and the revision that gave.
@@ -134,8 +151,10 @@ pub fn losses(roster: Roster, swaps: [Swap], file: Roster, now: Moment) -> List<
       worked = diary_of(roster, duty.nurse)
       copies = listed.count(each => Period { ..each, shift: period.shift } == period)
       originals = worked.count(each => Period { ..each, shift: period.shift } == period)
-      is_lost = copies == 0 or (period.is_night and copies < originals and not listed.has(period))
-      if is_lost and is_recent(period, worked + listed, file.rules, now) {
+      is_this_week = file.rules.max_hours_in_7_days is not none and period.start > now - 168h
+      is_lost = copies == 0
+        or ((period.is_night or is_this_week) and copies < originals and not listed.has(period))
+      if is_lost and (is_this_week or is_recent(period, worked + listed, file.rules, now)) {
         lines.push("loses rest: {duty.nurse} worked {duty.shift}")
       }
     }

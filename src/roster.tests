@@ -15,13 +15,20 @@ test "a roster's own breaches and shortages are found" {
 
 test "on random wards, the warnings are for just the duties and shifts that the plain model faults" {
   is_odd = each(false, true)
-  var rng = random.new(2), tired_count = 0, short_count = 0
+  has_limit = each(false, true)
+  var rng = random.new(2), tired_count = 0, short_count = 0, overworked_count = 0
   for _ in 0..300 {
-    roster = model.random_ward(edit rng, is_odd)
+    roster = model.random_ward(edit rng, is_odd, has_limit)
     var tired = List<Duty>(), short = List<Name>()
     for obstacle in roster.all_obstacles() {
       match obstacle {
-        :rest(duty, _) => tired.push(duty)
+        :rest(duty, breach) => {
+          tired.push(duty)
+          if breach is :too_many_hours(worked, _) {
+            expect worked == model.heaviest_week(roster, duty).micros()
+            overworked_count += 1
+          }
+        }
         :skills(shift, _) => short.push(shift)
         else => panic("a roster can only break the rest rules or be short of skills")
       }
@@ -40,6 +47,7 @@ test "on random wards, the warnings are for just the duties and shifts that the 
   }
 
   expect tired_count > 100 and short_count > 100
+  if has_limit { expect overworked_count > 100 }
 }
 
 test "a roster isn't read back if it reuses a shift's name or lists a stranger" {

@@ -143,18 +143,21 @@ test "a shift can't stand in for a day at the same times while both add to a nur
   expect state.objections(small_ward([first], long_rest), morning + 168h) == []
 }
 
-fn random_rules(edit rng: random.Rng) -> Rules {
+fn random_rules(edit rng: random.Rng, has_limit: Bool) -> Rules {
   Rules {
     min_rest_hours: [0, 11, 60][rng.below(3)],
     max_nights_in_a_row: 1 + rng.below(5),
     rest_after_nights_hours: 24 + 11 * rng.below(3),
+    max_hours_in_7_days: if has_limit { 8 + rng.below(40) } else { none },
   }
 }
 
 test "no file that's published lets a swap through that its dropped shifts would have stopped" {
+  has_limit = each(false, true)
+  spacing = if has_limit { 60 } else { 24 }
   var rng = random.new(3), harmless_count = 0
   for _ in 0..4_000 {
-    rules = random_rules(edit rng)
+    rules = random_rules(edit rng, has_limit)
     soon = 1 + rng.below(24)
     var file: List<Shift> = [
       day_shift("today", soon, soon + 8, ["bob"]),
@@ -165,7 +168,7 @@ test "no file that's published lets a swap through that its dropped shifts would
     // Each of Ann's past shifts is kept, dropped or added, or was listed twice and now isn't.
     var current = copy file, dropped = List<Shift>()
     for day in 0..5 {
-      start = -24 * day - rng.below(24)
+      start = -spacing * day - rng.below(spacing)
       end = start + [1, 10, 10, 60][rng.below(4)]
       var shift = night_shift("past{day}", start, end, ["ann"])
       shift.period.is_night = rng.below(5) > 0
@@ -212,14 +215,17 @@ fn edited(roster: Roster, edit rng: random.Rng) -> Roster {
     shifts.push(Shift { ..next, staff: next.staff.filter(nurse => nurses.has(nurse)) })
   }
 
-  Roster(random_rules(edit rng), nurses, shifts.sorted_by(shift => shift.period.start))
+  rules = random_rules(edit rng, has_limit: roster.rules.max_hours_in_7_days is not none)
+  Roster(rules, nurses, shifts.sorted_by(shift => shift.period.start))
 }
 
 test "on random wards, a file is refused for just the duties that the plain model says it loses" {
   is_odd = each(false, true)
+  has_limit = each(false, true)
   var rng = random.new(4), all_lines = List<Text>()
   for _ in 0..400 {
-    var state = published(model.random_ward(edit rng, is_odd)), swaps = List<model.Swap>()
+    var state = published(model.random_ward(edit rng, is_odd, has_limit))
+    var swaps = List<model.Swap>()
     for turn in 0..50 {
       var duties = model.duties(state.roster)
       rng.shuffle(edit duties)
@@ -236,7 +242,7 @@ test "on random wards, a file is refused for just the duties that the plain mode
       }
     }
 
-    now = Moment.epoch() + rng.below(180) * 1h
+    now = Moment.epoch() + rng.below(if has_limit { 420 } else { 180 }) * 1h
     file = edited(state.roster, edit rng)
     lines = state.objections(file, now)
     expect lines == model.losses(state.roster, swaps, file, now)

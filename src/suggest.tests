@@ -45,9 +45,10 @@ fn model_suggestions(roster: Roster, a: Duty, b: Duty, now: Moment) -> List<Exch
 test "on random wards, verdicts and suggestions are those of the plain model" {
   set_time_limit(120s)
   is_odd = each(false, true)
+  has_limit = each(false, true)
   var rng = random.new(1), allowed = 0, suggested = 0
   for _ in 0..400 {
-    roster = model.random_ward(edit rng, is_odd)
+    roster = model.random_ward(edit rng, is_odd, has_limit)
     now = Moment.epoch() + rng.below(3) * 8h
     var duties = model.duties(roster)
     for turn in 0..20 {

@@ -89,9 +89,10 @@ test "a gift has to be a nurse's own coming shift, and go to one of the ward's n
 
 test "on random wards, a gift is allowed just when the plain model allows it" {
   is_odd = each(false, true)
+  has_limit = each(false, true)
   var rng = random.new(5), allowed = 0
   for _ in 0..100 {
-    roster = model.random_ward(edit rng, is_odd)
+    roster = model.random_ward(edit rng, is_odd, has_limit)
     now = Moment.epoch() + rng.below(3) * 8h
     nurses = roster.nurses.keys()
     for duty in model.duties(roster) {
