@@ -324,10 +324,56 @@ fn with_file(file: Str, warnings: [Text], scene: fn()) {
   })
 }
 
+const monday_offers: List<Str> = [
+  "OK 1",
+  "give bob",
+  "swap bob tue-late thu-early",
+  "give cat",
+  "swap cat wed-early thu-early",
+  "give eve",
+  "swap eve thu-early fri-night sat-night",
+  "give fay",
+  "swap fay wed-early sun-night",
+]
+
+test "a nurse can find who could take their shift, at the current revision" {
+  with_server(() => {
+    expect send("a", "FIND ann mon-early").lines() == monday_offers
+    expect send("a", gift).starts_with("APPROVED 2")
+    expect send("a", "FIND cat mon-early").starts_with("OK 2\ngive ann\ngive bob\n")
+  })
+}
+
+test "a nurse can look for someone only to take their own, coming shift" {
+  with_server(() => {
+    set_clock(ward().shifts[0].period.start)
+    (duty, obstacle) = each(
+      ("gus mon-early", "not-working: gus isn't on mon-early"),
+      ("zed mon-early", "unknown: there's no nurse called zed"),
+      ("ann xmas", "unknown: there's no shift called xmas"),
+      ("ann mon-early", "started: mon-early has already started"),
+    )
+    expect send("a", "FIND {duty}") == "REFUSED 1\nobstacle {obstacle}"
+  })
+}
+
+test "colleagues are found six at a time" {
+  extra = ["h4", "h3", "h2", "h1"].map(name => `"` + name + `": ["charge", "iv"], `).join("")
+  with_file(ward_json().replace(`"gus": []`, extra + `"gus": []`), [], () => {
+    expect send("a", "FIND ann mon-early").lines()
+      == monday_offers + ["give h1", "give h2", "more h3"]
+    expect send("a", "FIND ann mon-early h3") == "OK 1\ngive h3\ngive h4"
+    expect send("a", "FIND ann mon-early d").ends_with("\ngive h4")
+    expect send("a", "FIND ann mon-early z") == "OK 1"
+  })
+}
+
 test "a gift can't take a nurse over the limit on hours, though a swap may leave them at it" {
   with_file(limited_ward_json("29"), [], () => {
     expect send("a", "GIVE 1 ann mon-early eve")
       == "REFUSED 1\nobstacle hours: eve would work 37h in 7 days with mon-early, and may work 29h"
+    expect send("a", "FIND ann mon-early").lines()
+      == monday_offers.filter(line => line != "give eve")
     expect send("a", "CHECK 1 ann mon-early eve thu-early").starts_with("ALLOWED 1")
 
     send_sigterm()

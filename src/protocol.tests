@@ -12,6 +12,14 @@ test "a listing of shifts may name the one to start from" {
   expect parse("SHIFTS ann mon") == :shifts("ann", "mon")
 }
 
+test "a search names a nurse and their shift, and may name the colleague to start from" {
+  duty = Duty { nurse: "ann", shift: "mon" }
+  expect parse("FIND ann mon") == :find(duty, none)
+  expect parse("FIND ann mon h") == :find(duty, "h")
+  expect parse(each("FIND ann", "FIND ann mon h z")) fails :command
+  expect parse("FIND ann mon H") fails :bad_name
+}
+
 test "a malformed request says what's wrong with it" {
   expect parse(each("", "SWAP", "swap 1 a x b y")) fails :command
   expect parse("SWAP {each("one", "-1", "9223372036854775807")} a x b y") fails :revision

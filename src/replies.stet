@@ -2,8 +2,9 @@
 import time
 import ./explain { explain }
 import ./names { Name }
+import ./offers
 import ./rest { Period }
-import ./roster { Roster }
+import ./roster { Duty, Roster }
 import ./state { Proposal, State, Verdict }
 import ./suggest
 import ./swap { Exchange }
@@ -37,6 +38,25 @@ fn handovers(exchange: Exchange) -> Text {
   })
 
   lines.join("\n")
+}
+
+// Lists the colleagues who could take a shift, leaving out any whose names come before `from`.
+pub fn find(roster: Roster, revision: Size, duty: Duty, from: Name?, now: Moment) -> Text {
+  if swap.obstacle_to_giving(roster, duty, now) is some(obstacle) {
+    return "REFUSED {revision}\nobstacle {explain(obstacle)}"
+  }
+
+  page = offers.find(roster, duty, from, now)
+  var reply = "OK {revision}"
+  for offer in page.offers {
+    if offer.takes_gift { reply.add("\ngive {offer.colleague}") }
+    if not offer.swaps.is_empty() {
+      reply.add("\nswap {offer.colleague} {offer.swaps.join(" ")}")
+    }
+  }
+
+  if page.more is some(next) { reply.add("\nmore {next}") }
+  reply
 }
 
 // Lists a nurse's shifts that haven't started, leaving out any that come before `from`.

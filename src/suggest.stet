@@ -162,11 +162,11 @@ fn nearest_first(roster: Roster, taken: Shift) -> List<Shift> {
   roster.shifts.sorted_by(shift => (shift.period.start - taken.period.start).abs())
 }
 
-fn can_join(roster: Roster, nurse: Name, shift: Shift, others: [Period]) -> Bool {
+pub fn can_join(roster: Roster, nurse: Name, shift: Shift, others: [Period]) -> Bool {
   not shift.staff.has(nurse) and roster.rules.breach(shift.period, others) is none
 }
 
-fn stays_covered(roster: Roster, shift: Shift, leaver: Name, joiner: Name) -> Bool {
+pub fn stays_covered(roster: Roster, shift: Shift, leaver: Name, joiner: Name) -> Bool {
   proved require not shift.staff.has(joiner)
   claim result
     == cover.can_be_staffed(shift.roles, swap.staff_after(shift, leaver, joiner), roster.nurses)

@@ -5,9 +5,10 @@ import settings
 import tasks
 import server/rules
 import server/saved_state
+import ./names { Name }
 import ./protocol
 import ./replies
-import ./roster { Roster }
+import ./roster { Duty, Roster }
 import ./state { database, Proposal, State, Verdict }
 import ./wire { Message }
 
@@ -63,9 +64,19 @@ fn answer(body: Str) -> Text? {
   match request {
     :swap(proposal) => answer_proposal(proposal, should_make: true)
     :check(proposal) => answer_proposal(proposal, should_make: false)
+    :find(duty, from) => answer_search(duty, from)
     :shifts(nurse, from) => replies.shifts(database.state(), nurse, from, Clock.now())
     :staff(shift) => replies.staff(database.state(), shift)
   }
+}
+
+// Returns none if the server stops first.
+fn answer_search(duty: Duty, from: Name?) -> Text? {
+  seen = database.state()
+  now = Clock.now()
+
+  // On a large roster, the search would hold up other requests.
+  cores.compute(() => replies.find(seen.roster, seen.revision, duty, from, now))
 }
 
 // A verdict, and the time that it was judged by.
