@@ -32,30 +32,33 @@ def ask(body):
     return lines
 
 
-def publish(folder, role_count):
+def publish(folder, role_count, spacing=datetime.timedelta(hours=8), nights=True, **rules):
     """Nurse 0 has no skills, and works only shift 0, which can spare them. Shift 1 needs everyone."""
     shifts = []
     for i, name in enumerate(SHIFTS):
         start = datetime.datetime(2200, 1, 1, tzinfo=datetime.timezone.utc)
-        start += datetime.timedelta(hours=8 * i)
+        start += spacing * i
         shifts.append({
             "name": name,
             "start": start.isoformat(),
-            "end": (start + datetime.timedelta(hours=8)).isoformat(),
-            "night": i % 3 == 2,
+            "end": (start + spacing).isoformat(),
+            "night": nights and i % 3 == 2,
             "roles": SKILLS[:{0: 39, 1: 40}.get(i, role_count)],
             "staff": [NURSES[1 + (40 * i + j) % 199] for j in range(40)],
         })
     shifts[0]["staff"][0] = NURSES[0]
     roster = {
         "revision": 0,
-        "rules": {"min_rest_hours": 0, "max_nights_in_a_row": 31, "rest_after_nights_hours": 24},
+        "rules": {
+            "min_rest_hours": 0, "max_nights_in_a_row": 31, "rest_after_nights_hours": 24, **rules,
+        },
         "nurses": {nurse: [] if nurse == NURSES[0] else SKILLS for nurse in NURSES},
         "shifts": shifts,
     }
     with open("roster.json", "w") as file:
         json.dump(roster, file)
-    subprocess.run([PROGRAM, "--data", folder, "publish", "roster.json"], check=True)
+    command = [PROGRAM, "--data", folder, "publish", "roster.json"]
+    return subprocess.check_output(command, text=True).splitlines()
 
 
 @contextlib.contextmanager
@@ -70,11 +73,31 @@ def serving(folder):
 
 
 UNSKILLED_SWAP = f"SWAP 1 {NURSES[0]} {SHIFTS[0]} {NURSES[41]} {SHIFTS[1]}"
+FIND = f"FIND {NURSES[0]} {SHIFTS[0]}"
 
 # No shift can spare anyone, so the search for a colleague has to rule out every one.
 publish("tight", role_count=40)
 with serving("tight"):
+    started = time.monotonic()
     assert [line.split()[0] for line in ask(UNSKILLED_SWAP)] == ["REFUSED", "obstacle"]
+    searched = time.monotonic()
+    assert [line.split()[0] for line in ask(FIND)] == ["OK"] + ["give"] * 6 + ["more"]
+    assert time.monotonic() - searched <= searched - started
+
+    # The pages have everyone who isn't already on shift 0.
+    page, found = ask(FIND), []
+    while page[-1].startswith("more"):
+        found += page[1:-1]
+        page = ask(f"{FIND} {page[-1].split()[1]}")
+    assert found + page[1:] == [f"give {nurse}" for nurse in [NURSES[1]] + NURSES[41:]]
+    assert ask(f"GIVE 1 {NURSES[0]} {SHIFTS[0]} {NURSES[199]}")[0] == "APPROVED 2"
+
+# Every shift is in one week, and every colleague is over the limit on hours, so nobody can help.
+lines = publish("packed", 40, datetime.timedelta(minutes=8), nights=False, max_hours_in_7_days=1)
+assert [line[:13] for line in lines[1:]] == ["warning hours"] * (1200 * 40 - 1)
+with serving("packed"):
+    assert ask(FIND) == ["OK 1"]
+    assert ask(f"GIVE 1 {NURSES[0]} {SHIFTS[0]} {NURSES[199]}")[1].startswith("obstacle hours")
 
 # Everyone who isn't already on shift 1 can help.
 publish("loose", role_count=39)
