@@ -172,5 +172,5 @@ pub fn stays_covered(roster: Roster, shift: Shift, leaver: Name, joiner: Name) -
     == cover.can_be_staffed(shift.roles, swap.staff_after(shift, leaver, joiner), roster.nurses)
 
   staff = shift.staff.map(nurse => if nurse == leaver { joiner } else { nurse })
-  roster.cover(Shift { ..shift, staff }) is :filled(_)
+  cover.fill_roles(shift.roles, staff, roster.nurses) is :filled(_)
 }
