@@ -34,6 +34,8 @@ pub fn find(roster: Roster, duty: Duty, from: Name?, now: Moment) -> Page {
 
 // The coming shifts that the nurse has the rest to work in place of the given one, nearest first.
 fn shifts_to_ask_for(roster: Roster, nurse: Name, given: Shift, now: Moment) -> List<Shift> {
+  claim every shift in result { not shift.staff.has(nurse) }
+
   keeps = roster.other_periods(nurse, given.name())
   var shifts = roster.shifts.filter(shift => {
     now < shift.period.start and can_join(roster, nurse, shift, keeps)
@@ -54,6 +56,8 @@ fn offer_from(
   given: Shift,
   wanted: [Shift],
 ) -> Offer? {
+  proved require every shift in wanted { not shift.staff.has(nurse) }
+
   if given.staff.has(colleague) or not stays_covered(roster, given, nurse, colleague) {
     return none
   }

@@ -207,8 +207,8 @@ proof fn wider_holds_more(narrow: Run, wide: Run, periods: [Period]) {
   }
 }
 
-// Past periods make no difference to a later one, if the rest after each is over, and every run of
-// nights from before `start` has ended by then.
+// Past periods make no difference to a later one, if the rest after each is over, every run of
+// nights from before `start` has ended by then, and none adds to the hours of its weeks.
 pub proof fn past_is_irrelevant(
   rules: Rules,
   period: Period,
@@ -227,7 +227,15 @@ pub proof fn past_is_irrelevant(
     rules.may_follow(other, period) and if other.is_night { start - other.end >= recovery }
   }
 
+  require if rules.max_hours_in_7_days is not none {
+    every other in past { period.start - other.start >= week.length }
+  }
+
   claim rules.is_rested(period, others + past)
+
+  if rules.max_hours_in_7_days is some(limit) {
+    week.past_adds_nothing((limit * 1h).micros(), period, others, past)
+  }
 
   // The same run will do, once it's cut off at `start`.
   prove every run: Run {

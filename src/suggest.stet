@@ -109,6 +109,7 @@ fn third_duties(
 ) -> List<Duty> {
   proved require roster.shifts.has(second_shift) and second_shift.period.shift == second.shift
   proved require second_shift.staff.has(second.nurse) and now < second_shift.period.start
+  proved require roster.nurses.has(first.nurse)
   claim every third in result { closes_ring(roster, first, second, third, now) }
   claim every third: Duty {
     if closes_ring(roster, first, second, third, now) {

@@ -1,4 +1,6 @@
 // Adds up a nurse's work by the week, for the limit on hours.
+part proofs/week
+
 import ./rest { Period }
 
 pub const length = 168h
@@ -33,7 +35,7 @@ pub spec fn is_heaviest(worked: Int, period: Period, others: [Period]) -> Bool {
 // ## Finding the heaviest
 
 // A period without its name, which would be slow to copy.
-data Stint { start: Moment, worked: Duration }
+data Stint { start: Moment, worked: Duration } where worked > 0s
 
 fn Stint.of(period: Period) -> Stint {
   Stint { start: period.start, worked: period.end - period.start }
@@ -43,22 +45,55 @@ fn Stint.of(period: Period) -> Stint {
 pub fn heaviest(period: Period, others: [Period]) -> Micros {
   claim is_heaviest(result, period, others)
 
+  heaviest_begun_by(period.start, stints_around(period, others))
+}
+
+// Returns those that could share a week with `period`, itself included, in order of their starts.
+fn stints_around(period: Period, others: [Period]) -> List<Stint> {
+  claim is_in_order(result) and are_around(result, period, others)
+
   var stints: List<Stint> = [Stint.of(period)]
-  for other in others {
+  for at, other in others {
+    invariant are_around(stints, period, others[..at])
+
     if (other.start - period.start).abs() < length { stints.push(Stint.of(other)) }
   }
 
   stints.sort_by(stint => stint.start)
+  stints
+}
 
-  // A roster may have all of its shifts in one week, so each week is worked out from the last.
+// A roster may have all of its shifts in one week, so each week's total is worked out from the
+// last.
+fn heaviest_begun_by(latest: Moment, stints: [Stint]) -> Micros {
+  proved require is_in_order(stints) and stints.any(stint => stint.start <= latest)
+  claim every first in stints {
+    if first.start <= latest { stint_work(first.start, stints) <= result }
+  }
+
+  claim any first in stints {
+    first.start <= latest and stint_work(first.start, stints) == result
+  }
+
   var most: Micros = 0, total: Micros = 0, next = 0
-  for first in stints {
-    if period.start < first.start { break }
+  for at, first in stints {
+    invariant at <= next <= stints.size and total == sum_of(stints[at..next])
+    invariant if at < next { stints[next - 1].start - stints[at].start < length }
+    invariant every done in 0..at { stint_work(stints[done].start, stints) <= most }
+    invariant (at == 0 and most == 0) or any done in 0..at {
+      stints[done].start <= latest and stint_work(stints[done].start, stints) == most
+    }
+
+    if latest < first.start { break }
     while next < stints.size and stints[next].start - first.start < length {
+      invariant at <= next <= stints.size and total == sum_of(stints[at..next])
+      invariant if at < next { stints[next - 1].start - first.start < length }
+
       total += stints[next].worked.micros()
       next += 1
     }
 
+    proof window_is_week(stints, at, next)
     most = max(most, total)
     total -= first.worked.micros()
   }

@@ -20,7 +20,8 @@ proof fn old_drops_are_harmless(
 ) {
   require start <= now, are_over(rules, worked + kept, start, now)
   require every period in dropped(worked, kept, now) {
-    if period.is_night { period.start < start } else { not is_fresh(rules, period, now) }
+    not adds_to_coming_weeks(rules, period, now)
+      and if period.is_night { period.start < start } else { not is_fresh(rules, period, now) }
   }
 
   claim is_harmless(rules, worked, kept, now)
