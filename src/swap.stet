@@ -4,6 +4,8 @@ part proofs/swap
 import ./cover
 import ./names { Name }
 import ./roster { Duty, Obstacle, periods_worked, Roster, Shift }
+import ./rest { Period }
+import ./week
 
 // In a swap, each nurse hands their shift to the next, and the last hands theirs to the first. A
 // gift has one duty, which goes to its taker.
@@ -112,6 +114,34 @@ pub proof fn nobody_gains_a_clash(before: Roster, after: Roster, nurse: Name, i:
   claim after.shifts[j].period.start - after.shifts[i].period.end
     >= after.rules.min_rest_hours * 1h
     >= 0s
+}
+
+// No safe change leaves a nurse over the limit on hours in any 168 that hold a shift they took.
+// This counts from any moment at all, and goes by every shift that they're on, whatever its name.
+pub proof fn nobody_is_overworked(
+  before: Roster,
+  after: Roster,
+  nurse: Name,
+  at: Size,
+  start: Moment,
+) {
+  require is_safe_change(before, after), at < after.shifts.size
+  require after.shifts[at].staff.has(nurse) and not before.shifts[at].staff.has(nurse)
+  require 0s <= after.shifts[at].period.start - start < 168h
+
+  claim if after.rules.max_hours_in_7_days is some(limit) {
+    after.shifts
+        .filter(shift => shift.staff.has(nurse) and 0s <= shift.period.start - start < 168h)
+        .sum(shift => (shift.period.end - shift.period.start).micros())
+      <= (limit * 1h).micros()
+  }
+
+  if after.rules.max_hours_in_7_days is some(limit) {
+    taken = after.shifts[at].period
+    others = periods_worked(after.shifts, nurse, taken.shift)
+    week.any_start_will_do((limit * 1h).micros(), taken, others, start)
+    work_by_shifts(after.shifts, nurse, taken, start)
+  }
 }
 
 // ## When an exchange has to be allowed, and what a refusal may say

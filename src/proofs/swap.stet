@@ -114,3 +114,22 @@ proof fn fault_is_real(
     one_handover(before, after, exchange, now, at, i)
   }
 }
+
+// A nurse's week is their other periods and the taken one, if that's among these shifts.
+proof fn work_by_shifts(shifts: [Shift], nurse: Name, taken: Period, start: Moment) {
+  require every at, shift in shifts {
+    (shift.period.shift != taken.shift or shift.period == taken)
+      and every earlier in 0..at { shifts[earlier].period.shift != shift.period.shift }
+  }
+
+  spec is_listed = shifts.any(shift => shift.period.shift == taken.shift)
+  claim shifts
+      .filter(shift => shift.staff.has(nurse) and 0s <= shift.period.start - start < 168h)
+      .sum(shift => (shift.period.end - shift.period.start).micros())
+    <= week.work(start, periods_worked(shifts, nurse, taken.shift))
+      + if is_listed { week.work(start, [taken]) } else { 0 }
+
+  if not shifts.is_empty() {
+    work_by_shifts(shifts[..shifts.size - 1], nurse, taken, start)
+  }
+}

@@ -73,3 +73,30 @@ pub proof fn past_adds_nothing(most: Int, period: Period, others: [Period], past
     prove work(start, past) == 0
   }
 }
+
+// A week from any other moment holds no more than the one from the start of its first period.
+pub proof fn any_start_will_do(most: Int, period: Period, others: [Period], start: Moment) {
+  require are_within(most, period, others), holds(start, period)
+  claim work(start, others + [period]) <= most
+
+  all = others + [period]
+  first = first_held(start, all, period)
+  prove all.has(first) and holds(first.start, period)
+  prove every each in all {
+    if holds(start, each) { holds(first.start, each) }
+  }
+
+  prove work(start, all) <= work(first.start, all)
+}
+
+// The earliest that the week holds, of these periods and one that it's known to hold.
+spec fn first_held(start: Moment, periods: [Period], known: Period) -> Period {
+  claim result == known or (periods.has(result) and holds(start, result))
+  claim result.start <= known.start and every each in periods {
+    if holds(start, each) { result.start <= each.start }
+  }
+
+  last = periods.last() else return known
+  first = first_held(start, periods[..periods.size - 1], known)
+  if holds(start, last) and last.start < first.start { last } else { first }
+}
