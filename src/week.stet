@@ -87,7 +87,6 @@ fn heaviest_begun_by(latest: Moment, stints: [Stint]) -> Micros {
     if latest < first.start { break }
     while next < stints.size and stints[next].start - first.start < length {
       invariant at <= next <= stints.size and total == sum_of(stints[at..next])
-      invariant if at < next { stints[next - 1].start - first.start < length }
 
       total += stints[next].worked.micros()
       next += 1

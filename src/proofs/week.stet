@@ -47,15 +47,6 @@ proof fn window_is_week(stints: [Stint], at: Int, next: Int) {
   claim if at == 0 or stints[at - 1].start < start {
     sum_of(stints[at..next]) == stint_work(start, stints)
   }
-
-  prove stint_work(start, stints)
-    == stint_work(start, stints[..at])
-      + stint_work(start, stints[at..next])
-      + stint_work(start, stints[next..])
-  prove stint_work(start, stints[at..next]) == sum_of(stints[at..next])
-  prove stint_work(start, stints[next..]) == 0
-  prove stint_work(start, stints[..at]) >= 0
-  prove if at == 0 or stints[at - 1].start < start { stint_work(start, stints[..at]) == 0 }
 }
 
 // Periods that started a full week earlier are in no week that holds `period`.
@@ -69,8 +60,6 @@ pub proof fn past_adds_nothing(most: Int, period: Period, others: [Period], past
     if holds(start, period) {
       work(start, others + past + [period]) == work(start, others + [period])
     }
-  } by {
-    prove work(start, past) == 0
   }
 }
 
@@ -81,11 +70,6 @@ pub proof fn any_start_will_do(most: Int, period: Period, others: [Period], star
 
   all = others + [period]
   first = first_held(start, all, period)
-  prove all.has(first) and holds(first.start, period)
-  prove every each in all {
-    if holds(start, each) { holds(first.start, each) }
-  }
-
   prove work(start, all) <= work(first.start, all)
 }
 
