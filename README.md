@@ -1,6 +1,6 @@
 # Can We Swap Shifts
 
-A UDP server that checks a swap of nursing shifts against a ward's rest rules and required skills. It approves and saves the swap, or explains the obstacle and lists the colleagues who could complete a three-way exchange.
+A UDP server that checks a swap of nursing shifts against a ward's rest rules and required skills. It approves and saves the swap, or explains the obstacle and lists the colleagues who could complete a three-way exchange. A nurse can also find someone to take a shift, and give it away.
 
 ## Try it
 
@@ -28,6 +28,19 @@ Gus can't take Ann's Monday, but Cat can, if Gus takes Cat's Thursday:
     nurse cat as iv
     nurse dev as charge
 
+Fay needs Wednesday off. Four colleagues could swap with her, and Eve could simply take it:
+
+    $ tmp/main ask --server 127.0.0.1:7400 FIND fay wed-early
+    OK 2
+    swap ann tue-late
+    swap bob tue-late
+    swap dev tue-late
+    give eve
+    swap eve thu-early fri-night sat-night
+    $ tmp/main ask --server 127.0.0.1:7400 GIVE 2 fay wed-early eve
+    APPROVED 3
+    move wed-early from fay to eve
+
 `ask` tries for ten seconds. It exits with 0 for a yes, 1 for a no, 2 for a bad setting, and 75 if the request should be sent again.
 
 ## The roster
@@ -39,6 +52,11 @@ Gus can't take Ann's Monday, but Cat can, if Gus takes Cat's Thursday:
 | `min_rest_hours` (0 to 744) | The least time between two of a nurse's shifts |
 | `max_nights_in_a_row` (1 to 31) | The most nights in one run |
 | `rest_after_nights_hours` (24 to 744) | The gap between nights that ends a run, and the rest that's due between a night and a later day shift |
+| `max_hours_in_7_days` (1 to 168, optional) | The most hours in a week. Without it, there's no limit |
+
+These are the *rest rules*. A week begins at the start of any of a nurse's shifts, past ones included, and holds the whole of each that starts then or less than 168 hours later. Only a shift that someone takes is judged, so a nurse who is over the limit can still give shifts away. If the shift breaks no other rest rule, a refusal gives the heaviest week that would hold it, rounded up to a minute:
+
+    obstacle hours: eve would work 37h in 7 days with mon-early, and may work 29h
 
 To change the roster, stop the server, run `tmp/main export > next.json`, edit that, and `publish` it. Leave its `revision` alone, since a file for any other revision is refused. A roster may break the rules, as when someone is ill, and publishing warns of each breach and shortage. The data is kept in `data`, or in `--data FOLDER`. While the server is using it, `export` and `publish` do nothing, and exit with 3.
 
@@ -46,22 +64,23 @@ To change the roster, stop the server, run `tmp/main export > next.json`, edit t
 
 | Line | The duty | To keep it, the file needs |
 |-|-|-|
-| `loses swap: cat was given mon-early at revision 2` | The nurse is on a shift that hasn't started, and a swap gave it to them | The nurse on a shift with the same name and start |
-| `loses rest: ann worked last-night` | The nurse's shift is running, or ended less than the longer of the file's two rests ago, or is an earlier night in the same run as such a night | The nurse on a shift with the same start, end and `night`, under any name, or else gone from `nurses` |
+| `loses swap: cat was given mon-early at revision 2` | The nurse is on a shift that hasn't started, and a swap or a gift gave it to them | The nurse on a shift with the same name and start |
+| `loses rest: ann worked last-night` | The nurse's shift is running, or ended less than the longer of the file's two rests ago, or is an earlier night in the same run as such a night, or started less than 168 hours ago if the file has a limit on hours | The nurse on a shift with the same start, end and `night`, under any name, or else gone from `nurses` |
 
-Nights that the file adds count toward a run, and two nights at the same times both have to stay. If you mean to lose a duty, `publish --anyway FILE` publishes, and prints each of those lines as a warning.
+Nights that the file adds count toward a run, and two nights at the same times both have to stay. So do two days, while they count toward a limit on hours. If you mean to lose a duty, `publish --anyway FILE` publishes, and prints each of those lines as a warning.
 
-A roster may have 200 nurses with 40 skills each, and 1,200 shifts with 40 staff and 40 roles each. At that size a swap took about 45 ms, and a search for colleagues took 1 to 4 s, or 9 s with the most awkward skills that we tried. With 60 nurses and 270 shifts, a search took 20 ms. A name is 1 to 32 of `a-z 0-9 . - _`.
+A roster may have 200 nurses with 40 skills each, and 1,200 shifts with 40 staff and 40 roles each. At that size a swap took about 45 ms, and a search for colleagues took 1 to 4 s, or 9 s with the most awkward skills that we tried. With 60 nurses and 270 shifts, a search took 20 ms. At the largest size, `FIND` took 10 to 70 ms if six colleagues could help, and up to 0.5 s if nobody had the rest. With every shift in one week and nobody able to help, it took up to 1.1 s, about as long as a search for colleagues with the same skills. A name is 1 to 32 of `a-z 0-9 . - _`.
 
 ## Limits
 
-- Any terminal with the key is trusted to have asked each nurse, so anyone at one can swap anyone's shifts.
+- Any terminal with the key is trusted to have asked each nurse, so anyone at one can swap or give away anyone's shifts.
 - Only a full recovery rest ends a run of nights. One night off doesn't, unless the gap is that long.
-- A swap is known by its shift's name, so reusing a name can bring up an old swap when you publish.
-- The rest rules see only the shifts that are listed, and a file is checked by its own rules and nurses. So shifts that it drops stay forgotten if you later lengthen a rest, or put a nurse back.
+- A swap or a gift is known by its shift's name, so reusing a name can bring up an old swap when you publish.
+- The rest rules see only the shifts that are listed, and a file is checked by its own rules and nurses. So shifts that it drops stay forgotten if you later lengthen a rest, add a limit on hours, or put a nurse back.
 - A no isn't saved, so a later copy of a request is judged afresh. It may be approved if the roster has since reached the revision that it names, or the clock has been set back.
-- A repeat of an approved swap gets `APPROVED` even after `--anyway` undid it, and doesn't redo it. Tell those nurses yourself.
+- A repeat of an approved swap or gift gets `APPROVED` even after `--anyway` undid it, and doesn't redo it. Tell those nurses yourself.
 - On the largest rosters, if several terminals search for colleagues at once, some may give up unanswered.
+- Once a gift or a limit on hours has been saved, a build from before those existed won't open the data.
 
 ## The protocol
 
@@ -71,31 +90,37 @@ Each datagram is the text `SIGNATURE TAG BODY`. The tag is any name, and the rep
 |-|-|
 | `SWAP revision nurse shift nurse shift [nurse shift]` | Each nurse hands their shift to the next, and the last to the first |
 | `CHECK …` | Judges the same, and changes nothing |
+| `GIVE revision nurse shift taker` | Hands one shift to the taker, and nothing comes back. It's judged, saved and repeated as a swap is, but a refusal has no options |
+| `FIND nurse shift [from]` | Lists six colleagues who could take the shift, in order of name, and then `more from` if there are others. It changes nothing |
 | `SHIFTS nurse [from-shift]` | Lists twelve coming shifts, and then `more from-shift` if there are others |
 | `STAFF shift` | Lists who is on a shift, and in which role |
 
 | Reply | Means |
 |-|-|
-| `APPROVED revision` | The swap is on disk, and gave this revision. A repeat gets the same reply, even if the roster has moved on |
+| `APPROVED revision` | The swap or gift is on disk, and gave this revision. A repeat gets the same reply, even if the roster has moved on |
 | `ALLOWED revision` | A `CHECK` passed |
 | `REFUSED revision` | `obstacle` lines say why. Each `option` can be sent after `SWAP revision` |
 | `STALE revision` | The roster is at this revision instead, so look again |
 | `OK revision` | A listing follows, with times in UTC |
-| `BAD reason` | The request is malformed, or asks for the listing of an unknown name |
-| `RETRY reason` | The swap may or may not be saved. As with no reply, send it again unchanged |
+| `BAD reason` | The request is malformed, or is a `SHIFTS` or `STAFF` for an unknown name |
+| `RETRY reason` | The swap or gift may or may not be saved. As with no reply, send it again unchanged |
+
+In a reply to `FIND`, `give cat` means that a `GIVE` to Cat would be approved. `swap cat wed-early thu-early` names up to three of Cat's shifts that would do for a two-way swap. Those that start nearest to the nurse's come first, and ties go to the earlier, and then by name. If the shift isn't the nurse's own to give, `FIND` is `REFUSED` as a swap would be.
 
 ## What's proved
 
-A swap is *fair* if each shift in it is the giver's own and hasn't started, its taker isn't already on it and would keep the rest rules, and its roles could then be filled.
+From here on, a gift counts as a swap with one handover, and `GIVE` as a `SWAP`. A swap is *fair* if each shift in it is the giver's own and hasn't started, its taker is one of the ward's nurses, isn't already on it and would keep the rest rules, and its roles could then be filled.
 
 Of the functions that judge and make a swap:
 
 - At the current revision, a swap is approved if it's fair. Otherwise it's refused with at least one obstacle, and each obstacle is true, down to the shifts, hours and nurses that it names.
 - An approved swap hands over all of its shifts, and leaves the rest of the roster as it was. A refused or stale one changes nothing.
 - After an approved swap, each changed shift can have its roles filled. Each nurse has the configured rest around the shift that they took, and it isn't part of too long a run of nights.
+- No approved swap leaves a nurse over the limit on hours in a week that holds the shift that they took. That's so from whatever moment the 168 hours are counted.
 - When a shift's roles are filled, each has a different nurse, who is on that shift and has the skill. A shift is called short only if there's no way to fill them.
 - Each suggested exchange is fair, and so would be approved at that revision and time. Every colleague who could complete a refused two-way swap is suggested.
-- Judging a swap and searching for colleagues don't panic, unless memory or stack runs out.
+- Each gift and swap that `FIND`'s search lists is fair. A page has every colleague who could help, from `from` up to the one that `more` names, who could help too. It leaves out one of their swaps only if it lists three others.
+- Judging a swap and both searches don't panic, unless memory or stack runs out.
 
 Repeats and saved data:
 
@@ -121,12 +146,12 @@ The server:
 
 They take the store's word for what it holds and what it has saved, and they say nothing about how long a call takes. A fair swap still gets `RETRY` if it can't be saved. These are only tested:
 
-- That the rules in the claims are the ones that we meant. Verdicts, suggestions and warnings are compared with a separate, plain model on random wards.
+- That the rules in the claims are the ones that we meant. Verdicts, suggestions, `FIND`'s pages and warnings are compared with a separate, plain model on random wards.
 - That the server judges by the current time, so that a shift that has started can't be swapped, listed or suggested.
 - That approved swaps survive crashes, power losses, failing disks and races between terminals, and that a swap which is still being saved isn't refused when it's sent again.
 - That `publish` goes by the current time and the `--anyway` flag, and that an export reads back as the same roster.
-- Exactly which duties a file loses, with their order and revisions, and that dropping one of two nights at the same times is refused. The lines are compared with the plain model.
-- Which shift each colleague is asked for, and that each is listed once and in order.
+- Exactly which duties a file loses, with their order and revisions, and that dropping one of two shifts at the same times is refused. The lines are compared with the plain model.
+- Which shift each colleague is asked for, and that each is listed once and in order. For `FIND`, which three shifts are named and in what order, that a page has six colleagues at most, and that the reply gives the revision that was searched.
 - The signature check, parsing, the text of replies and warnings, the listings, the terminal, and that a roster is what its file says.
 
 These are checked as the program runs: the form of names, the ranges of the rules, the limits on a roster file's size, and that a roster read from disk is well formed. The store also checks its rules on revisions and on keeping approvals at every change.
