@@ -57,6 +57,10 @@ proof fn one_handover(
   claim is_safe_shift(was, after.shifts[at], after)
     == can_take(before, was, given.nurse, taker, now)
 
+  prove every nurse in was.staff {
+    exchange.worker(nurse, given.shift) == if nurse == given.nurse { taker.nurse } else { nurse }
+  }
+
   prove identical(after.shifts[at].staff, staff_after(was, given.nurse, taker.nurse))
   prove every k, shift in before.shifts {
     (after.shifts[k].staff.has(taker.nurse) and shift.period.shift != given.shift)
