@@ -91,7 +91,7 @@ Each datagram is the text `SIGNATURE TAG BODY`. The tag is any name, and the rep
 | `SWAP revision nurse shift nurse shift [nurse shift]` | Each nurse hands their shift to the next, and the last to the first |
 | `CHECK …` | Judges the same, and changes nothing |
 | `GIVE revision nurse shift taker` | Hands one shift to the taker, and nothing comes back. It's judged, saved and repeated as a swap is, but a refusal has no options |
-| `FIND nurse shift [from]` | Lists six colleagues who could take the shift, in order of name, and then `more from` if there are others. It changes nothing |
+| `FIND nurse shift [from]` | Lists up to six colleagues who could take the shift, in order of name, and then `more from` if there are others. It changes nothing |
 | `SHIFTS nurse [from-shift]` | Lists twelve coming shifts, and then `more from-shift` if there are others |
 | `STAFF shift` | Lists who is on a shift, and in which role |
 
