@@ -5,25 +5,25 @@ import ./names { Name }
 import ./offers
 import ./rest { Period }
 import ./roster { Duty, Roster }
-import ./state { Proposal, State, Verdict }
+import ./state { State, Verdict }
 import ./suggest
 import ./swap { Exchange }
 
 const shifts_per_page = 12  // so that a page fits in one Ethernet frame
 
-// For a refusal, `roster` has to be at the proposal's revision.
-pub fn verdict(roster: Roster, proposal: Proposal, found: Verdict, now: Moment) -> Text {
+// For a refusal, `roster` has to be the one that the exchange was judged on.
+pub fn verdict(roster: Roster, exchange: Exchange, found: Verdict, now: Moment) -> Text {
   claim result.starts_with("APPROVED") == (found is :approved(_))
-  claim result.starts_with("REFUSED") == (found is :refused(_))
+  claim result.starts_with("REFUSED") == (found is :refused(_, _))
 
   match found {
-    :allowed(_) => "ALLOWED {proposal.revision}\n{handovers(proposal.exchange)}"
-    :approved(revision) => "APPROVED {revision}\n{handovers(proposal.exchange)}"
+    :allowed(current, _) => "ALLOWED {current}\n{handovers(exchange)}"
+    :approved(revision) => "APPROVED {revision}\n{handovers(exchange)}"
     :stale(current) => "STALE {current}"
-    :refused(obstacles) => {
-      var reply = "REFUSED {proposal.revision}"
+    :refused(current, obstacles) => {
+      var reply = "REFUSED {current}"
       for obstacle in obstacles { reply.add("\nobstacle {explain(obstacle)}") }
-      for option in suggest.three_way_exchanges(roster, proposal.exchange, now) {
+      for option in suggest.three_way_exchanges(roster, exchange, now) {
         reply.add("\noption {option.duties.map(duty => "{duty.nurse} {duty.shift}").join(" ")}")
       }
 

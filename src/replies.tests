@@ -1,10 +1,18 @@
-import ./fixtures { ward, ward_with }
+import ./fixtures { exchange_of, ward, ward_with }
 import ./roster { Shift }
 
 fn state_with(roster: Roster) -> State {
   var state = State.new()
   expect state.publish(0, roster, Moment.epoch()) == :published([])
   state
+}
+
+test "a reply gives the revision in its verdict" {
+  gift = exchange_of("ann mon-early cat")
+  expect verdict(ward(), gift, :allowed(7, ward()), Moment.epoch())
+    == "ALLOWED 7\nmove mon-early from ann to cat"
+  expect verdict(ward(), gift, :refused(7, [:started("mon-early")]), Moment.epoch())
+    == "REFUSED 7\nobstacle started: mon-early has already started"
 }
 
 test "a shift's staff are listed with their roles" {

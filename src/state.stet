@@ -147,9 +147,9 @@ pub fn State.publish(
 pub data Proposal { revision: Size, exchange: Exchange }
 
 pub type Verdict =
-  | allowed(after: Roster)    // It could be made now.
-  | approved(revision: Size)  // It has been made, and that gave this revision.
-  | refused(List<Obstacle>)
+  | allowed(current: Size, after: Roster)  // It could be made now.
+  | approved(revision: Size)               // It has been made, and that gave this revision.
+  | refused(current: Size, obstacles: List<Obstacle>)
   | stale(current: Size)
 
 // These very handovers, and no others, were approved at the revision that the proposal names.
@@ -161,7 +161,7 @@ pub spec fn State.has_made(self, proposal: Proposal) -> Bool {
 }
 
 pub fn State.judge(self, proposal: Proposal, now: Moment) -> Verdict {
-  claim if result is :allowed(after) {
+  claim if result is :allowed(_, after) {
     proposal.revision == @revision
       and swap.is_exchanged(@roster, after, proposal.exchange)
       and swap.is_safe_change(@roster, after)
@@ -170,13 +170,17 @@ pub fn State.judge(self, proposal: Proposal, now: Moment) -> Verdict {
 
   claim if proposal.revision == @revision {
     if swap.is_fair(@roster, proposal.exchange, now) {
-      result is :allowed(_)
+      result is :allowed(_, _)
     } else {
-      result is :refused(_)
+      result is :refused(_, _)
     }
   }
 
-  claim if result is :refused(found) { swap.are_reasons(found, @roster, proposal.exchange, now) }
+  claim if result is :refused(_, found) { swap.are_reasons(found, @roster, proposal.exchange, now) }
+  claim if result is :allowed(current, _) | :refused(current, _) | :stale(current) {
+    current == @revision
+  }
+
   claim (result is :approved(_)) == @has_made(proposal)
   claim if result is :approved(revision) { revision == proposal.revision + 1 <= @revision }
   claim if proposal.revision != @revision and not @has_made(proposal) {
@@ -191,14 +195,14 @@ pub fn State.judge(self, proposal: Proposal, now: Moment) -> Verdict {
   }
 
   match take swap.review(@roster, proposal.exchange, now) {
-    :allowed(after) => :allowed(after)
-    :refused(obstacles) => :refused(obstacles)
+    :allowed(after) => :allowed(@revision, after)
+    :refused(obstacles) => :refused(@revision, obstacles)
   }
 }
 
 // Makes the exchange if it's allowed.
 pub fn State.submit(edit self, proposal: Proposal, now: Moment) -> Verdict {
-  claim result is not :allowed(_)
+  claim result is not :allowed(_, _)
   claim if result is :approved(_) and proposal.revision == old @revision {
     @revision == old @revision + 1
       and @approvals.row(proposal.revision) == proposal.exchange
@@ -214,7 +218,7 @@ pub fn State.submit(edit self, proposal: Proposal, now: Moment) -> Verdict {
     (result is :approved(_)) == swap.is_fair(old @roster, proposal.exchange, now)
   }
 
-  claim if result is :refused(found) { swap.are_reasons(found, @roster, proposal.exchange, now) }
+  claim if result is :refused(_, found) { swap.are_reasons(found, @roster, proposal.exchange, now) }
 
   // Revisions only go up, so by the claim above no later copy of this proposal changes anything.
   claim if result is :approved(_) { proposal.revision < @revision }
@@ -224,7 +228,7 @@ pub fn State.submit(edit self, proposal: Proposal, now: Moment) -> Verdict {
   claim if result is :approved(revision) { revision == proposal.revision + 1 }
 
   verdict = @judge(proposal, now)
-  :allowed(after) = verdict else return verdict
+  :allowed(_, after) = verdict else return verdict
   @roster = after
   @approvals.insert(@revision, proposal.exchange)
   @revision += 1

@@ -96,7 +96,7 @@ fn answer_proposal(proposal: Proposal, should_make: Bool) -> Text? {
   // A copy may be on its way to the disk, so only the store can refuse a SWAP or a GIVE.
   claim if should_make and result is some(reply) and reply.starts_with("REFUSED") {
     any saved_state.Database<State>.change<Ruling>(_, _) returned made {
-      made.verdict is :refused(_)
+      made.verdict is :refused(_, _)
     }
   }
 
@@ -122,15 +122,15 @@ fn answer_proposal(proposal: Proposal, should_make: Bool) -> Text? {
 fn write_reply(roster: Roster, proposal: Proposal, ruling: Ruling) -> Text? {
   claim if result is some(reply) {
     reply.starts_with("APPROVED") == (ruling.verdict is :approved(_))
-      and reply.starts_with("REFUSED") == (ruling.verdict is :refused(_))
+      and reply.starts_with("REFUSED") == (ruling.verdict is :refused(_, _))
   }
 
   Ruling { verdict, at } = ruling
 
   // On a large roster, the search for colleagues would hold up other requests.
-  if verdict is :refused(_) {
-    return cores.compute(() => replies.verdict(roster, proposal, verdict, at))
+  if verdict is :refused(_, _) {
+    return cores.compute(() => replies.verdict(roster, proposal.exchange, verdict, at))
   }
 
-  replies.verdict(roster, proposal, verdict, at)
+  replies.verdict(roster, proposal.exchange, verdict, at)
 }
