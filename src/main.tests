@@ -5,7 +5,7 @@ import server/scenarios {
 }
 import ./fixtures {
   coming_days, day_shift, last_night, limited_rules, limited_ward_json, morning, night_shift,
-  small_ward, ward, ward_json,
+  small_ward, ward, ward_json, ward_with,
 }
 import ./roster { Roster, Shift }
 import ./wire { Message }
@@ -248,7 +248,8 @@ test "a swap can be checked and then made, and is approved again after a power l
     power_loss()
     start([])
     expect send("b", two_way) == "APPROVED 2\n{moves}"
-    expect send("b", "SWAP 1 bob tue-late cat wed-early") == "STALE 2"
+    expect send("b", "SWAP 1 ann mon-early bob tue-late") == "STALE 2"
+    expect send("b", "SWAP 1 bob tue-late cat wed-early").starts_with("APPROVED 3")
   })
 }
 
@@ -411,6 +412,111 @@ test "past shifts count toward the limit on hours, so a file can't drop last wee
     expect send("a", "GIVE 1 bob soon ann")
       == "REFUSED 1\nobstacle hours: ann would work 24h30m in 7 days with soon, and may work 20h"
     expect send("a", "GIVE 1 bob later ann").starts_with("APPROVED 2")
+  })
+}
+
+const wednesday_gift = "GIVE 1 fay wed-early eve"
+
+test "a swap can be checked and made at a revision from before someone else's gift" {
+  with_server(() => {
+    lines = "move mon-early from ann to bob\nmove tue-late from bob to ann"
+    expect send("a", wednesday_gift).starts_with("APPROVED 2")
+    expect send("b", "CHECK 1 ann mon-early bob tue-late") == "ALLOWED 2\n{lines}"
+    expect send("b", "SWAP 1 ann mon-early bob tue-late") == "APPROVED 3\n{lines}"
+    expect send("b", "{each("SWAP", "CHECK")} 1 ann mon-early bob tue-late")
+      == "APPROVED 3\n{lines}"
+  })
+}
+
+test "an earlier revision will do after a restart, and after a change to the same shift" {
+  with_server(() => {
+    expect send("a", "GIVE 1 dev mon-early cat").starts_with("APPROVED 2")
+    expect send("a", wednesday_gift).starts_with("APPROVED 3")
+    send_sigterm()
+    start([])
+    expect send("b", "GIVE 1 ann mon-early bob").starts_with("APPROVED 4")
+    expect send("b", "STAFF mon-early").lines()[2..] == ["nurse bob as iv", "nurse cat as charge"]
+  })
+}
+
+test "a request is stale if a giver isn't on their shift, or its revision is too old or too new" {
+  with_server(() => {
+    expect send("a", gift).starts_with("APPROVED 2")
+    for request in [
+      "GIVE 1 ann mon-early eve",
+      "CHECK 1 ann mon-early bob tue-late",
+      "SWAP 1 bob tue-late ann mon-early",
+      "SWAP 1 gus tue-late eve thu-early ann mon-early",
+      "GIVE 1 zed mon-early eve",
+      "GIVE 1 fay xmas eve",
+      "GIVE 0 fay wed-early eve",
+      "GIVE 3 fay wed-early eve",
+    ] {
+      expect send("b", request) == "STALE 2"
+    }
+  })
+}
+
+test "the hours that a nurse has taken since a request's revision count against it" {
+  with_file(limited_ward_json("37"), [], () => {
+    expect send("a", wednesday_gift).starts_with("APPROVED 2")
+    expect send("b", "GIVE 1 ann mon-early eve")
+      == "REFUSED 2\nobstacle hours: eve would work 45h in 7 days with mon-early, and may work 37h"
+  })
+}
+
+// The reply to Ann and Gus's swap, once Cat has given Thursday to Fay.
+const later_refusal: List<Str> = [
+  "REFUSED 2",
+  "obstacle skills: mon-early needs iv, and nobody on it would be qualified",
+  "option gus tue-late ann mon-early bob thu-early",
+  "option gus tue-late ann mon-early eve thu-early",
+  "option gus tue-late ann mon-early fay thu-early",
+]
+
+test "a refusal at an earlier revision gives the current one, and the current roster's options" {
+  with_server(() => {
+    expect send("a", "GIVE 1 cat thu-early fay").starts_with("APPROVED 2")
+    expect send("b", "{each("SWAP", "CHECK")} 1 ann mon-early gus tue-late").lines()
+      == later_refusal
+    expect send("b", "SWAP 2 gus tue-late ann mon-early fay thu-early").starts_with("APPROVED 3")
+  })
+}
+
+test "a publish makes every earlier revision stale, and a lost swap gives the one that it led to" {
+  with_server(() => {
+    expect send("a", wednesday_gift).starts_with("APPROVED 2")
+    send_sigterm()
+    write_file("new.json", run_command("export").stdout)
+    expect run_command("publish new.json").stdout == "published revision 3\n"
+
+    start([])
+    expect send("b", "GIVE 2 ann mon-early cat") == "STALE 3"
+    expect send("b", "GIVE 3 cat thu-early fay").starts_with("APPROVED 4")
+    expect send("b", "GIVE {each(1, 2)} ann mon-early cat") == "STALE 4"
+    expect send("b", "GIVE 3 ann mon-early cat").starts_with("APPROVED 5")
+
+    send_sigterm()
+    refused = publish_roster(5, ward_with([
+      ("wed-early", ["cat", "eve"]),
+      ("thu-early", ["bob", "fay", "eve"]),
+    ]))
+    expect refused.exit_code == 1
+    expect refused.stderr == "loses swap: cat was given mon-early at revision 5\n{advice}\n"
+  })
+}
+
+test "a gift made after its revision isn't made again by a copy, once the shift has come back" {
+  with_server(() => {
+    approval = "APPROVED 3\nmove mon-early from ann to cat"
+    expect send("a", wednesday_gift).starts_with("APPROVED 2")
+    expect send("b", gift) == approval
+    expect send("b", "GIVE 1 cat mon-early ann").starts_with("APPROVED 4")
+
+    power_loss()
+    start([])
+    expect send("c", gift) == approval
+    expect send("c", "STAFF mon-early").contains("nurse ann")
   })
 }
 

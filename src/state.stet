@@ -17,8 +17,12 @@ pub type State {
   pub readonly revision: Size = 0,
   pub readonly roster: Roster = blank_roster,
 
-  // Every approved exchange, by the revision that its request named.
+  // Every approved exchange, by the revision that it was made at. A publish leaves a gap.
   approvals: store.Table<Int, Exchange> = store.Table(),
+
+  // The revision that each approval's request named, under the same key. Approvals from before this
+  // table have no row, and named the revision that they were made at.
+  named_revisions: store.Table<Int, Size> = store.Table(),
 }
 
 pub State is store.Tables
@@ -37,6 +41,7 @@ pub State is saved_state.Stored {
     proved require kept_revisions
 
     approvals_are_kept = after.approvals.all_old_rows(before.approvals, _ => false)
+      and after.named_revisions.all_old_rows(before.named_revisions, _ => false)
     kept_approvals = tx.keeps_rule("an approval is never changed or removed", approvals_are_kept)
     proved require kept_approvals
 
@@ -152,23 +157,68 @@ pub type Verdict =
   | refused(current: Size, obstacles: List<Obstacle>)
   | stale(current: Size)
 
-// These very handovers, and no others, were approved at the revision that the proposal names.
-pub spec fn State.has_made(self, proposal: Proposal) -> Bool {
-  proposal.revision < @revision
-    and @approvals.row(proposal.revision) is some(made)
+// Every change between these two revisions was a swap or a gift, so none was a publish.
+spec fn State.has_only_swaps(self, from: Int, to: Int) -> Bool {
+  every at in from..to { @approvals.row(at) is not none }
+}
+
+// The roster has reached this revision, and none has been published since.
+spec fn State.is_recent(self, revision: Int) -> Bool {
+  revision <= @revision and @has_only_swaps(revision, @revision)
+}
+
+// These very handovers, and no others, were made at this revision, for a request that named the
+// same one as the proposal.
+spec fn State.has_made_at(self, proposal: Proposal, at: Int) -> Bool {
+  proposal.revision <= at < @revision
+    and @has_only_swaps(proposal.revision, at)
+    and (@named_revisions.row(at) else at) == proposal.revision
+    and @approvals.row(at) is some(made)
     and made.is_within(proposal.exchange)
     and proposal.exchange.is_within(made)
 }
 
+pub spec fn State.has_made(self, proposal: Proposal) -> Bool {
+  any at in proposal.revision..@revision { @has_made_at(proposal, at) }
+}
+
+// The proposal is neither a repeat nor stale, so it's judged on the current roster.
+spec fn State.must_review(self, proposal: Proposal) -> Bool {
+  @is_recent(proposal.revision)
+    and not @has_made(proposal)
+    and (proposal.revision == @revision or swap.are_givers_on(@roster, proposal.exchange))
+}
+
+// What the changes since a proposal's revision mean for it.
+pub type Standing =
+  | open                    // Its verdict depends on the roster.
+  | repeat(revision: Size)  // It has been made, and that gave this revision.
+  | stale                   // Its revision is from before the latest publish, or still to come.
+
+pub fn State.standing(self, proposal: Proposal) -> Standing {
+  claim (result is :open) == (@is_recent(proposal.revision) and not @has_made(proposal))
+  claim (result is :repeat(_)) == @has_made(proposal)
+  claim if result is :repeat(revision) { @has_made_at(proposal, revision - 1) }
+
+  if proposal.revision > @revision { return :stale }
+  for at in proposal.revision..@revision {
+    made = @approvals.get(at) else return :stale
+    named = @named_revisions.get(at) else at
+    if named == proposal.revision and made.is_same_as(proposal.exchange) { return :repeat(at + 1) }
+  }
+
+  :open
+}
+
 pub fn State.judge(self, proposal: Proposal, now: Moment) -> Verdict {
   claim if result is :allowed(_, after) {
-    proposal.revision == @revision
+    @is_recent(proposal.revision)
       and swap.is_exchanged(@roster, after, proposal.exchange)
       and swap.is_safe_change(@roster, after)
       and every duty in proposal.exchange.duties { swap.is_theirs_to_give(duty, @roster, now) }
   }
 
-  claim if proposal.revision == @revision {
+  claim if @must_review(proposal) {
     if swap.is_fair(@roster, proposal.exchange, now) {
       result is :allowed(_, _)
     } else {
@@ -182,16 +232,17 @@ pub fn State.judge(self, proposal: Proposal, now: Moment) -> Verdict {
   }
 
   claim (result is :approved(_)) == @has_made(proposal)
-  claim if result is :approved(revision) { revision == proposal.revision + 1 <= @revision }
-  claim if proposal.revision != @revision and not @has_made(proposal) {
-    result == :stale(@revision)
+  claim if result is :approved(revision) { @has_made_at(proposal, revision - 1) }
+  claim if not @must_review(proposal) and not @has_made(proposal) { result == :stale(@revision) }
+
+  match @standing(proposal) {
+    :repeat(revision) => return :approved(revision)
+    :stale => return :stale(@revision)
+    :open => {}
   }
 
-  if proposal.revision != @revision {
-    is_repeat = proposal.revision < @revision
-      and @approvals.get(proposal.revision) is some(made)
-      and made.is_same_as(proposal.exchange)
-    return if is_repeat { :approved(proposal.revision + 1) } else { :stale(@revision) }
+  if proposal.revision < @revision and not swap.has_givers(@roster, proposal.exchange) {
+    return :stale(@revision)
   }
 
   match take swap.review(@roster, proposal.exchange, now) {
@@ -203,10 +254,12 @@ pub fn State.judge(self, proposal: Proposal, now: Moment) -> Verdict {
 // Makes the exchange if it's allowed.
 pub fn State.submit(edit self, proposal: Proposal, now: Moment) -> Verdict {
   claim result is not :allowed(_, _)
-  claim if result is :approved(_) and proposal.revision == old @revision {
-    @revision == old @revision + 1
-      and @approvals.row(proposal.revision) == proposal.exchange
-      and @approvals.differs_only_at(old @approvals, proposal.revision)
+  claim if result is :approved(revision) and not (old self).has_made(proposal) {
+    (old self).is_recent(proposal.revision)
+      and revision == @revision == old @revision + 1
+      and @approvals.row(old @revision) == proposal.exchange
+      and @approvals.differs_only_at(old @approvals, old @revision)
+      and @named_revisions.differs_only_at(old @named_revisions, old @revision)
       and swap.is_exchanged(old @roster, @roster, proposal.exchange)
       and swap.is_safe_change(old @roster, @roster)
       and every duty in proposal.exchange.duties { swap.is_theirs_to_give(duty, old @roster, now) }
@@ -214,23 +267,25 @@ pub fn State.submit(edit self, proposal: Proposal, now: Moment) -> Verdict {
     identical(self, old self)
   }
 
-  claim if proposal.revision == old @revision {
+  claim if (old self).is_recent(proposal.revision) and not (old self).has_made(proposal) {
     (result is :approved(_)) == swap.is_fair(old @roster, proposal.exchange, now)
   }
 
+  claim (result is :stale(_))
+    == not ((old self).must_review(proposal) or (old self).has_made(proposal))
   claim if result is :refused(_, found) { swap.are_reasons(found, @roster, proposal.exchange, now) }
+  claim if result is :refused(current, _) | :stale(current) { current == @revision }
 
-  // Revisions only go up, so by the claim above no later copy of this proposal changes anything.
-  claim if result is :approved(_) { proposal.revision < @revision }
-
-  // The answer is yes exactly when the swap has been made, whether just now or before.
+  // The answer is yes exactly when the swap has been made, whether just now or before. So by the
+  // second claim, no later copy of this proposal changes anything.
   claim (result is :approved(_)) == @has_made(proposal)
-  claim if result is :approved(revision) { revision == proposal.revision + 1 }
+  claim if result is :approved(revision) { @has_made_at(proposal, revision - 1) }
 
   verdict = @judge(proposal, now)
   :allowed(_, after) = verdict else return verdict
   @roster = after
   @approvals.insert(@revision, proposal.exchange)
+  @named_revisions.insert(@revision, proposal.revision)
   @revision += 1
   :approved(@revision)
 }

@@ -61,9 +61,46 @@ test "a gift isn't a repeat of a swap that it's part of, nor that swap of the gi
   }
 }
 
-test "a proposal for any other revision is stale" {
+test "a proposal from before the publish, or for a revision still to come, is stale" {
   var state = published()
   expect state.request(each(0, 2), two_way) == :stale(1)
+}
+
+test "a repeat names its first copy's revision, and not the one that the swap was made at" {
+  var state = published()
+  expect state.request(1, "fay wed-early eve") == :approved(2)
+  expect state.request(1, two_way) == :approved(3)
+  expect state.request(2, two_way) == :stale(3)
+
+  expect state.request(1, "cat mon-early ann thu-early") == :approved(4)
+  expect state.request(2, two_way) == :approved(5)
+  expect state.publish(5, ward(), Moment.epoch(), anyway: true) is :published(_)
+  expect state.request(1, two_way) == :approved(3)
+  expect state.request(2, two_way) == :approved(5)
+  expect state.request(each(3, 4, 5), two_way) == :stale(6)
+}
+
+test "a request for an earlier revision is refused for a started shift or an unknown taker" {
+  var state = published()
+  expect state.request(1, "fay wed-early eve") == :approved(2)
+  expect state.request(1, "ann mon-early zed") == :refused(2, [:unknown_nurse("zed")])
+
+  late = Proposal { revision: 1, exchange: exchange_of(two_way) }
+  expect state.submit(late, ward().shifts[0].period.start) == :refused(2, [:started("mon-early")])
+}
+
+test "data that was saved without the named revisions shows its publishes and its repeats" {
+  var state = published()
+  expect state.request(1, "fay wed-early eve") == :approved(2)
+  expect state.publish(2, copy state.roster, Moment.epoch()) == :published([])
+  expect state.request(3, "ann mon-early cat") == :approved(4)
+  expect state.request(4, "cat mon-early ann") == :approved(5)
+  state.named_revisions.clear()
+
+  expect state.request(1, "fay wed-early eve") == :approved(2)
+  expect state.request(3, "ann mon-early cat") == :approved(4)
+  expect state.request(each(1, 2), two_way) == :stale(5)
+  expect state.request(3, two_way) == :approved(6)
 }
 
 test "a roster from before a swap can't be published over it" {
@@ -272,5 +309,6 @@ test "the store refuses a change that reuses a revision or forgets an approval" 
   expect breaks_a_rule(state => { state.roster = ward() })
   expect breaks_a_rule(state => { state.revision = 1 })
   expect breaks_a_rule(state => state.approvals.remove(1))
+  expect breaks_a_rule(state => state.named_revisions.put(1, 0))
   expect not breaks_a_rule(state => { _ = state.publish(2, ward(), Moment.epoch(), anyway: true) })
 }

@@ -81,6 +81,13 @@ pub spec fn is_theirs_to_give(duty: Duty, roster: Roster, now: Moment) -> Bool {
   }
 }
 
+// Each nurse who would give up a shift is on it, whether or not it has started.
+pub spec fn are_givers_on(roster: Roster, exchange: Exchange) -> Bool {
+  every duty in exchange.duties {
+    any shift in roster.shifts { shift.name() == duty.shift and shift.staff.has(duty.nurse) }
+  }
+}
+
 // Every duty in the exchange has changed hands, and all else is as it was.
 pub spec fn is_exchanged(before: Roster, after: Roster, exchange: Exchange) -> Bool {
   after.rules == before.rules
@@ -258,6 +265,14 @@ pub fn review(roster: Roster, exchange: Exchange, now: Moment) -> Review {
   }
 
   if obstacles.is_empty() { :allowed(after) } else { :refused(obstacles) }
+}
+
+pub fn has_givers(roster: Roster, exchange: Exchange) -> Bool {
+  claim result == are_givers_on(roster, exchange)
+
+  exchange.duties.all(
+    duty => roster.shift(duty.shift) is some(shift) and shift.staff.has(duty.nurse)
+  )
 }
 
 pub fn obstacle_to_giving(roster: Roster, duty: Duty, now: Moment) -> Obstacle? {

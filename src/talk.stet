@@ -79,8 +79,9 @@ fn answer_search(duty: Duty, from: Name?) -> Text? {
   cores.compute(() => replies.find(seen.roster, seen.revision, duty, from, now))
 }
 
-// A verdict, and the time that it was judged by.
-data Ruling { verdict: Verdict, at: Moment }
+// A verdict, and the time that it was judged by. Other swaps may be made while one waits for the
+// store, so the store's refusal comes with the roster that it was judged on.
+data Ruling { verdict: Verdict, at: Moment, roster: Roster? = none }
 
 fn answer_proposal(proposal: Proposal, should_make: Bool) -> Text? {
   claim before State.submit(_, submitted, _) { should_make and submitted == proposal }
@@ -101,11 +102,15 @@ fn answer_proposal(proposal: Proposal, should_make: Bool) -> Text? {
   }
 
   seen = database.state()
-  ruling = if should_make and proposal.revision == seen.revision {
+  ruling = if should_make and seen.standing(proposal) is :open {
     // The store judges it after any copy that it's still saving, and by the time of its turn.
-    database.change(rules.no_caller(), (state, tx) => Ruling {
-      verdict: state.submit(proposal, tx.now),
-      at: tx.now,
+    database.change(rules.no_caller(), (state, tx) => {
+      verdict = state.submit(proposal, tx.now)
+      Ruling {
+        verdict,
+        at: tx.now,
+        roster: if verdict is :refused(_, _) { state.roster } else { none },
+      }
     }) catch e {
       Log.line("couldn't save a swap: {e}")
       return "RETRY the swap couldn't be confirmed, so send the same request again"
@@ -115,7 +120,7 @@ fn answer_proposal(proposal: Proposal, should_make: Bool) -> Text? {
     Ruling { verdict: seen.judge(proposal, now), at: now }
   }
 
-  write_reply(seen.roster, proposal, ruling)
+  write_reply(ruling.roster else seen.roster, proposal, ruling)
 }
 
 // Returns none if the server stops first.
@@ -125,7 +130,7 @@ fn write_reply(roster: Roster, proposal: Proposal, ruling: Ruling) -> Text? {
       and reply.starts_with("REFUSED") == (ruling.verdict is :refused(_, _))
   }
 
-  Ruling { verdict, at } = ruling
+  Ruling { verdict, at, .. } = ruling
 
   // On a large roster, the search for colleagues would hold up other requests.
   if verdict is :refused(_, _) {
