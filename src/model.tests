@@ -135,6 +135,41 @@ pub fn heaviest_week(roster: Roster, duty: Duty) -> Duration {
 // A ring of duties that was swapped, or one that was given to a taker, and the revision that gave.
 pub data Swap { ring: List<Duty>, taker: Name?, revision: Size }
 
+// A request for a swap or a gift, with the revision that it names.
+pub data Request { revision: Size, ring: List<Duty>, taker: Name? }
+
+// All that has happened to a ward. Each approved request has the revision that it gave.
+pub data History { revision: Size, published: Size, approved: List<(Request, Size)> }
+
+// The first line of the reply that a request should get.
+pub fn answer(roster: Roster, history: History, request: Request, now: Moment) -> Text {
+  for (earlier, revision) in history.approved {
+    if earlier.revision == request.revision and moves(earlier) == moves(request) {
+      return "APPROVED {revision}"
+    }
+  }
+
+  are_on = request.ring.all(duty => duties(roster).has(duty))
+  is_recent_enough = history.published <= request.revision < history.revision and are_on
+  if request.revision != history.revision and not is_recent_enough {
+    "STALE {history.revision}"
+  } else if are_on and is_allowed(roster, request.ring, now, request.taker) {
+    "APPROVED {history.revision + 1}"
+  } else {
+    "REFUSED {history.revision}"
+  }
+}
+
+// Each duty that a request hands over, and who would take it.
+pub fn moves(request: Request) -> Map<Duty, Name> {
+  var takers = Map<Duty, Name>()
+  for i, duty in request.ring {
+    takers[duty] = request.taker else request.ring[(i + 1) % request.ring.size].nurse
+  }
+
+  takers
+}
+
 // The lines that publishing `file` should be refused with. The swaps are oldest first.
 pub fn losses(roster: Roster, swaps: [Swap], file: Roster, now: Moment) -> List<Text> {
   var lines = List<Text>()

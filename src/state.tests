@@ -296,6 +296,87 @@ test "on random wards, a file is refused for just the duties that the plain mode
   }
 }
 
+// A new request, a copy of an approved one, or one that would undo or redo it.
+fn random_request(roster: Roster, history: model.History, edit rng: random.Rng) -> model.Request {
+  revision = max(history.revision + 1 - rng.below(8), 0)
+  if rng.below(3) == 0 and rng.choice(history.approved.last_items(3)) is some((earlier, _)) {
+    var ring = earlier.ring.reversed()
+    match rng.below(3) {
+      0 => return model.Request { ..earlier, ring }
+      1 => return model.Request { ..earlier, revision }
+      else => {
+        ring = ring.map(duty => Duty { nurse: model.moves(earlier)[duty], shift: duty.shift })
+        taker = earlier.taker.map(_ => earlier.ring[0].nurse)
+        return model.Request { revision, ring, taker }
+      }
+    }
+  }
+
+  var duties = model.duties(roster)
+  rng.shuffle(edit duties)
+  size = 1 + rng.below(3)
+  model.Request {
+    revision,
+    ring: duties[..size],
+    taker: if size == 1 { duties[1].nurse } else { none },
+  }
+}
+
+test "on random wards, a request for any revision gets the plain model's answer" {
+  is_odd = each(false, true)
+  has_limit = each(false, true)
+  var rng = random.new(6), kinds = Map<Text, Int>()
+  for _ in 0..100 {
+    var state = published(model.random_ward(edit rng, is_odd, has_limit))
+    var history = model.History { revision: 1, published: 1, approved: [] }
+    now = Moment.epoch() + rng.below(3) * 8h
+    for _ in 0..200 {
+      before = copy state.roster
+      if rng.below(60) == 0 {
+        expect state.publish(history.revision, before, now) == :published([])
+        history.revision += 1
+        history.published = history.revision
+      }
+
+      request = random_request(before, history, edit rng)
+      drawn = if request.taker is some(taker) {
+        Exchange.gift(request.ring[0], taker)
+      } else {
+        Exchange.of(request.ring)
+      }
+
+      exchange = drawn else continue
+      expected = model.answer(before, history, request, now)
+      answer = match state.submit(Proposal { revision: request.revision, exchange }, now) {
+        :allowed(current, _) => "ALLOWED {current}"
+        :approved(revision) => "APPROVED {revision}"
+        :refused(current, _) => "REFUSED {current}"
+        :stale(current) => "STALE {current}"
+      }
+
+      expect answer == expected
+      is_made = answer == "APPROVED {history.revision + 1}"
+      if history.published <= request.revision < history.revision {
+        kinds.increment(if is_made { "made" } else { answer.cut(' ').0 })
+      }
+
+      if is_made {
+        history.revision += 1
+        history.approved.push((request, history.revision))
+        for given, nurse in model.moves(request) {
+          shift = state.roster.shift(given.shift) else panic("the shift was handed over")
+          expect shift.staff.has(nurse) and model.can_fill(state.roster, shift.roles, shift.staff)
+          expect model.is_rested(state.roster, Duty { nurse, shift: given.shift })
+        }
+      }
+
+      expect state.revision == history.revision and (state.roster != before) == is_made
+    }
+  }
+
+  for kind in ["made", "APPROVED", "REFUSED", "STALE"] { expect kinds[kind] > 50 }
+}
+
 fn breaks_a_rule(make_edit: fn(edit State)) -> Bool {
   var before = published()
   _ = before.request(1, two_way)
