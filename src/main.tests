@@ -32,14 +32,14 @@ fn with_server(scene: fn()) {
   })
 }
 
-fn send_datagram(terminal: Str, datagram: Str) -> List<u8> {
+fn send_datagram(terminal: Str, datagram: Str, patience: Duration = 5s) -> List<u8> {
   udp_connect_to(terminal, 8090)
-  write_bytes(terminal, datagram, 5s).bytes()
+  write_bytes(terminal, datagram, patience).bytes()
 }
 
 // Returns the body of the reply, or "" if there isn't one.
-fn send(terminal: Str, body: Str) -> Text {
-  reply = send_datagram(terminal, wire.seal(key, :request, Message { tag: "t", body }))
+fn send(terminal: Str, body: Str, patience: Duration = 5s) -> Text {
+  reply = send_datagram(terminal, wire.seal(key, :request, Message { tag: "t", body }), patience)
   wire.open(key, :reply, reply)?.body else ""
 }
 
@@ -598,6 +598,67 @@ test "when a shift is given and swapped at once, one request wins and its copies
   })
 }
 
+test "when terminals ask for different shifts at once, each gets its own, just once" {
+  with_server(() => {
+    requests = [gift, wednesday_gift, "GIVE 1 cat thu-early gus", gift, wednesday_gift]
+    replies = simulate(only: [], () => tasks.map_index(5, i => send("terminal-{i}", requests[i])))
+    verdicts = replies.map(reply => "{reply.lines()[0]}")
+    expect verdicts[..3].sorted() == ["APPROVED 2", "APPROVED 3", "APPROVED 4"]
+    expect replies[..2] == replies[3..]
+  })
+}
+
+test "when two gifts at once would put a nurse over the limit on hours, the second is refused" {
+  with_file(limited_ward_json("37"), [], () => {
+    requests = [wednesday_gift, "GIVE 1 ann mon-early eve"]
+    replies = simulate(only: [], () => tasks.map_index(2, i => send("terminal-{i}", requests[i])))
+    expect replies.map(reply => "{reply.lines()[0]}").sorted() == ["APPROVED 2", "REFUSED 2"]
+  })
+}
+
+// Sends each request at its own second, and returns the replies, however long they take.
+fn send_in_turn(requests: [(Int, Text)]) -> List<Text> {
+  tasks.map_index(requests.size, i => {
+    (second, body) = requests[i]
+    wait(second * 1s)
+    send("terminal-{i}", body, patience: 1m)
+  })
+}
+
+test "a refusal that waited for the store has the options of the roster that it was judged on" {
+  with_server(() => {
+    set_disk_fault(:slow(3s))
+    replies = send_in_turn([
+      (0, "GIVE 1 cat thu-early fay"),
+      (1, "SWAP 1 ann mon-early gus tue-late"),
+      (2, "GIVE 1 bob thu-early dev"),
+    ])
+    expect replies[1].lines() == later_refusal
+    expect replies[2].starts_with("APPROVED 3")
+  })
+}
+
+test "a copy isn't stale while the first is on its way to the disk, though its giver has left" {
+  with_server(() => {
+    set_disk_fault(:slow(3s))
+    request = "GIVE 1 ann mon-early eve"
+    replies = send_in_turn([(0, gift), (1, "GIVE 1 cat mon-early ann"), (2, request), (4, request)])
+    expect replies.map(reply => "{reply.lines()[0]}")
+      == ["APPROVED 2", "APPROVED 3", "APPROVED 4", "APPROVED 4"]
+  })
+}
+
+test "a slow disk doesn't hold up a repeat, or a request whose revision is too old or too new" {
+  with_server(() => {
+    expect send("a", wednesday_gift).starts_with("APPROVED 2")
+    expect send("a", two_way) == "APPROVED 3\n{moves}"
+    set_disk_fault(:slow(1m))
+    expect send("a", "GIVE 1 bob thu-early dev") == ""
+    expect send("b", two_way) == "APPROVED 3\n{moves}"
+    expect send("b", "GIVE {each(0, 4)} cat mon-early eve") == "STALE 3"
+  })
+}
+
 test "a swap that can't be saved isn't approved, and can be sent again" {
   with_server(() => {
     set_disk_fault(:full)
@@ -721,6 +782,22 @@ test "whatever fails, a swap is made whole or not at all, an approved one is kep
     start([])
     expect send("d", "SHIFTS ann")
       == "OK 2\nshift thu-early 2035-01-04T07:00:00Z 2035-01-04T15:00:00Z day"
+  })
+}
+
+test "whatever fails, a swap for an earlier revision is made just once, and its copies agree" {
+  with_server(() => {
+    approval = "APPROVED 3\n{moves}"
+    expect send("a", wednesday_gift).starts_with("APPROVED 2")
+    reply = simulate(() => send("a", two_way))
+    expect reply == approval or reply == "" or reply.starts_with("RETRY")
+    expect send("b", two_way) == approval
+    expect send("b", "SWAP 1 cat mon-early ann thu-early").starts_with("APPROVED 4")
+
+    power_loss()
+    start([])
+    expect send("c", two_way) == approval
+    expect send("c", "STAFF mon-early").contains("nurse ann")
   })
 }
 
