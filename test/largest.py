@@ -20,7 +20,7 @@ def sign(direction, text):
     return hmac.new(KEY.encode(), f"{direction} {text}".encode(), "sha256").hexdigest()
 
 
-def ask(body):
+def ask(body, quiet=False):
     started = time.monotonic()
     with socket.socket(socket.AF_INET, socket.SOCK_DGRAM) as client:
         client.settimeout(30)
@@ -28,7 +28,8 @@ def ask(body):
         signature, text = client.recv(65536).decode().split(" ", 1)
     assert signature == sign("reply", text)
     lines = text.removeprefix("t ").split("\n")
-    print(f"{body.split()[0]}: {lines[0]}, {len(text)} bytes, {time.monotonic() - started:.3f}s")
+    if not quiet:
+        print(f"{body.split()[0]}: {lines[0]}, {len(text)} bytes, {time.monotonic() - started:.3f}s")
     return lines
 
 
@@ -92,6 +93,13 @@ with serving("tight"):
     assert found + page[1:] == [f"give {nurse}" for nurse in [NURSES[1]] + NURSES[41:]]
     assert ask(f"GIVE 1 {NURSES[0]} {SHIFTS[0]} {NURSES[199]}")[0] == "APPROVED 2"
 
+    # Revision 1 will still do, for anyone who is on their shift.
+    assert ask(UNSKILLED_SWAP) == ["STALE 2"]
+    late_swap = f"1 {NURSES[2]} {SHIFTS[0]} {NURSES[41]} {SHIFTS[1]}"
+    assert ask(f"CHECK {late_swap}")[0] == "ALLOWED 2"
+    assert ask(f"SWAP {late_swap}")[0] == "APPROVED 3"
+    assert ask(f"GIVE 1 {NURSES[3]} {SHIFTS[0]} {NURSES[4]}")[0] == "REFUSED 3"
+
 # Every shift is in one week, and every colleague is over the limit on hours, so nobody can help.
 lines = publish("packed", 40, datetime.timedelta(minutes=8), nights=False, max_hours_in_7_days=1)
 assert [line[:13] for line in lines[1:]] == ["warning hours"] * (1200 * 40 - 1)
@@ -154,3 +162,17 @@ code, _, errors = republish("nights", restaffed)
 assert code == 1 and errors[:-1] == lost
 code, lines, _ = republish("nights", restaffed, "--anyway")
 assert code == 0 and lines[1:1 + len(lost)] == [f"warning {line}" for line in lost]
+
+# A shift goes back and forth thousands of times, and the publish's revision is still recent enough.
+GIFTS = 2000
+small = {**exported, "revision": 0, "nurses": {"ann": [], "bob": [], "cat": []}, "shifts": [
+    {**exported["shifts"][0], "name": "mon", "roles": [], "staff": ["ann"]},
+]}
+assert republish("busy", small)[0] == 0
+with serving("busy"):
+    for revision in range(1, GIFTS + 1):
+        handover = "ann mon bob" if revision % 2 else "bob mon ann"
+        assert ask(f"GIVE {revision} {handover}", quiet=True)[0] == f"APPROVED {revision + 1}"
+    assert ask("GIVE 1 ann mon bob")[0] == "APPROVED 2"
+    for _ in range(2):
+        assert ask("GIVE 1 ann mon cat")[0] == f"APPROVED {GIFTS + 2}"
