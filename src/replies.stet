@@ -15,6 +15,7 @@ const shifts_per_page = 12  // so that a page fits in one Ethernet frame
 pub fn verdict(roster: Roster, exchange: Exchange, found: Verdict, now: Moment) -> Text {
   claim result.starts_with("APPROVED") == (found is :approved(_))
   claim result.starts_with("REFUSED") == (found is :refused(_, _))
+  claim result.starts_with("STALE") == (found is :stale(_))
 
   match found {
     :allowed(current, _) => "ALLOWED {current}\n{handovers(exchange)}"

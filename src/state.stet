@@ -45,6 +45,18 @@ pub State is saved_state.Stored {
     kept_approvals = tx.keeps_rule("an approval is never changed or removed", approvals_are_kept)
     proved require kept_approvals
 
+    // Whatever happens later, a copy of an approved request is known for a repeat.
+    proved require tx.skips_proof or every proposal: Proposal {
+      if before.has_made(proposal) { after.has_made(proposal) }
+    }
+
+    // A revision that has gone stale stays so.
+    proved require tx.skips_proof or every revision in 0..=before.revision {
+      if after.is_recent(revision) { before.is_recent(revision) }
+    }
+
+    proved require tx.skips_proof or if before.is_valid() { after.is_valid() }
+
     // A repeat is answered from its approval, so each has to be the record of a swap that was made.
     proved require tx.skips_proof or every revision: Int {
       if before.approvals.row(revision) is none and after.approvals.row(revision) is some(made) {
@@ -52,10 +64,20 @@ pub State is saved_state.Stored {
           and after.revision == revision + 1
           and swap.is_exchanged(before.roster, after.roster, made)
           and swap.is_safe_change(before.roster, after.roster)
+          and before.is_recent(after.named_revisions.row(revision) else revision)
       }
     }
   }
 }
+
+// No approval is ahead of the roster, where it would hide the gap that a publish leaves.
+spec fn State.is_valid(self) -> Bool {
+  every at: Int {
+    if at >= @revision { @approvals.row(at) is none }
+  }
+}
+
+pub proof fn new_state_is_valid() { claim State.new().is_valid() }
 
 // The approved swap that led to this revision handed the nurse a shift of this name.
 spec fn State.has_given(self, duty: Duty, revision: Int) -> Bool {
@@ -124,8 +146,14 @@ pub fn State.publish(
     @revision == revision + 1
       and identical(@roster, roster)
       and identical(@approvals, old @approvals)
+      and identical(@named_revisions, old @named_revisions)
   } else {
     identical(self, old self)
+  }
+
+  // A request may name the revision that a publish gives, and none before it.
+  claim if result is :published(_) and (old self).is_valid() {
+    every named: Int { @is_recent(named) == (named == @revision) }
   }
 
   claim if result is :refused(losses) { not anyway and not losses.is_empty() }
@@ -163,7 +191,7 @@ spec fn State.has_only_swaps(self, from: Int, to: Int) -> Bool {
 }
 
 // The roster has reached this revision, and none has been published since.
-spec fn State.is_recent(self, revision: Int) -> Bool {
+pub spec fn State.is_recent(self, revision: Int) -> Bool {
   revision <= @revision and @has_only_swaps(revision, @revision)
 }
 
@@ -275,6 +303,11 @@ pub fn State.submit(edit self, proposal: Proposal, now: Moment) -> Verdict {
     == not ((old self).must_review(proposal) or (old self).has_made(proposal))
   claim if result is :refused(_, found) { swap.are_reasons(found, @roster, proposal.exchange, now) }
   claim if result is :refused(current, _) | :stale(current) { current == @revision }
+
+  // However many swaps are made, a revision that a request could name will still do.
+  claim every named: Int {
+    if (old self).is_recent(named) { @is_recent(named) }
+  }
 
   // The answer is yes exactly when the swap has been made, whether just now or before. So by the
   // second claim, no later copy of this proposal changes anything.

@@ -101,6 +101,16 @@ fn answer_proposal(proposal: Proposal, should_make: Bool) -> Text? {
     }
   }
 
+  // Nor is it stale unless the store says so, or its revision was one that can't be approved.
+  claim if should_make and result is some(reply) and reply.starts_with("STALE") {
+    (any saved_state.Database<State>.state(_) returned saved {
+      not saved.is_recent(proposal.revision)
+    })
+      or any saved_state.Database<State>.change<Ruling>(_, _) returned made {
+        made.verdict is :stale(_)
+      }
+  }
+
   seen = database.state()
   ruling = if should_make and seen.standing(proposal) is :open {
     // The store judges it after any copy that it's still saving, and by the time of its turn.
@@ -128,6 +138,7 @@ fn write_reply(roster: Roster, proposal: Proposal, ruling: Ruling) -> Text? {
   claim if result is some(reply) {
     reply.starts_with("APPROVED") == (ruling.verdict is :approved(_))
       and reply.starts_with("REFUSED") == (ruling.verdict is :refused(_, _))
+      and reply.starts_with("STALE") == (ruling.verdict is :stale(_))
   }
 
   Ruling { verdict, at, .. } = ruling
