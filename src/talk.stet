@@ -79,8 +79,8 @@ fn answer_search(duty: Duty, from: Name?) -> Text? {
   cores.compute(() => replies.find(seen.roster, seen.revision, duty, from, now))
 }
 
-// A verdict, and the time that it was judged by. Other swaps may be made while one waits for the
-// store, so the store's refusal comes with the roster that it was judged on.
+// A verdict, and the time that it was judged by. If other swaps were made while this one waited for
+// the store, a refusal comes with the roster that they left.
 data Ruling { verdict: Verdict, at: Moment, roster: Roster? = none }
 
 fn answer_proposal(proposal: Proposal, should_make: Bool) -> Text? {
@@ -116,11 +116,8 @@ fn answer_proposal(proposal: Proposal, should_make: Bool) -> Text? {
     // The store judges it after any copy that it's still saving, and by the time of its turn.
     database.change(rules.no_caller(), (state, tx) => {
       verdict = state.submit(proposal, tx.now)
-      Ruling {
-        verdict,
-        at: tx.now,
-        roster: if verdict is :refused(_, _) { state.roster } else { none },
-      }
+      needs_roster = verdict is :refused(current, _) and current != seen.revision
+      Ruling { verdict, at: tx.now, roster: if needs_roster { state.roster } else { none } }
     }) catch e {
       Log.line("couldn't save a swap: {e}")
       return "RETRY the swap couldn't be confirmed, so send the same request again"
