@@ -62,6 +62,17 @@ proof fn one_handover(
   }
 
   prove identical(after.shifts[at].staff, staff_after(was, given.nurse, taker.nurse))
+
+  // On any other shift, nobody becomes the taker. Without this step, the next one is slow to prove.
+  prove every shift in before.shifts {
+    every nurse in shift.staff {
+      if shift.period.shift != given.shift {
+        (exchange.worker(nurse, shift.period.shift) == taker.nurse)
+          == (nurse == taker.nurse and shift.period.shift != taker.shift)
+      }
+    }
+  }
+
   prove every k, shift in before.shifts {
     (after.shifts[k].staff.has(taker.nurse) and shift.period.shift != given.shift)
       == (shift.staff.has(taker.nurse) and shift.period.shift != taker.shift)
