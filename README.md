@@ -69,7 +69,7 @@ To change the roster, stop the server, run `tmp/main export > next.json`, edit t
 
 Nights that the file adds count toward a run, and two nights at the same times both have to stay. So do two days, while they count toward a limit on hours. If you mean to lose a duty, `publish --anyway FILE` publishes, and prints each of those lines as a warning.
 
-A roster may have 200 nurses with 40 skills each, and 1,200 shifts with 40 staff and 40 roles each. At that size a swap took about 45 ms, and a search for colleagues took 1 to 4 s, or 9 s with the most awkward skills that we tried. With 60 nurses and 270 shifts, a search took 20 ms. At the largest size, `FIND` took 10 to 70 ms if six colleagues could help, and up to 0.5 s if nobody had the rest. With every shift in one week and nobody able to help, it took up to 1.1 s, about as long as a search for colleagues with the same skills. A name is 1 to 32 of `a-z 0-9 . - _`.
+A roster may have 200 nurses with 40 skills each, and 1,200 shifts with 40 staff and 40 roles each. At that size a swap took about 45 ms, and a search for colleagues took 1 to 4 s, or 9 s with the most awkward skills that we tried. With 60 nurses and 270 shifts, a search took 20 ms. A request for an earlier revision took about 1 ms more for each 1,000 swaps since. At the largest size, `FIND` took 10 to 70 ms if six colleagues could help, and up to 0.5 s if nobody had the rest. With every shift in one week and nobody able to help, it took up to 1.1 s, about as long as a search for colleagues with the same skills. A name is 1 to 32 of `a-z 0-9 . - _`.
 
 ## Limits
 
@@ -77,10 +77,10 @@ A roster may have 200 nurses with 40 skills each, and 1,200 shifts with 40 staff
 - Only a full recovery rest ends a run of nights. One night off doesn't, unless the gap is that long.
 - A swap or a gift is known by its shift's name, so reusing a name can bring up an old swap when you publish.
 - The rest rules see only the shifts that are listed, and a file is checked by its own rules and nurses. So shifts that it drops stay forgotten if you later lengthen a rest, add a limit on hours, or put a nurse back.
-- A no isn't saved, so a later copy of a request is judged afresh. It may be approved if the roster has since reached the revision that it names, or the clock has been set back.
+- A no isn't saved, so a later copy of a request is judged afresh, even one that the network delayed or that someone recorded. It may be approved if other swaps have since cleared its way, the roster has reached the revision that it names, or the clock has been set back. A publish ends that for every earlier revision.
 - A repeat of an approved swap or gift gets `APPROVED` even after `--anyway` undid it, and doesn't redo it. Tell those nurses yourself.
 - On the largest rosters, if several terminals search for colleagues at once, some may give up unanswered.
-- Once a gift or a limit on hours has been saved, a build from before those existed won't open the data.
+- Once this build has saved a swap or a gift, an earlier build won't open the data. A build from before the limit on hours won't once a limit has been saved.
 
 ## The protocol
 
@@ -98,14 +98,24 @@ Each datagram is the text `SIGNATURE TAG BODY`. The tag is any name, and the rep
 | Reply | Means |
 |-|-|
 | `APPROVED revision` | The swap or gift is on disk, and gave this revision. A repeat gets the same reply, even if the roster has moved on |
-| `ALLOWED revision` | A `CHECK` passed |
-| `REFUSED revision` | `obstacle` lines say why. Each `option` can be sent after `SWAP revision` |
-| `STALE revision` | The roster is at this revision instead, so look again |
+| `ALLOWED revision` | A `CHECK` passed at this revision, the current one |
+| `REFUSED revision` | `obstacle` lines say why, of the roster at this revision, the current one. Each `option` can be sent after `SWAP revision` |
+| `STALE revision` | The request is out of date, and the roster is at this revision, so look again |
 | `OK revision` | A listing follows, with times in UTC |
 | `BAD reason` | The request is malformed, or is a `SHIFTS` or `STAFF` for an unknown name |
 | `RETRY reason` | The swap or gift may or may not be saved. As with no reply, send it again unchanged |
 
 In a reply to `FIND`, `give cat` means that a `GIVE` to Cat would be approved. `swap cat wed-early thu-early` names up to three of Cat's shifts that would do for a two-way swap. Those that start nearest to the nurse's come first, and ties go to the earlier, and then by name. If the shift isn't the nurse's own to give, `FIND` is `REFUSED` as a swap would be.
+
+### When a request is stale
+
+A `SWAP`, `GIVE` or `CHECK` that names an earlier revision is judged as if it named the current one, however many swaps and gifts came between. It's stale only if:
+
+- A roster has been published since the revision that it names. The revision that the publish gave is recent enough.
+- It names an earlier revision, and a nurse who would give up a shift isn't on that shift now.
+- The roster hasn't reached its revision.
+
+A *repeat* names the same revision and handovers as a request that was approved. It's never stale, and changes nothing, even if the shifts have since gone back. So to make the same swap a second time, name the current revision.
 
 ## What's proved
 
@@ -113,7 +123,7 @@ From here on, a gift counts as a swap with one handover, and `GIVE` as a `SWAP`.
 
 Of the functions that judge and make a swap:
 
-- At the current revision, a swap is approved if it's fair. Otherwise it's refused with at least one obstacle, and each obstacle is true, down to the shifts, hours and nurses that it names.
+- Unless it's a repeat or stale, a swap is approved if it's fair on the current roster, whatever revision it names. Otherwise it's refused with at least one obstacle, and each obstacle is true, down to the shifts, hours and nurses that it names.
 - An approved swap hands over all of its shifts, and leaves the rest of the roster as it was. A refused or stale one changes nothing.
 - After an approved swap, each changed shift can have its roles filled. Each nurse has the configured rest around the shift that they took, and it isn't part of too long a run of nights.
 - No approved swap leaves a nurse over the limit on hours in a week that holds the shift that they took. That's so from whatever moment the 168 hours are counted.
@@ -124,8 +134,9 @@ Of the functions that judge and make a swap:
 
 Repeats and saved data:
 
-- A swap changes the roster only at the revision that it names, and moves that on, so a second copy changes nothing.
-- A request for an old revision is approved if exactly its handovers were made at that revision, and is stale otherwise.
+- No shift changes hands for a request that names a revision from before the latest publish, or one that the roster hasn't reached.
+- A request is stale in just the three cases above. A verdict of allowed, refused or stale gives the current revision.
+- A request is approved just when exactly its handovers have been made, now or before, for one that named the same revision. The verdict gives the revision that resulted. From then on a copy is approved and changes nothing, whatever is swapped or published.
 - Every change to the roster takes the next revision. No approval is changed or removed, and each new one is the record of the swap that's saved with it.
 - A roster is published only if it names the current revision. Its list of breaches and shortages has every duty that breaks a rest rule and every shift that's short, and nothing untrue.
 - A roster's shifts have different names, are in order of their starts, and have only the ward's nurses on them.
@@ -140,15 +151,16 @@ The server:
 
 - It acts only on a datagram that passed the signature check. It submits a swap only for a request that was parsed as that `SWAP`, and never publishes a roster.
 - It answers a swap with `APPROVED` only if the store already held that approval, or has just saved a change that reported one.
-- It answers a `SWAP` with `REFUSED` only if the store refused it, in its turn among the other swaps.
+- It answers a `SWAP` with `REFUSED` only if the store refused it, in its turn among the other swaps. The same goes for `STALE`, unless the revision is from before the latest publish or hasn't been reached.
 
 ### Where the proofs stop
 
 They take the store's word for what it holds and what it has saved, and they say nothing about how long a call takes. A fair swap still gets `RETRY` if it can't be saved. These are only tested:
 
-- That the rules in the claims are the ones that we meant. Verdicts, suggestions, `FIND`'s pages and warnings are compared with a separate, plain model on random wards.
+- That the rules in the claims are the ones that we meant. Verdicts for any revision, suggestions, `FIND`'s pages and warnings are compared with a separate, plain model on random wards.
 - That the server judges by the current time, so that a shift that has started can't be swapped, listed or suggested.
 - That approved swaps survive crashes, power losses, failing disks and races between terminals, and that a swap which is still being saved isn't refused when it's sent again.
+- That a refusal's options are looked for on the roster that it was judged on, and that data from an earlier build shows where its publishes were.
 - That `publish` goes by the current time and the `--anyway` flag, and that an export reads back as the same roster.
 - Exactly which duties a file loses, with their order and revisions, and that dropping one of two shifts at the same times is refused. The lines are compared with the plain model.
 - Which shift each colleague is asked for, and that each is listed once and in order. For `FIND`, which three shifts are named and in what order, that a page has six colleagues at most, and that the reply gives the revision that was searched.
