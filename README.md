@@ -77,7 +77,7 @@ A roster may have 200 nurses with 40 skills each, and 1,200 shifts with 40 staff
 - Only a full recovery rest ends a run of nights. One night off doesn't, unless the gap is that long.
 - A swap or a gift is known by its shift's name, so reusing a name can bring up an old swap when you publish.
 - The rest rules see only the shifts that are listed, and a file is checked by its own rules and nurses. So shifts that it drops stay forgotten if you later lengthen a rest, add a limit on hours, or put a nurse back.
-- A no isn't saved, so a later copy of a request is judged afresh, even one that the network delayed or that someone recorded. It may be approved if other swaps have since cleared its way, the roster has reached the revision that it names, or the clock has been set back. A publish ends that for every earlier revision.
+- A no isn't saved, so a later copy of a request is judged afresh, even one that the network delayed or that someone recorded. It may be approved if other swaps have since cleared its way, the roster has reached the revision that it names, or the clock has been set back. It can even undo an approved swap, as [REVIEWS.md](REVIEWS.md) shows. A publish ends that for every earlier revision.
 - A repeat of an approved swap or gift gets `APPROVED` even after `--anyway` undid it, and doesn't redo it. Tell those nurses yourself.
 - On the largest rosters, if several terminals search for colleagues at once, some may give up unanswered.
 - Once this build has saved a swap or a gift, an earlier build won't open the data. A build from before the limit on hours won't once a limit has been saved.
@@ -119,51 +119,58 @@ A *repeat* names the same revision and handovers as a request that was approved.
 
 ## What's proved
 
-From here on, a gift counts as a swap with one handover, and `GIVE` as a `SWAP`. A swap is *fair* if each shift in it is the giver's own and hasn't started, its taker is one of the ward's nurses, isn't already on it and would keep the rest rules, and its roles could then be filled.
+From here on, a gift counts as a swap with one handover, and `GIVE` as a `SWAP`. A swap is *fair* if all of these hold for each shift in it:
 
-Of the functions that judge and make a swap:
+- It's the giver's own, and hasn't started.
+- Its taker is one of the ward's nurses, isn't already on it, and would keep the rest rules.
+- Its roles could then be filled.
+
+Judging and making a swap:
 
 - Unless it's a repeat or stale, a swap is approved if it's fair on the current roster, whatever revision it names. Otherwise it's refused with at least one obstacle, and each obstacle is true, down to the shifts, hours and nurses that it names.
 - An approved swap hands over all of its shifts, and leaves the rest of the roster as it was. A refused or stale one changes nothing.
 - After an approved swap, each changed shift can have its roles filled. Each nurse has the configured rest around the shift that they took, and it isn't part of too long a run of nights.
-- No approved swap leaves a nurse over the limit on hours in a week that holds the shift that they took. That's so from whatever moment the 168 hours are counted.
+- No approved swap leaves a nurse over the limit on hours in a week that holds the shift that they took. That's so wherever the week is taken to begin, counting the whole of each shift that starts in it.
 - When a shift's roles are filled, each has a different nurse, who is on that shift and has the skill. A shift is called short only if there's no way to fill them.
 - Each suggested exchange is fair, and so would be approved at that revision and time. Every colleague who could complete a refused two-way swap is suggested.
-- Each gift and swap that `FIND`'s search lists is fair. A page has every colleague who could help, from `from` up to the one that `more` names, who could help too. It leaves out one of their swaps only if it lists three others.
-- Judging a swap and both searches don't panic, unless memory or stack runs out.
+- Each gift and swap that `FIND`'s search lists is fair. Its pages leave out no colleague who could help, and leave out a colleague's swap only if they list three others.
+- The check that a swap is fair can't crash, unless memory or stack runs out. Nor can the search for suggestions, or `FIND`'s.
 
 Repeats and saved data:
 
 - No shift changes hands for a request that names a revision from before the latest publish, or one that the roster hasn't reached.
-- A request is stale in just the three cases above. A verdict of allowed, refused or stale gives the current revision.
-- A request is approved just when exactly its handovers have been made, now or before, for one that named the same revision. The verdict gives the revision that resulted. From then on a copy is approved and changes nothing, whatever is swapped or published.
+- A request that isn't a repeat is stale in just the three cases above. A verdict of allowed, refused or stale gives the current revision.
+- A request is approved if, and only if, its very handovers have been made, for it or for an earlier request that named the same revision. The verdict gives the revision that resulted.
+- Once a request is approved, each later copy is approved and changes nothing, whatever is swapped or published. There's no such promise for a copy of a refused or stale request (see [Limits](#limits)).
 - Every change to the roster takes the next revision. No approval is changed or removed, and each new one is the record of the swap that's saved with it.
 - A roster is published only if it names the current revision. Its list of breaches and shortages has every duty that breaks a rest rule and every shift that's short, and nothing untrue.
 - A roster's shifts have different names, are in order of their starts, and have only the ward's nurses on them.
 
 Publishing:
 
-- A roster that's published without `--anyway`, or with no lost duty to warn of, takes from no nurse a coming shift that a swap gave them.
-- In such a roster, a nurse who has the rest to take a coming shift would have it with their dropped past shifts listed too. Here a shift counts as dropped if they're on none with the same start, end and `night`.
+- Unless `--anyway` warns of a lost duty, publishing takes from no nurse a coming shift that a swap gave them. They stay on a shift of that name and start. Its end may change, and the giver may be put back on it too.
+- Unless `--anyway` warns of a lost duty, the past shifts that a file drops let no swap through that its rest rules would refuse with them listed. A nurse's shift counts as dropped if the file has them on none with the same start, end and `night`.
 - A refused roster changes nothing. The current roster, at the current revision, is never refused.
 
-The server:
+The server, whose *store* takes swaps one at a time and saves them:
 
-- It acts only on a datagram that passed the signature check. It submits a swap only for a request that was parsed as that `SWAP`, and never publishes a roster.
+- It acts only on a datagram that passed the signature check. It makes a swap only for a request that was read as that `SWAP`, and never publishes a roster.
 - It answers a swap with `APPROVED` only if the store already held that approval, or has just saved a change that reported one.
-- It answers a `SWAP` with `REFUSED` only if the store refused it, in its turn among the other swaps. The same goes for `STALE`, unless the revision is from before the latest publish or hasn't been reached.
+- It answers a `SWAP` with `REFUSED` only if the store reported a refusal, after the swap had waited its turn. The same goes for `STALE`, unless the revision is from before the latest publish or hasn't been reached.
 
 ### Where the proofs stop
 
-They take the store's word for what it holds and what it has saved, and they say nothing about how long a call takes. A fair swap still gets `RETRY` if it can't be saved. These are only tested:
+The proofs take the store's word for what it holds and what it has saved, and they say nothing about how long a call takes. A fair swap still gets `RETRY` if it can't be saved. These are only tested:
 
 - That the rules in the claims are the ones that we meant. Verdicts for any revision, suggestions, `FIND`'s pages and warnings are compared with a separate, plain model on random wards.
+- That the server has each `SWAP` and `CHECK` judged as above, and that the verdict which it reports and sends back is the one that was reached.
 - That the server judges by the current time, so that a shift that has started can't be swapped, listed or suggested.
 - That approved swaps survive crashes, power losses, failing disks and races between terminals, and that a swap which is still being saved isn't refused when it's sent again.
 - That a refusal's options are looked for on the roster that it was judged on, and that data from an earlier build shows where its publishes were.
 - That `publish` goes by the current time and the `--anyway` flag, and that an export reads back as the same roster.
 - Exactly which duties a file loses, with their order and revisions, and that dropping one of two shifts at the same times is refused. The lines are compared with the plain model.
 - Which shift each colleague is asked for, and that each is listed once and in order. For `FIND`, which three shifts are named and in what order, that a page has six colleagues at most, and that the reply gives the revision that was searched.
+- That nothing else crashes, such as the search for a repeat.
 - The signature check, parsing, the text of replies and warnings, the listings, the terminal, and that a roster is what its file says.
 
 These are checked as the program runs: the form of names, the ranges of the rules, the limits on a roster file's size, and that a roster read from disk is well formed. The store also checks its rules on revisions and on keeping approvals at every change.
