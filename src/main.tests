@@ -779,8 +779,8 @@ fn Event.happen(self) {
   }
 }
 
-// The request has to put Cat on mon-early.
-fn expect_true_answers(request: Str, events: [Event], is_in_time: Bool) {
+// The request has to put Cat on the shift.
+fn expect_true_answers(request: Str, events: [Event], is_in_time: Bool, shift: Str = "mon-early") {
   with_server(() => {
     set_clock(ward().shifts[0].period.start - (if is_in_time { 1s } else { 0s }))
     var answers = List<Text>()
@@ -791,7 +791,7 @@ fn expect_true_answers(request: Str, events: [Event], is_in_time: Bool) {
 
     Event.good_disk.happen()
     wait(30s)
-    was_made = send("a", "STAFF mon-early").contains("nurse cat")
+    was_made = send("a", "STAFF {shift}").contains("nurse cat")
     for answer in answers.filter(answer => answer != "" and not answer.starts_with("RETRY")) {
       expect answer.starts_with("APPROVED") == was_made
     }
@@ -812,6 +812,19 @@ test "every yes or no to a copy of a gift is the truth about it, whatever comes 
 ) {
   set_time_limit(120s)
   expect_true_answers(gift, events, is_in_time)
+}
+
+test "a no to a copy is still the truth after another swap clears its way, whatever else happens" (
+  earlier: [Event; 2],
+  later: [Event; 2],
+  is_for_future: Bool,
+) {
+  set_time_limit(120s)
+
+  // The rival's swap brings the roster to revision 2, and Fay on to fri-night.
+  request = if is_for_future { "GIVE 2 fay fri-night cat" } else { "GIVE 1 fay fri-night cat" }
+  events: List<Event> = [earlier[0], earlier[1], :rival_swap, later[0], later[1]]
+  expect_true_answers(request, events, is_in_time: true, shift: "fri-night")
 }
 
 test "the server needs a long key and a roster, and stops cleanly" {

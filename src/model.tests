@@ -138,15 +138,21 @@ pub data Swap { ring: List<Duty>, taker: Name?, revision: Size }
 // A request for a swap or a gift, with the revision that it names.
 pub data Request { revision: Size, ring: List<Duty>, taker: Name? }
 
-// All that has happened to a ward. Each approved request has the revision that it gave.
-pub data History { revision: Size, published: Size, approved: List<(Request, Size)> }
+// All that has happened to a ward. Each approved request has the revision that it gave, and those
+// that were refused or stale are `denied`.
+pub data History {
+  revision: Size,
+  published: Size,
+  approved: List<(Request, Size)> = [],
+  denied: List<Request> = [],
+}
+
+pub fn is_copy(a: Request, b: Request) -> Bool { a.revision == b.revision and moves(a) == moves(b) }
 
 // The first line of the reply that a request should get.
 pub fn answer(roster: Roster, history: History, request: Request, now: Moment) -> Text {
   for (earlier, revision) in history.approved {
-    if earlier.revision == request.revision and moves(earlier) == moves(request) {
-      return "APPROVED {revision}"
-    }
+    if is_copy(earlier, request) { return "APPROVED {revision}" }
   }
 
   are_on = request.ring.all(duty => duties(roster).has(duty))
@@ -154,7 +160,8 @@ pub fn answer(roster: Roster, history: History, request: Request, now: Moment) -
   if request.revision != history.revision and not is_recent_enough {
     "STALE {history.revision}"
   } else if are_on and is_allowed(roster, request.ring, now, request.taker) {
-    "APPROVED {history.revision + 1}"
+    was_denied = history.denied.any(earlier => is_copy(earlier, request))
+    if was_denied { "STALE {history.revision}" } else { "APPROVED {history.revision + 1}" }
   } else {
     "REFUSED {history.revision}"
   }

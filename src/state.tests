@@ -5,6 +5,7 @@ import ./fixtures {
   ward, ward_with,
 }
 import ./model
+import ./names { Name }
 import ./rest { Period }
 import ./roster { Shift }
 import ./roster_file
@@ -322,13 +323,22 @@ fn random_request(roster: Roster, history: model.History, edit rng: random.Rng) 
   }
 }
 
+fn first_line(verdict: Verdict) -> Text {
+  match verdict {
+    :allowed(current, _) => "ALLOWED {current}"
+    :approved(revision) => "APPROVED {revision}"
+    :refused(current, _) => "REFUSED {current}"
+    :stale(current) => "STALE {current}"
+  }
+}
+
 test "on random wards, a request for any revision gets the plain model's answer" {
   is_odd = each(false, true)
   has_limit = each(false, true)
   var rng = random.new(6), kinds = Map<Text, Int>()
   for _ in 0..100 {
     var state = published(model.random_ward(edit rng, is_odd, has_limit))
-    var history = model.History { revision: 1, published: 1, approved: [] }
+    var history = model.History { revision: 1, published: 1 }
     now = Moment.epoch() + rng.below(3) * 8h
     for _ in 0..200 {
       before = copy state.roster
@@ -347,14 +357,9 @@ test "on random wards, a request for any revision gets the plain model's answer"
 
       exchange = drawn else continue
       expected = model.answer(before, history, request, now)
-      answer = match state.submit(Proposal { revision: request.revision, exchange }, now) {
-        :allowed(current, _) => "ALLOWED {current}"
-        :approved(revision) => "APPROVED {revision}"
-        :refused(current, _) => "REFUSED {current}"
-        :stale(current) => "STALE {current}"
-      }
-
+      answer = first_line(state.submit(Proposal { revision: request.revision, exchange }, now))
       expect answer == expected
+      if not answer.starts_with("APPROVED") { history.denied.push(request) }
       is_made = answer == "APPROVED {history.revision + 1}"
       if history.published <= request.revision < history.revision {
         kinds.increment(if is_made { "made" } else { answer.cut(' ').0 })
@@ -375,6 +380,70 @@ test "on random wards, a request for any revision gets the plain model's answer"
   }
 
   for kind in ["made", "APPROVED", "REFUSED", "STALE"] { expect kinds[kind] > 50 }
+}
+
+// Hands over one to three of the shifts, in any order, from and to anyone, at a nearby revision.
+fn any_request(revision: Size, edit rng: random.Rng) -> model.Request {
+  var nurses: List<Name> = ["a", "b", "c"], shifts: List<Name> = ["x", "y", "z"]
+  rng.shuffle(edit nurses)
+  rng.shuffle(edit shifts)
+  size = 1 + rng.below(3)
+  model.Request {
+    revision: max(revision + 2 - rng.below(6), 0),
+    ring: List.filled_by(size, i => Duty { nurse: nurses[i], shift: shifts[i] }),
+    taker: if size == 1 { nurses[1] } else { none },
+  }
+}
+
+// Any nurse could work any of these shifts, and there are so few that requests often recur.
+fn tiny_ward() -> Roster {
+  small_ward([
+    day_shift("x", 24, 32, ["a"]),
+    day_shift("y", 48, 56, ["b"]),
+    day_shift("z", 72, 80, ["c"]),
+  ])
+}
+
+fn proposal_of(request: model.Request) -> Proposal {
+  model.Request { revision, ring, taker } = request
+  Proposal { revision, exchange: Exchange { duties: ring, taker } }
+}
+
+test "once a request is told no, no copy of it changes the roster, and no other is held back" {
+  var rng = random.new(7), held_sizes = Map<Int, Int>()
+  for _ in 0..60 {
+    var state = published(tiny_ward()), history = model.History { revision: 1, published: 1 }
+    for _ in 0..400 {
+      if rng.below(50) == 0 {
+        expect state.publish(state.revision, tiny_ward(), morning, anyway: true) is :published(_)
+        history.revision += 1
+        history.published = history.revision
+      }
+
+      // Now and then the clock is ahead, and shows that some shifts have started.
+      now = if rng.below(8) == 0 { morning + 50h } else { morning }
+      request = any_request(history.revision, edit rng)
+      before = copy state.roster
+      expected = model.answer(before, history, request, now)
+      answer = first_line(state.submit(proposal_of(request), now))
+      if history.denied.any(earlier => model.is_copy(earlier, request)) {
+        expect state.roster == before and state.revision == history.revision
+        if answer != model.answer(before, model.History { ..history, denied: [] }, request, now) {
+          held_sizes.increment(request.ring.size)
+        }
+      }
+
+      expect answer == expected
+      if not answer.starts_with("APPROVED") {
+        history.denied.push(request)
+      } else if state.revision > history.revision {
+        history.revision += 1
+        history.approved.push((request, history.revision))
+      }
+    }
+  }
+
+  for size in 1..=3 { expect held_sizes[size] > 20 }
 }
 
 fn breaks_a_rule(make_edit: fn(edit State)) -> Bool {
