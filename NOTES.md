@@ -1,7 +1,7 @@
 # Notes
 
 ## Open questions
-- **Should a no be remembered?** It isn't saved, so a later copy of a refused or stale request is judged afresh. That copy used to go stale at the next swap, and now it can be approved at any time up to the next publish. So if the network delays a copy, and another swap clears the obstacle meanwhile, shifts can change hands after the nurse was told no. Remembering would take a write to disk for each no, and the nurse would have to name a later revision to ask again.
+None.
 
 ## What must always hold
 Each rule for a swap holds for a gift too, and each rule for `SWAP` holds for `GIVE`.
@@ -14,7 +14,7 @@ Each rule for a swap holds for a gift too, and each rule for `SWAP` holds for `G
 6. A swap that was approved isn't lost by a crash. Without `--anyway`, publishing never takes from a nurse a coming shift that a swap gave them.
 7. A suggested three-way exchange would be approved, and no colleague who could complete one is left out.
 8. A request is told APPROVED only if its very handovers were made, for a request that named the same revision.
-9. A fair swap that names any revision from the latest publish to the current one is never refused or stale, and every obstacle that a refusal gives is real.
+9. A fair swap that names any revision from the latest publish to the current one is never refused, and is stale only if a copy of it was told no. Every obstacle that a refusal gives is real.
 10. A roster's shifts have different names, are in order of their starts, and have only the ward's nurses on them.
 11. A `SWAP` isn't told REFUSED if an earlier copy of it is saved, or may yet be.
 12. A refused file changes nothing, and an unedited export always publishes.
@@ -23,19 +23,21 @@ Each rule for a swap holds for a gift too, and each rule for `SWAP` holds for `G
 15. All that `FIND` lists would be approved at that revision and time, and its pages leave out no colleague who could help.
 16. Whatever revision it names, an approved swap keeps the rest rules and fills its shifts' roles, on the roster that it leaves.
 17. No shift changes hands for a request that names a revision from before the latest publish.
+18. Once a `SWAP` has been told REFUSED or STALE, no request with the same revision and handovers changes the roster.
 
 ## Other rules
 - Terminals with the key are trusted to have asked each nurse.
 - A full recovery rest ends a run of nights, so one night off doesn't unless the gap is that long.
 - A published roster may break rules, with warnings.
-- A no isn't saved, so a later copy is judged afresh. A repeat of an approved swap still gets APPROVED, even after `--anyway` undid it.
+- A repeat of an approved swap still gets APPROVED, even after `--anyway` undid it.
 - The size limits and the search times in README.md are accepted as they are.
 - A bad roster or a wrong revision is refused before any lost duty is looked for, with or without `--anyway`.
 - Lost duties are listed in order of the shift's start, then its name, then the nurse's name. A lost swap gives the revision of the latest swap that handed that nurse a shift of that name.
 - A request for an earlier revision is judged on the current roster, unless it's a repeat, a roster has been published since, or one of its givers isn't on their shift now. It doesn't matter who was on the shift at the revision that it names, and a shift that has started is refused, not stale.
 - A repeat is a request that names the same revision and handovers as an approved one, whichever terminal sends it and whoever is named first. The revision at which the swap was made doesn't count, and a `CHECK` can be a repeat too. A gift is never a repeat of a swap that has the same handover, nor that swap of the gift.
 - Whether a shift has started is judged when the store takes up a `SWAP` or `GIVE`, and not when the swap reaches the disk.
-- A `SWAP` or `GIVE` that names a revision from the latest publish to the current one waits for earlier ones to be saved, even if it's then refused or stale, since they may change who is on its shifts. So while the disk is failing, it may get RETRY instead. A repeat, a `CHECK` and a `FIND` don't wait.
+- A `SWAP` or `GIVE` waits for earlier ones to be saved, and then for its own yes or no to be. So while the disk is failing, it may get RETRY instead. These don't wait: a repeat, a copy of a no that's saved, a request from before the latest publish, a `CHECK` and a `FIND`.
+- RETRY and BAD aren't a no, but a no may have been saved for a request that got RETRY or no reply.
 - A gift of the wrong shift to an unknown taker gets both obstacles, the giver's first.
 - A breach that's already in the roster blocks a swap only if it involves a shift that someone takes. So a short-staffed shift can be swapped only if that fills its roles.
 - A refusal gives at most one rest breach for each nurse, and one shortage for each shift.

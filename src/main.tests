@@ -674,6 +674,22 @@ test "when two gifts at once would put a nurse over the limit on hours, the seco
   })
 }
 
+test "when copies of a gift race the one that clears its way, each is told the truth" {
+  with_server(() => {
+    requests = [night_gift, clearing_gift, night_gift, night_gift]
+    replies = simulate(only: [], () => tasks.map_index(4, i => send("terminal-{i}", requests[i])))
+    expect replies[1].starts_with("APPROVED 2")
+    was_made = send("a", "STAFF sun-night").contains("nurse eve")
+    for i in [0, 2, 3] {
+      expect if was_made {
+        replies[i].starts_with("APPROVED 3")
+      } else {
+        replies[i] == night_refusal or replies[i] == "STALE 2"
+      }
+    }
+  })
+}
+
 // Sends each request at its own second, and returns the replies, however long they take.
 fn send_in_turn(requests: [(Int, Text)]) -> List<Text> {
   tasks.map_index(requests.size, i => {
@@ -706,8 +722,9 @@ test "a copy isn't stale while the first is on its way to the disk, though its g
   })
 }
 
-test "a slow disk doesn't hold up a repeat, or a request whose revision is too old or too new" {
+test "a slow disk doesn't hold up a repeat, a no that's saved, or a revision that's too old" {
   with_server(() => {
+    expect send("a", "GIVE 4 cat mon-early eve") == "STALE 1"
     expect send("a", wednesday_gift).starts_with("APPROVED 2")
     expect send("a", two_way) == "APPROVED 3\n{moves}"
     set_disk_fault(:slow(1m))
@@ -728,13 +745,36 @@ test "a swap that can't be saved isn't approved, and can be sent again" {
   })
 }
 
-test "a full disk doesn't hold up a refusal or a repeat" {
+test "a no that can't be saved isn't given, and binds nothing" {
+  with_server(() => {
+    request = each(night_gift, "GIVE 2 fay sun-night eve")
+    set_disk_fault(:full)
+    expect send("a", request).starts_with("RETRY")
+
+    set_disk_fault(:ok)
+    expect send("b", clearing_gift).starts_with("APPROVED 2")
+    expect send("a", request).starts_with("APPROVED 3")
+  })
+}
+
+test "no copy is told no while the first's no is still on its way to the disk" {
+  with_server(() => {
+    request = each(night_gift, "GIVE 2 fay sun-night eve")
+    set_disk_fault(:slow(1m))
+    expect send("a", request) == ""
+    expect send("b", request) == ""
+  })
+}
+
+test "a full disk doesn't hold up a repeat, a refusal that's saved, or a CHECK" {
   with_server(() => {
     expect send("a", two_way) == "APPROVED 2\n{moves}"
+    expect send("a", "SWAP 2 cat mon-early gus tue-late").starts_with("REFUSED 2")
     set_disk_fault(:full)
     expect send("a", "SWAP 2 eve fri-night fay sun-night").starts_with("RETRY")
     expect send("a", two_way) == "APPROVED 2\n{moves}"
     expect send("a", "SWAP 2 cat mon-early gus tue-late").starts_with("REFUSED 2")
+    expect send("a", "CHECK 2 ann thu-early gus mon-early").starts_with("REFUSED 2")
   })
 }
 
@@ -869,6 +909,18 @@ test "whatever fails, a swap for an earlier revision is made just once, and its 
     start([])
     expect send("c", two_way) == approval
     expect send("c", "STAFF mon-early").contains("nurse ann")
+  })
+}
+
+test "whatever fails, a no that was given stands" {
+  with_server(() => {
+    reply = simulate(() => send("a", night_gift))
+    expect reply == night_refusal or reply == "" or reply.starts_with("RETRY")
+
+    power_loss()
+    start([])
+    expect send("b", clearing_gift).starts_with("APPROVED 2")
+    if reply == night_refusal { expect send("c", night_gift) == "STALE 2" }
   })
 }
 

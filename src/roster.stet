@@ -39,6 +39,8 @@ pub fn Roster.new(rules: Rules, take nurses: Skills, take shifts: List<Shift>) -
 // One nurse on one shift.
 pub data Duty { nurse: Name, shift: Name }
 
+pub Duty is Ordered
+
 pub type Obstacle =
   | unknown_nurse(Name)
   | unknown_shift(Name)

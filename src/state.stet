@@ -3,6 +3,7 @@ import server/saved_state
 import server/store
 import ./loss { Loss }
 import ./rest { Rules }
+import ./ring { Ring }
 import ./roster { Duty, Obstacle, Roster }
 import ./swap { Exchange }
 
@@ -23,6 +24,9 @@ pub type State {
   // The revision that each approval's request named, under the same key. Approvals from before this
   // table have no row, and named the revision that they were made at.
   named_revisions: store.Table<Int, Size> = store.Table(),
+
+  // The revision and handovers of each swap or gift that was refused or stale.
+  noes: store.Table<(Int, Ring), ()> = store.Table(),
 }
 
 pub State is store.Tables
@@ -44,6 +48,10 @@ pub State is saved_state.Stored {
       and after.named_revisions.all_old_rows(before.named_revisions, _ => false)
     kept_approvals = tx.keeps_rule("an approval is never changed or removed", approvals_are_kept)
     proved require kept_approvals
+
+    kept_noes =
+      tx.keeps_rule("a no is never removed", after.noes.all_old_rows(before.noes, _ => false))
+    proved require kept_noes
 
     // Whatever happens later, a copy of an approved request is known for a repeat.
     proved require tx.skips_proof or every proposal: Proposal {
@@ -210,7 +218,19 @@ pub spec fn State.has_made(self, proposal: Proposal) -> Bool {
   any at in proposal.revision..@revision { @has_made_at(proposal, at) }
 }
 
-// The proposal is neither a repeat nor stale, so it's judged on the current roster.
+spec fn State.has_denied(self, proposal: Proposal) -> Bool {
+  @noes.row((proposal.revision, proposal.exchange.ring())) is not none
+}
+
+// The proposal hasn't been made, and never may be: it was told no, or a publish closed its
+// revision.
+pub spec fn State.is_barred(self, proposal: Proposal) -> Bool {
+  not @has_made(proposal)
+    and (@has_denied(proposal)
+      or (proposal.revision <= @revision and not @is_recent(proposal.revision)))
+}
+
+// The proposal is neither a repeat nor out of date, so it's judged on the current roster.
 spec fn State.must_review(self, proposal: Proposal) -> Bool {
   @is_recent(proposal.revision)
     and not @has_made(proposal)
@@ -218,24 +238,37 @@ spec fn State.must_review(self, proposal: Proposal) -> Bool {
 }
 
 // What the changes since a proposal's revision mean for it.
-pub type Standing =
+type Standing =
   | open                    // Its verdict depends on the roster.
   | repeat(revision: Size)  // It has been made, and that gave this revision.
-  | stale                   // Its revision is from before the latest publish, or still to come.
+  | closed                  // Its revision is from before the latest publish.
+  | early                   // Its revision is still to come.
 
-pub fn State.standing(self, proposal: Proposal) -> Standing {
+fn State.standing(self, proposal: Proposal) -> Standing {
   claim (result is :open) == (@is_recent(proposal.revision) and not @has_made(proposal))
   claim (result is :repeat(_)) == @has_made(proposal)
   claim if result is :repeat(revision) { @has_made_at(proposal, revision - 1) }
+  claim (result is :early) == (proposal.revision > @revision)
 
-  if proposal.revision > @revision { return :stale }
+  if proposal.revision > @revision { return :early }
   for at in proposal.revision..@revision {
-    made = @approvals.get(at) else return :stale
+    made = @approvals.get(at) else return :closed
     named = @named_revisions.get(at) else at
     if named == proposal.revision and made.is_same_as(proposal.exchange) { return :repeat(at + 1) }
   }
 
   :open
+}
+
+fn State.was_denied(self, proposal: Proposal) -> Bool {
+  @noes.has((proposal.revision, proposal.exchange.ring()))
+}
+
+// Whether the proposal's yes or no is final already, so that there's nothing to save for a copy.
+pub fn State.is_settled(self, proposal: Proposal) -> Bool {
+  claim result == (@has_made(proposal) or @is_barred(proposal))
+
+  @was_denied(proposal) or @standing(proposal) is :repeat(_) | :closed
 }
 
 pub fn State.judge(self, proposal: Proposal, now: Moment) -> Verdict {
@@ -247,10 +280,12 @@ pub fn State.judge(self, proposal: Proposal, now: Moment) -> Verdict {
   }
 
   claim if @must_review(proposal) {
-    if swap.is_fair(@roster, proposal.exchange, now) {
-      result is :allowed(_, _)
-    } else {
+    if not swap.is_fair(@roster, proposal.exchange, now) {
       result is :refused(_, _)
+    } else if @has_denied(proposal) {
+      result is :stale(_)
+    } else {
+      result is :allowed(_, _)
     }
   }
 
@@ -265,7 +300,7 @@ pub fn State.judge(self, proposal: Proposal, now: Moment) -> Verdict {
 
   match @standing(proposal) {
     :repeat(revision) => return :approved(revision)
-    :stale => return :stale(@revision)
+    :closed | :early => return :stale(@revision)
     :open => {}
   }
 
@@ -274,12 +309,16 @@ pub fn State.judge(self, proposal: Proposal, now: Moment) -> Verdict {
   }
 
   match take swap.review(@roster, proposal.exchange, now) {
-    :allowed(after) => :allowed(@revision, after)
+    :allowed(after) => if @was_denied(proposal) {
+      :stale(@revision)
+    } else {
+      :allowed(@revision, after)
+    }
     :refused(obstacles) => :refused(@revision, obstacles)
   }
 }
 
-// Makes the exchange if it's allowed.
+// Makes the exchange if it's allowed, and otherwise saves the no.
 pub fn State.submit(edit self, proposal: Proposal, now: Moment) -> Verdict {
   claim result is not :allowed(_, _)
   claim if result is :approved(revision) and not (old self).has_made(proposal) {
@@ -288,19 +327,25 @@ pub fn State.submit(edit self, proposal: Proposal, now: Moment) -> Verdict {
       and @approvals.row(old @revision) == proposal.exchange
       and @approvals.differs_only_at(old @approvals, old @revision)
       and @named_revisions.differs_only_at(old @named_revisions, old @revision)
+      and identical(@noes, old @noes)
       and swap.is_exchanged(old @roster, @roster, proposal.exchange)
       and swap.is_safe_change(old @roster, @roster)
       and every duty in proposal.exchange.duties { swap.is_theirs_to_give(duty, old @roster, now) }
-  } else {
+  } else if result is :approved(_) {
     identical(self, old self)
+  } else {
+    identical(self, State { ..old self, noes: @noes })
+      and @noes.differs_only_at(old @noes, (proposal.revision, proposal.exchange.ring()))
   }
 
   claim if (old self).is_recent(proposal.revision) and not (old self).has_made(proposal) {
-    (result is :approved(_)) == swap.is_fair(old @roster, proposal.exchange, now)
+    (result is :approved(_))
+      == (swap.is_fair(old @roster, proposal.exchange, now) and not (old self).has_denied(proposal))
   }
 
-  claim (result is :stale(_))
-    == not ((old self).must_review(proposal) or (old self).has_made(proposal))
+  // A no that isn't a refusal is stale.
+  claim (result is :refused(_, _))
+    == ((old self).must_review(proposal) and not swap.is_fair(old @roster, proposal.exchange, now))
   claim if result is :refused(_, found) { swap.are_reasons(found, @roster, proposal.exchange, now) }
   claim if result is :refused(current, _) | :stale(current) { current == @revision }
 
@@ -315,6 +360,10 @@ pub fn State.submit(edit self, proposal: Proposal, now: Moment) -> Verdict {
   claim if result is :approved(revision) { @has_made_at(proposal, revision - 1) }
 
   verdict = @judge(proposal, now)
+  if verdict is :refused(_, _) | :stale(_) {
+    @noes.put((proposal.revision, proposal.exchange.ring()), ())
+  }
+
   :allowed(_, after) = verdict else return verdict
   @roster = after
   @approvals.insert(@revision, proposal.exchange)

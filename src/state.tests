@@ -71,7 +71,8 @@ test "a repeat names its first copy's revision, and not the one that the swap wa
   var state = published()
   expect state.request(1, "fay wed-early eve") == :approved(2)
   expect state.request(1, two_way) == :approved(3)
-  expect state.request(2, two_way) == :stale(3)
+  checked = Proposal { revision: 2, exchange: exchange_of(two_way) }
+  expect state.judge(checked, Moment.epoch()) == :stale(3)
 
   expect state.request(1, "cat mon-early ann thu-early") == :approved(4)
   expect state.request(2, two_way) == :approved(5)
@@ -449,16 +450,18 @@ test "once a request is told no, no copy of it changes the roster, and no other 
 fn breaks_a_rule(make_edit: fn(edit State)) -> Bool {
   var before = published()
   _ = before.request(1, two_way)
+  _ = before.request(3, two_way)
   var after = copy before, tx = saved_state.fake_tx("", Moment.epoch())
   make_edit(edit after)
   saved_state.run_rules(before, after, edit tx)
   tx.broken_rule is not none
 }
 
-test "the store refuses a change that reuses a revision or forgets an approval" {
+test "the store refuses a change that reuses a revision, or forgets an approval or a no" {
   expect breaks_a_rule(state => { state.roster = ward() })
   expect breaks_a_rule(state => { state.revision = 1 })
   expect breaks_a_rule(state => state.approvals.remove(1))
   expect breaks_a_rule(state => state.named_revisions.put(1, 0))
+  expect breaks_a_rule(state => state.noes.remove((3, exchange_of(two_way).ring())))
   expect not breaks_a_rule(state => { _ = state.publish(2, ward(), Moment.epoch(), anyway: true) })
 }

@@ -5,6 +5,7 @@ import ./cover
 import ./names { Name }
 import ./roster { Duty, Obstacle, periods_worked, Roster, Shift }
 import ./rest { Period }
+import ./ring { Ring }
 import ./week
 
 // In a swap, each nurse hands their shift to the next, and the last hands theirs to the first. A
@@ -68,6 +69,16 @@ pub fn Exchange.is_same_as(self, other: Exchange) -> Bool {
 
   @duties.size == other.duties.size
     and @duties.all(duty => other.worker(duty.nurse, duty.shift) == @worker(duty.nurse, duty.shift))
+}
+
+// Two exchanges have the same ring just if they make the same handovers.
+pub fn Exchange.ring(self) -> Ring {
+  if @taker is some(nurse) { return ring.of_gift(@duties[0], nurse) }
+  if @duties[..] is [a, b, c] {
+    ring.of_three(a, b, c)
+  } else {
+    ring.of_two(@duties[0], @duties[1])
+  }
 }
 
 pub type Review = allowed(after: Roster) | refused(List<Obstacle>)

@@ -94,25 +94,24 @@ fn answer_proposal(proposal: Proposal, should_make: Bool) -> Text? {
       }
   }
 
-  // A copy may be on its way to the disk, so only the store can refuse a SWAP or a GIVE.
+  // A SWAP or a GIVE is told no only if it was already barred on disk, or the no has just been
+  // saved.
   claim if should_make and result is some(reply) and reply.starts_with("REFUSED") {
-    any saved_state.Database<State>.change<Ruling>(_, _) returned made {
-      made.verdict is :refused(_, _)
-    }
+    (any saved_state.Database<State>.state(_) returned saved { saved.is_barred(proposal) })
+      or any saved_state.Database<State>.change<Ruling>(_, _) returned made {
+        made.verdict is :refused(_, _)
+      }
   }
 
-  // Nor is it stale unless the store says so, or its revision was one that can't be approved.
   claim if should_make and result is some(reply) and reply.starts_with("STALE") {
-    (any saved_state.Database<State>.state(_) returned saved {
-      not saved.is_recent(proposal.revision)
-    })
+    (any saved_state.Database<State>.state(_) returned saved { saved.is_barred(proposal) })
       or any saved_state.Database<State>.change<Ruling>(_, _) returned made {
         made.verdict is :stale(_)
       }
   }
 
   seen = database.state()
-  ruling = if should_make and seen.standing(proposal) is :open {
+  ruling = if should_make and not seen.is_settled(proposal) {
     // The store judges it after any copy that it's still saving, and by the time of its turn.
     database.change(rules.no_caller(), (state, tx) => {
       verdict = state.submit(proposal, tx.now)
