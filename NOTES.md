@@ -1,7 +1,7 @@
 # Notes
 
 ## Open questions
-None.
+- **Should `FIND` and a refusal's options list an exchange that was told no before its revision was reached?** It's fair, but it would get STALE at that revision, so they leave it out, to keep rules 7 and 15. The nurse could still ask for it by naming an earlier revision, unless the current one is a publish's. Then they have to wait for the roster's next change.
 
 ## What must always hold
 Each rule for a swap holds for a gift too, and each rule for `SWAP` holds for `GIVE`.

@@ -578,6 +578,38 @@ test "a no for a future revision stands once that's reached, unless it was to a 
   })
 }
 
+test "nothing is suggested that was told no before its revision was reached" {
+  with_server(() => {
+    for request in [
+      "GIVE 2 ann mon-early cat",
+      "SWAP 2 bob tue-late ann mon-early",
+      "GIVE 2 ann mon-early fay",
+      "SWAP 2 ann mon-early fay wed-early",
+      "SWAP 2 ann mon-early fay sun-night",
+      "SWAP 2 bob thu-early gus tue-late ann mon-early",
+      "GIVE 3 ann mon-early bob",
+    ] {
+      expect send("a", request) == "STALE 1"
+    }
+
+    send_sigterm()
+    expect publish_sample(1).exit_code == 0
+    start([])
+    expect send("a", "FIND ann mon-early").lines() == [
+      "OK 2",
+      "give bob",
+      "swap bob thu-early",
+      "swap cat wed-early thu-early",
+      "give eve",
+      "swap eve thu-early fri-night sat-night",
+    ]
+    expect send("a", "{each("SWAP", "CHECK")} 2 ann mon-early gus tue-late").lines()[2..] == [
+      "option gus tue-late ann mon-early cat thu-early",
+      "option gus tue-late ann mon-early eve thu-early",
+    ]
+  })
+}
+
 fn set_clock(to: Moment) { move_clock(to - Moment.from_ms(checkpoint().at)) }
 
 test "once a shift starts, the running server won't swap it or list it" {

@@ -11,7 +11,7 @@ test "a colleague's nearest three shifts are named, and ties go by start and the
     day_shift("mine", 100, 108, ["ann"]),
     day_shift("after", 124, 132, ["bob"]),
   ])
-  expect find(roster, Duty { nurse: "ann", shift: "mine" }, none, morning).offers
+  expect find(roster, Set(), Duty { nurse: "ann", shift: "mine" }, none, morning).offers
     == [Offer { colleague: "bob", takes_gift: true, swaps: ["y-before", "z-before", "after"] }]
 }
 
@@ -52,10 +52,11 @@ test "on random wards, the pages have just the plain model's offers, and each wo
     rng.shuffle(edit duties)
     for duty in duties.first_items(4) {
       expected = model_offers(roster, duty, now)
-      page = find(roster, duty, none, now)
+      page = find(roster, Set(), duty, none, now)
       expect page == Page { offers: expected.first_items(6), more: expected.get(6)?.colleague }
       if page.more is not none {
-        expect find(roster, duty, page.more, now) == Page { offers: expected[6..], more: none }
+        expect find(roster, Set(), duty, page.more, now)
+          == Page { offers: expected[6..], more: none }
         paged_count += 1
       }
 

@@ -4,6 +4,7 @@ import ./explain { explain }
 import ./names { Name }
 import ./offers
 import ./rest { Period }
+import ./ring { Denied }
 import ./roster { Duty, Roster }
 import ./state { State, Verdict }
 import ./suggest
@@ -11,8 +12,15 @@ import ./swap { Exchange }
 
 const shifts_per_page = 12  // so that a page fits in one Ethernet frame
 
-// For a refusal, `roster` has to be the one that the exchange was judged on.
-pub fn verdict(roster: Roster, exchange: Exchange, found: Verdict, now: Moment) -> Text {
+// For a refusal, `roster` has to be the one that the exchange was judged on, and `denied` has to be
+// for its revision.
+pub fn verdict(
+  roster: Roster,
+  denied: Denied,
+  exchange: Exchange,
+  found: Verdict,
+  now: Moment,
+) -> Text {
   claim result.starts_with("APPROVED") == (found is :approved(_))
   claim result.starts_with("REFUSED") == (found is :refused(_, _))
   claim result.starts_with("STALE") == (found is :stale(_))
@@ -24,7 +32,7 @@ pub fn verdict(roster: Roster, exchange: Exchange, found: Verdict, now: Moment) 
     :refused(current, obstacles) => {
       var reply = "REFUSED {current}"
       for obstacle in obstacles { reply.add("\nobstacle {explain(obstacle)}") }
-      for option in suggest.three_way_exchanges(roster, exchange, now) {
+      for option in suggest.three_way_exchanges(roster, denied, exchange, now) {
         reply.add("\noption {option.duties.map(duty => "{duty.nurse} {duty.shift}").join(" ")}")
       }
 
@@ -42,12 +50,13 @@ fn handovers(exchange: Exchange) -> Text {
 }
 
 // Lists the colleagues who could take a shift, leaving out any whose names come before `from`.
-pub fn find(roster: Roster, revision: Size, duty: Duty, from: Name?, now: Moment) -> Text {
+pub fn find(state: State, duty: Duty, from: Name?, now: Moment) -> Text {
+  State { roster, revision, .. } = state
   if swap.obstacle_to_giving(roster, duty, now) is some(obstacle) {
     return "REFUSED {revision}\nobstacle {explain(obstacle)}"
   }
 
-  page = offers.find(roster, duty, from, now)
+  page = offers.find(roster, state.denied_at(revision), duty, from, now)
   var reply = "OK {revision}"
   for offer in page.offers {
     if offer.takes_gift { reply.add("\ngive {offer.colleague}") }

@@ -9,9 +9,9 @@ fn state_with(roster: Roster) -> State {
 
 test "a reply gives the revision in its verdict" {
   gift = exchange_of("ann mon-early cat")
-  expect verdict(ward(), gift, :allowed(7, ward()), Moment.epoch())
+  expect verdict(ward(), Set(), gift, :allowed(7, ward()), Moment.epoch())
     == "ALLOWED 7\nmove mon-early from ann to cat"
-  expect verdict(ward(), gift, :refused(7, [:started("mon-early")]), Moment.epoch())
+  expect verdict(ward(), Set(), gift, :refused(7, [:started("mon-early")]), Moment.epoch())
     == "REFUSED 7\nobstacle started: mon-early has already started"
 }
 

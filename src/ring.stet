@@ -8,6 +8,9 @@ pub data Ring { first: Duty, second: Duty, third: Duty }
 
 pub Ring is Ordered
 
+// The exchanges that have been told no for one revision.
+pub type Denied = Set<Ring>
+
 pub fn of_gift(given: Duty, taker: Name) -> Ring {
   taken = Duty { nurse: taker, shift: given.shift }
   Ring { first: given, second: taken, third: taken }

@@ -3,7 +3,7 @@ import server/saved_state
 import server/store
 import ./loss { Loss }
 import ./rest { Rules }
-import ./ring { Ring }
+import ./ring { Denied, Ring }
 import ./roster { Duty, Obstacle, Roster }
 import ./swap { Exchange }
 
@@ -262,6 +262,10 @@ fn State.standing(self, proposal: Proposal) -> Standing {
 
 fn State.was_denied(self, proposal: Proposal) -> Bool {
   @noes.has((proposal.revision, proposal.exchange.ring()))
+}
+
+pub fn State.denied_at(self, revision: Size) -> Denied {
+  Set.of(@noes.all().under(revision).keys().map(key => key.1))
 }
 
 // Whether the proposal's yes or no is final already, so that there's nothing to save for a copy.

@@ -76,7 +76,7 @@ fn answer_search(duty: Duty, from: Name?) -> Text? {
   now = Clock.now()
 
   // On a large roster, the search would hold up other requests.
-  cores.compute(() => replies.find(seen.roster, seen.revision, duty, from, now))
+  cores.compute(() => replies.find(seen, duty, from, now))
 }
 
 // A verdict, and the time that it was judged by. If other swaps were made while this one waited for
@@ -140,9 +140,12 @@ fn write_reply(roster: Roster, proposal: Proposal, ruling: Ruling) -> Text? {
   Ruling { verdict, at, .. } = ruling
 
   // On a large roster, the search for colleagues would hold up other requests.
-  if verdict is :refused(_, _) {
-    return cores.compute(() => replies.verdict(roster, proposal.exchange, verdict, at))
+  if verdict is :refused(current, _) {
+    latest = database.state()
+    return cores.compute(
+      () => replies.verdict(roster, latest.denied_at(current), proposal.exchange, verdict, at)
+    )
   }
 
-  replies.verdict(roster, proposal.exchange, verdict, at)
+  replies.verdict(roster, Set(), proposal.exchange, verdict, at)
 }
