@@ -304,6 +304,38 @@ test "a repeat of a gift gets its first reply after a restart, and doesn't give 
   })
 }
 
+const gift_approval = "APPROVED 2\nmove mon-early from ann to cat"
+
+test "a repeat warns if its taker has left the shift, and if its giver is on it again" {
+  with_server(() => {
+    for _ in 0..2 { expect send("a", gift) == gift_approval }
+    expect send("b", "GIVE 2 cat mon-early eve").starts_with("APPROVED 3")
+    expect send("a", gift) == "{gift_approval}\nwarning cat is no longer on mon-early at revision 3"
+
+    expect send("b", "GIVE 3 eve mon-early ann").starts_with("APPROVED 4")
+    asked = run_command("ask --server 127.0.0.1:8090 {gift}")
+    expect asked.exit_code == 0
+    expect asked.stdout.lines() == [
+      "APPROVED 2",
+      "move mon-early from ann to cat",
+      "warning ann is on mon-early again at revision 4",
+      "warning cat is no longer on mon-early at revision 4",
+    ]
+  })
+}
+
+test "a repeat that waited for the store warns of the swaps that were made meanwhile" {
+  with_server(() => {
+    set_disk_fault(:slow(3s))
+    replies = send_in_turn([(0, gift), (1, "GIVE 2 cat mon-early ann"), (2, gift)])
+    expect replies[0] == gift_approval
+    expect replies[2].lines()[2..] == [
+      "warning ann is on mon-early again at revision 3",
+      "warning cat is no longer on mon-early at revision 3",
+    ]
+  })
+}
+
 test "an old file can't undo a gift" {
   with_server(() => {
     expect send("a", gift).starts_with("APPROVED 2")
