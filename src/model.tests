@@ -167,6 +167,22 @@ pub fn answer(roster: Roster, history: History, request: Request, now: Moment) -
   }
 }
 
+// The lines that should follow an approval's moves, when the roster is at this revision.
+pub fn warnings(roster: Roster, revision: Size, request: Request) -> List<Text> {
+  var lines = List<Text>()
+  for given, taker in moves(request) {
+    if duties(roster).has(given) {
+      lines.push("warning {given.nurse} is on {given.shift} again at revision {revision}")
+    }
+
+    if not duties(roster).has(Duty { nurse: taker, shift: given.shift }) {
+      lines.push("warning {taker} is no longer on {given.shift} at revision {revision}")
+    }
+  }
+
+  lines
+}
+
 // Each duty that a request hands over, and who would take it.
 pub fn moves(request: Request) -> Map<Duty, Name> {
   var takers = Map<Duty, Name>()

@@ -6,6 +6,7 @@ import ./fixtures {
 }
 import ./model
 import ./names { Name }
+import ./replies
 import ./rest { Period }
 import ./roster { Shift }
 import ./roster_file
@@ -445,6 +446,49 @@ test "once a request is told no, no copy of it changes the roster, and no other 
   }
 
   for size in 1..=3 { expect held_sizes[size] > 20 }
+}
+
+// The tiny ward, with anyone on each shift. Some shifts may be gone, or be a week later.
+fn any_tiny_ward(edit rng: random.Rng) -> Roster {
+  var shifts = List<Shift>()
+  for at, shift in tiny_ward().shifts {
+    if rng.below(8) == 0 { continue }
+    start = 24 * (at + 1) + if rng.below(8) == 0 { 168 } else { 0 }
+    staff = tiny_ward().nurses.keys().filter(_ => rng.below(2) == 0)
+    shifts.push(day_shift(shift.name(), start, start + 8, staff))
+  }
+
+  Roster(tiny_ward().rules, tiny_ward().nurses, shifts.sorted_by(shift => shift.period.start))
+}
+
+test "every yes warns of just what's no longer true of its moves, whatever has happened since" {
+  var rng = random.new(8), warning_counts = Map<Int, Int>()
+  for _ in 0..60 {
+    var state = published(tiny_ward()), approved = List<model.Request>()
+    for _ in 0..400 {
+      if rng.below(40) == 0 {
+        next = any_tiny_ward(edit rng)
+        expect state.publish(state.revision, next, morning, anyway: true) is :published(_)
+      }
+
+      var request = any_request(state.revision, edit rng)
+      if rng.below(4) == 0 and rng.choice(approved) is some(earlier) {
+        request = model.Request { ..earlier, ring: earlier.ring[1..] + earlier.ring[..1] }
+      }
+
+      proposal = proposal_of(request)
+      verdict = state.submit(proposal, morning)
+      reply = replies.verdict(state.roster, Set(), proposal.exchange, verdict, morning)
+      if not reply.starts_with("APPROVED") { continue }
+
+      expected = model.warnings(state.roster, state.revision, request)
+      expect reply.lines()[1 + request.ring.size..].join("\n") == expected.join("\n")
+      approved.push(request)
+      warning_counts.increment(expected.size)
+    }
+  }
+
+  for count in 0..=6 { expect warning_counts[count] > 5 }
 }
 
 fn breaks_a_rule(make_edit: fn(edit State)) -> Bool {
