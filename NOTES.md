@@ -24,12 +24,13 @@ Each rule for a swap holds for a gift too, and each rule for `SWAP` holds for `G
 16. Whatever revision it names, an approved swap keeps the rest rules and fills its shifts' roles, on the roster that it leaves.
 17. No shift changes hands for a request that names a revision from before the latest publish.
 18. Once a `SWAP` has been told REFUSED or STALE, no request with the same revision and handovers changes the roster.
+19. A repeat always warns a giver who is on the shift again.
 
 ## Other rules
 - Terminals with the key are trusted to have asked each nurse.
 - A full recovery rest ends a run of nights, so one night off doesn't unless the gap is that long.
 - A published roster may break rules, with warnings.
-- A repeat of an approved swap still gets APPROVED, even after `--anyway` undid it.
+- A repeat's moves and warnings are in the order that it names its nurses, which may not be the first request's. If its shift is gone from the roster, its taker is no longer on it.
 - The size limits and the search times in README.md are accepted as they are.
 - A bad roster or a wrong revision is refused before any lost duty is looked for, with or without `--anyway`.
 - Lost duties are listed in order of the shift's start, then its name, then the nurse's name. A lost swap gives the revision of the latest swap that handed that nurse a shift of that name.

@@ -1,9 +1,10 @@
-// Puts an obstacle or a lost duty into words.
+// Puts an obstacle, a warning or a lost duty into words.
 import ./cover { Shortage }
 import ./loss { Loss }
 import ./names { Name }
 import ./rest { Breach }
 import ./roster { Duty, Obstacle }
+import ./swap { Warning }
 import ./week { Micros }
 
 // Returns one word for a program to act on, and then a sentence for the nurse.
@@ -44,6 +45,14 @@ fn explain_shortage(shift: Name, shortage: Shortage) -> Text {
   }
 
   "skills: {shift} needs {shortage.roles.join(" + ")}, and {who} would be qualified"
+}
+
+pub fn explain_warning(warning: Warning) -> Text {
+  match warning {
+    :on_again(duty, revision) => "{duty.nurse} is on {duty.shift} again at revision {revision}"
+    :no_longer_on(duty, revision) =>
+      "{duty.nurse} is no longer on {duty.shift} at revision {revision}"
+  }
 }
 
 pub fn explain_loss(loss: Loss) -> Text {

@@ -289,7 +289,13 @@ test "a gift is refused with a swap's obstacles and no options, and can't be to 
   })
 }
 
-test "a repeat of a gift gets its first reply after a restart, and doesn't give the shift again" {
+// The lines that a repeat of `gift` has after its move, once Ann has the shift back from Cat.
+fn gift_warnings(revision: Int) -> Text {
+  "warning ann is on mon-early again at revision {revision}\n"
+    + "warning cat is no longer on mon-early at revision {revision}"
+}
+
+test "a repeat of a gift gets its first revision after a restart, and doesn't give the shift again" {
   with_server(() => {
     approval = "APPROVED 2\nmove mon-early from ann to cat"
     expect send("a", gift) == approval
@@ -297,7 +303,7 @@ test "a repeat of a gift gets its first reply after a restart, and doesn't give 
 
     power_loss()
     start([])
-    expect send("b", gift) == approval
+    expect send("b", gift) == "{approval}\n{gift_warnings(3)}"
     expect send("b", "STAFF mon-early").contains("nurse ann")
     expect send("b", "SWAP 3 ann mon-early bob tue-late").starts_with("APPROVED 4")
     expect send("b", "GIVE 3 ann mon-early bob") == "STALE 4"
@@ -324,15 +330,28 @@ test "a repeat warns if its taker has left the shift, and if its giver is on it 
   })
 }
 
+test "a repeat's warnings are in the order of its own moves, even for a CHECK" {
+  with_server(() => {
+    expect send("a", two_way) == "APPROVED 2\n{moves}"
+    expect send("a", "GIVE 2 cat mon-early eve").starts_with("APPROVED 3")
+    expect send("a", "GIVE 3 ann thu-early cat").starts_with("APPROVED 4")
+    expect send("b", "{each("SWAP", "CHECK")} 1 cat thu-early ann mon-early").lines() == [
+      "APPROVED 2",
+      "move thu-early from cat to ann",
+      "move mon-early from ann to cat",
+      "warning cat is on thu-early again at revision 4",
+      "warning ann is no longer on thu-early at revision 4",
+      "warning cat is no longer on mon-early at revision 4",
+    ]
+  })
+}
+
 test "a repeat that waited for the store warns of the swaps that were made meanwhile" {
   with_server(() => {
     set_disk_fault(:slow(3s))
     replies = send_in_turn([(0, gift), (1, "GIVE 2 cat mon-early ann"), (2, gift)])
     expect replies[0] == gift_approval
-    expect replies[2].lines()[2..] == [
-      "warning ann is on mon-early again at revision 3",
-      "warning cat is no longer on mon-early at revision 3",
-    ]
+    expect replies[2] == "{gift_approval}\n{gift_warnings(3)}"
   })
 }
 
@@ -547,7 +566,7 @@ test "a gift made after its revision isn't made again by a copy, once the shift 
 
     power_loss()
     start([])
-    expect send("c", gift) == approval
+    expect send("c", gift) == "{approval}\n{gift_warnings(4)}"
     expect send("c", "STAFF mon-early").contains("nurse ann")
   })
 }
@@ -971,7 +990,10 @@ test "whatever fails, a swap for an earlier revision is made just once, and its 
 
     power_loss()
     start([])
-    expect send("c", two_way) == approval
+    expect send("c", two_way)
+      == "{approval}\n{gift_warnings(4)}\n"
+        + "warning cat is on thu-early again at revision 4\n"
+        + "warning ann is no longer on thu-early at revision 4"
     expect send("c", "STAFF mon-early").contains("nurse ann")
   })
 }

@@ -1,6 +1,6 @@
 // Writes the body of each reply.
 import time
-import ./explain { explain }
+import ./explain { explain, explain_warning }
 import ./names { Name }
 import ./offers
 import ./rest { Period }
@@ -21,13 +21,17 @@ pub fn verdict(
   found: Verdict,
   now: Moment,
 ) -> Text {
-  claim result.starts_with("APPROVED") == (found is :approved(_))
+  claim result.starts_with("APPROVED") == (found is :approved(_, _))
   claim result.starts_with("REFUSED") == (found is :refused(_, _))
   claim result.starts_with("STALE") == (found is :stale(_))
 
   match found {
     :allowed(current, _) => "ALLOWED {current}\n{handovers(exchange)}"
-    :approved(revision) => "APPROVED {revision}\n{handovers(exchange)}"
+    :approved(revision, warnings) => {
+      var reply = "APPROVED {revision}\n{handovers(exchange)}"
+      for warning in warnings { reply.add("\nwarning {explain_warning(warning)}") }
+      reply
+    }
     :stale(current) => "STALE {current}"
     :refused(current, obstacles) => {
       var reply = "REFUSED {current}"

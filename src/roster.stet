@@ -61,6 +61,10 @@ pub fn Roster.shift(self, name: Name) -> read Shift? {
   @shifts.first_where(shift => shift.name() == name)
 }
 
+pub fn Roster.has(self, duty: Duty) -> Bool {
+  @shift(duty.shift) is some(shift) and shift.staff.has(duty.nurse)
+}
+
 pub spec fn periods_worked(shifts: [Shift], nurse: Name, except: Name) -> [Period] {
   shifts
     .filter(shift => shift.staff.has(nurse) and shift.period.shift != except)

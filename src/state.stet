@@ -5,7 +5,7 @@ import ./loss { Loss }
 import ./rest { Rules }
 import ./ring { Denied, Ring }
 import ./roster { Duty, Obstacle, Roster }
-import ./swap { Exchange }
+import ./swap { Exchange, Warning }
 
 // Revision 0 has nobody on it, and is only a form for the first roster.
 const blank_roster = Roster(
@@ -189,7 +189,8 @@ pub data Proposal { revision: Size, exchange: Exchange }
 
 pub type Verdict =
   | allowed(current: Size, after: Roster)  // It could be made now.
-  | approved(revision: Size)               // It has been made, and that gave this revision.
+  // It has been made, and that gave this revision.
+  | approved(revision: Size, warnings: List<Warning>)
   | refused(current: Size, obstacles: List<Obstacle>)
   | stale(current: Size)
 
@@ -298,12 +299,13 @@ pub fn State.judge(self, proposal: Proposal, now: Moment) -> Verdict {
     current == @revision
   }
 
-  claim (result is :approved(_)) == @has_made(proposal)
-  claim if result is :approved(revision) { @has_made_at(proposal, revision - 1) }
+  claim (result is :approved(_, _)) == @has_made(proposal)
+  claim if result is :approved(revision, _) { @has_made_at(proposal, revision - 1) }
   claim if not @must_review(proposal) and not @has_made(proposal) { result == :stale(@revision) }
 
   match @standing(proposal) {
-    :repeat(revision) => return :approved(revision)
+    :repeat(revision) =>
+      return :approved(revision, swap.warnings(@roster, @revision, proposal.exchange))
     :closed | :early => return :stale(@revision)
     :open => {}
   }
@@ -325,7 +327,7 @@ pub fn State.judge(self, proposal: Proposal, now: Moment) -> Verdict {
 // Makes the exchange if it's allowed, and otherwise saves the no.
 pub fn State.submit(edit self, proposal: Proposal, now: Moment) -> Verdict {
   claim result is not :allowed(_, _)
-  claim if result is :approved(revision) and not (old self).has_made(proposal) {
+  claim if result is :approved(revision, _) and not (old self).has_made(proposal) {
     (old self).is_recent(proposal.revision)
       and revision == @revision == old @revision + 1
       and @approvals.row(old @revision) == proposal.exchange
@@ -335,7 +337,7 @@ pub fn State.submit(edit self, proposal: Proposal, now: Moment) -> Verdict {
       and swap.is_exchanged(old @roster, @roster, proposal.exchange)
       and swap.is_safe_change(old @roster, @roster)
       and every duty in proposal.exchange.duties { swap.is_theirs_to_give(duty, old @roster, now) }
-  } else if result is :approved(_) {
+  } else if result is :approved(_, _) {
     identical(self, old self)
   } else {
     identical(self, State { ..old self, noes: @noes })
@@ -343,7 +345,7 @@ pub fn State.submit(edit self, proposal: Proposal, now: Moment) -> Verdict {
   }
 
   claim if (old self).is_recent(proposal.revision) and not (old self).has_made(proposal) {
-    (result is :approved(_))
+    (result is :approved(_, _))
       == (swap.is_fair(old @roster, proposal.exchange, now) and not (old self).has_denied(proposal))
   }
 
@@ -360,8 +362,8 @@ pub fn State.submit(edit self, proposal: Proposal, now: Moment) -> Verdict {
 
   // The answer is yes exactly when the swap has been made, whether just now or before. So by the
   // second claim, no later copy of this proposal changes anything.
-  claim (result is :approved(_)) == @has_made(proposal)
-  claim if result is :approved(revision) { @has_made_at(proposal, revision - 1) }
+  claim (result is :approved(_, _)) == @has_made(proposal)
+  claim if result is :approved(revision, _) { @has_made_at(proposal, revision - 1) }
 
   verdict = @judge(proposal, now)
   if verdict is :refused(_, _) | :stale(_) {
@@ -373,5 +375,5 @@ pub fn State.submit(edit self, proposal: Proposal, now: Moment) -> Verdict {
   @approvals.insert(@revision, proposal.exchange)
   @named_revisions.insert(@revision, proposal.revision)
   @revision += 1
-  :approved(@revision)
+  :approved(@revision, [])
 }

@@ -25,31 +25,41 @@ fn State.request(edit self, revision: Size, text: Str) -> Verdict {
 
 test "a repeat is approved again and changes nothing, even once its shifts have started" {
   var state = published()
-  expect state.request(1, two_way) == :approved(2)
+  expect state.request(1, two_way) == :approved(2, [])
   swapped = copy state.roster
 
   repeat = Proposal { revision: 1, exchange: exchange_of(two_way) }
-  expect state.submit(repeat, each(Moment.epoch(), ward().shifts[6].period.end)) == :approved(2)
+  expect state.submit(repeat, each(Moment.epoch(), ward().shifts[6].period.end)) == :approved(2, [])
   expect state.revision == 2 and state.roster == swapped and swapped != ward()
+}
+
+// The warnings that `two_way` gets once both of its shifts have gone back.
+fn undone_at(revision: Size) -> List<Warning> {
+  [
+    :on_again(Duty { nurse: "ann", shift: "mon-early" }, revision),
+    :no_longer_on(Duty { nurse: "cat", shift: "mon-early" }, revision),
+    :on_again(Duty { nurse: "cat", shift: "thu-early" }, revision),
+    :no_longer_on(Duty { nurse: "ann", shift: "thu-early" }, revision),
+  ]
 }
 
 test "a late copy doesn't redo a swap that has since been undone" {
   var state = published()
-  expect state.request(1, two_way) == :approved(2)
+  expect state.request(1, two_way) == :approved(2, [])
   if each(true, false) {
-    expect state.request(2, "cat mon-early ann thu-early") == :approved(3)
+    expect state.request(2, "cat mon-early ann thu-early") == :approved(3, [])
   } else {
     expect state.publish(2, ward(), Moment.epoch(), anyway: true) is :published(_)
   }
 
-  expect state.request(1, two_way) == :approved(2)
+  expect state.request(1, two_way) == :approved(2, undone_at(3))
   expect state.revision == 3 and state.roster == ward()
 }
 
 test "a repeat may start from any of its nurses, but must make the same handovers" {
   var state = published()
-  expect state.request(1, "ann mon-early cat thu-early gus tue-late") == :approved(2)
-  expect state.request(1, "cat thu-early gus tue-late ann mon-early") == :approved(2)
+  expect state.request(1, "ann mon-early cat thu-early gus tue-late") == :approved(2, [])
+  expect state.request(1, "cat thu-early gus tue-late ann mon-early") == :approved(2, [])
   expect state.request(1, each("ann mon-early gus tue-late cat thu-early", two_way)) == :stale(2)
 }
 
@@ -57,9 +67,9 @@ test "a gift isn't a repeat of a swap that it's part of, nor that swap of the gi
   requests = ["ann mon-early cat", "ann mon-early eve", two_way]
   made = requests[each(0..3)]
   var state = published()
-  expect state.request(1, made) == :approved(2)
+  expect state.request(1, made) == :approved(2, [])
   for request in requests {
-    expect state.request(1, request) == if request == made { :approved(2) } else { :stale(2) }
+    expect state.request(1, request) == if request == made { :approved(2, []) } else { :stale(2) }
   }
 }
 
@@ -70,22 +80,22 @@ test "a proposal from before the publish, or for a revision still to come, is st
 
 test "a repeat names its first copy's revision, and not the one that the swap was made at" {
   var state = published()
-  expect state.request(1, "fay wed-early eve") == :approved(2)
-  expect state.request(1, two_way) == :approved(3)
+  expect state.request(1, "fay wed-early eve") == :approved(2, [])
+  expect state.request(1, two_way) == :approved(3, [])
   checked = Proposal { revision: 2, exchange: exchange_of(two_way) }
   expect state.judge(checked, Moment.epoch()) == :stale(3)
 
-  expect state.request(1, "cat mon-early ann thu-early") == :approved(4)
-  expect state.request(2, two_way) == :approved(5)
+  expect state.request(1, "cat mon-early ann thu-early") == :approved(4, [])
+  expect state.request(2, two_way) == :approved(5, [])
   expect state.publish(5, ward(), Moment.epoch(), anyway: true) is :published(_)
-  expect state.request(1, two_way) == :approved(3)
-  expect state.request(2, two_way) == :approved(5)
+  expect state.request(1, two_way) == :approved(3, undone_at(6))
+  expect state.request(2, two_way) == :approved(5, undone_at(6))
   expect state.request(each(3, 4, 5), two_way) == :stale(6)
 }
 
 test "a request for an earlier revision is refused for a started shift or an unknown taker" {
   var state = published()
-  expect state.request(1, "fay wed-early eve") == :approved(2)
+  expect state.request(1, "fay wed-early eve") == :approved(2, [])
   expect state.request(1, "ann mon-early zed") == :refused(2, [:unknown_nurse("zed")])
 
   late = Proposal { revision: 1, exchange: exchange_of(two_way) }
@@ -94,21 +104,21 @@ test "a request for an earlier revision is refused for a started shift or an unk
 
 test "data that was saved without the named revisions shows its publishes and its repeats" {
   var state = published()
-  expect state.request(1, "fay wed-early eve") == :approved(2)
+  expect state.request(1, "fay wed-early eve") == :approved(2, [])
   expect state.publish(2, copy state.roster, Moment.epoch()) == :published([])
-  expect state.request(3, "ann mon-early cat") == :approved(4)
-  expect state.request(4, "cat mon-early ann") == :approved(5)
+  expect state.request(3, "ann mon-early cat") == :approved(4, [])
+  expect state.request(4, "cat mon-early ann") == :approved(5, [])
   state.named_revisions.clear()
 
-  expect state.request(1, "fay wed-early eve") == :approved(2)
-  expect state.request(3, "ann mon-early cat") == :approved(4)
+  expect state.request(1, "fay wed-early eve") == :approved(2, [])
+  expect state.request(3, "ann mon-early cat") == :approved(4, undone_at(5)[..2])
   expect state.request(each(1, 2), two_way) == :stale(5)
-  expect state.request(3, two_way) == :approved(6)
+  expect state.request(3, two_way) == :approved(6, [])
 }
 
 test "a roster from before a swap can't be published over it" {
   var state = published()
-  expect state.request(1, two_way) == :approved(2)
+  expect state.request(1, two_way) == :approved(2, [])
   expect state.publish(1, ward(), Moment.epoch(), anyway: each(false, true)) == :stale
 }
 
@@ -121,9 +131,9 @@ fn State.objections(self, next: Roster, now: Moment = Moment.epoch()) -> List<Te
 
 test "a lost swap gives the latest revision that handed the shift to its present nurse" {
   var state = published()
-  expect state.request(1, two_way) == :approved(2)
-  expect state.request(2, "cat mon-early ann thu-early") == :approved(3)
-  expect state.request(3, two_way) == :approved(4)
+  expect state.request(1, two_way) == :approved(2, [])
+  expect state.request(2, "cat mon-early ann thu-early") == :approved(3, [])
+  expect state.request(3, two_way) == :approved(4, [])
   expect state.objections(ward_with([("mon-early", ["dev"]), ("thu-early", [])])) == [
     "loses swap: cat was given mon-early at revision 4",
     "loses swap: ann was given thu-early at revision 4",
@@ -132,7 +142,7 @@ test "a lost swap gives the latest revision that handed the shift to its present
 
 test "a swapped duty needs its shift's name and start, and its nurse on the ward" {
   var state = published()
-  expect state.request(1, two_way) == :approved(2)
+  expect state.request(1, two_way) == :approved(2, [])
   file = roster_file.encode(roster_file.Draft { revision: 2, roster: state.roster })
   (text, replacement, is_lost) = each(
     ("mon-early", "monday", true),
@@ -277,7 +287,7 @@ test "on random wards, a file is refused for just the duties that the plain mode
 
       exchange = drawn else continue
       if state.submit(Proposal { revision: state.revision, exchange }, Moment.epoch())
-          is :approved(revision) {
+          is :approved(revision, _) {
         swaps.push(model.Swap { ring: exchange.duties, taker: exchange.taker, revision })
       }
     }
@@ -328,7 +338,7 @@ fn random_request(roster: Roster, history: model.History, edit rng: random.Rng) 
 fn first_line(verdict: Verdict) -> Text {
   match verdict {
     :allowed(current, _) => "ALLOWED {current}"
-    :approved(revision) => "APPROVED {revision}"
+    :approved(revision, _) => "APPROVED {revision}"
     :refused(current, _) => "REFUSED {current}"
     :stale(current) => "STALE {current}"
   }

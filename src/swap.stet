@@ -281,9 +281,7 @@ pub fn review(roster: Roster, exchange: Exchange, now: Moment) -> Review {
 pub fn has_givers(roster: Roster, exchange: Exchange) -> Bool {
   claim result == are_givers_on(roster, exchange)
 
-  exchange.duties.all(
-    duty => roster.shift(duty.shift) is some(shift) and shift.staff.has(duty.nurse)
-  )
+  exchange.duties.all(duty => roster.has(duty))
 }
 
 pub fn obstacle_to_giving(roster: Roster, duty: Duty, now: Moment) -> Obstacle? {
@@ -345,4 +343,20 @@ fn obstacles_to_change(before: Roster, after: Roster) -> List<Obstacle> {
   }
 
   obstacles
+}
+
+// ## What has changed since one was made
+
+// How the roster at this revision differs from what one of an exchange's handovers left.
+pub type Warning = on_again(giver: Duty, revision: Size) | no_longer_on(taker: Duty, revision: Size)
+
+pub fn warnings(roster: Roster, revision: Size, made: Exchange) -> List<Warning> {
+  var found = List<Warning>()
+  for given in made.duties {
+    taken = Duty { nurse: made.worker(given.nurse, given.shift), shift: given.shift }
+    if roster.has(given) { found.push(:on_again(given, revision)) }
+    if not roster.has(taken) { found.push(:no_longer_on(taken, revision)) }
+  }
+
+  found
 }

@@ -90,7 +90,7 @@ fn answer_proposal(proposal: Proposal, should_make: Bool) -> Text? {
   claim if result is some(reply) and reply.starts_with("APPROVED") {
     (any saved_state.Database<State>.state(_) returned saved { saved.has_made(proposal) })
       or any saved_state.Database<State>.change<Ruling>(_, _) returned made {
-        made.verdict is :approved(_)
+        made.verdict is :approved(_, _)
       }
   }
 
@@ -132,7 +132,7 @@ fn answer_proposal(proposal: Proposal, should_make: Bool) -> Text? {
 // Returns none if the server stops first.
 fn write_reply(roster: Roster, proposal: Proposal, ruling: Ruling) -> Text? {
   claim if result is some(reply) {
-    reply.starts_with("APPROVED") == (ruling.verdict is :approved(_))
+    reply.starts_with("APPROVED") == (ruling.verdict is :approved(_, _))
       and reply.starts_with("REFUSED") == (ruling.verdict is :refused(_, _))
       and reply.starts_with("STALE") == (ruling.verdict is :stale(_))
   }
