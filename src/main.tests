@@ -365,6 +365,24 @@ test "an old file can't undo a gift" {
   })
 }
 
+test "a file can't put a nurse back on a shift that they gave away, unless it's published anyway" {
+  with_server(() => {
+    expect send("a", gift).starts_with("APPROVED 2")
+    send_sigterm()
+    line = "loses swap: ann gave away mon-early at revision 2"
+    beside = ward_with([("mon-early", ["cat", "dev", "ann"])])
+    refused = publish_roster(2, beside)
+    expect refused.exit_code == 1 and refused.stderr == "{line}\n{advice}\n"
+    expect publish_roster(2, ward()).stderr
+      == "{line}\nloses swap: cat was given mon-early at revision 2\n{advice}\n"
+
+    forced = publish_roster(2, beside, "publish --anyway")
+    expect forced.exit_code == 0 and forced.stdout == "published revision 3\nwarning {line}\n"
+    write_file("new.json", run_command("export").stdout)
+    expect run_command("publish new.json").stdout == "published revision 4\n"
+  })
+}
+
 // Serves this file as revision 1, which has to be published with just these warnings.
 fn with_file(file: Str, warnings: [Text], scene: fn()) {
   scenarios.run(main, autostart: false, settings: ["WARD_KEY={key}"], () => {
