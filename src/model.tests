@@ -196,11 +196,20 @@ pub fn moves(request: Request) -> Map<Duty, Name> {
 // The lines that publishing `file` should be refused with. The swaps are oldest first.
 pub fn losses(roster: Roster, swaps: [Swap], file: Roster, now: Moment) -> List<Text> {
   var lines = List<Text>()
-  for duty in duties(roster)
+  added = duties(file).filter(duty => {
+    not duties(roster).has(duty) and roster.shifts.any(shift => shift.period.shift == duty.shift)
+  })
+
+  for duty in (duties(roster) + added)
       .sorted_by(each => (start_of(roster, each), each.shift[..], each.nurse[..])) {
     period = roster.shifts[position(roster, duty)].period
     listed = diary_of(file, duty.nurse)
-    if now < period.start {
+    if added.has(duty) {
+      swap = swaps.last_where(each => each.ring.has(duty)) else continue
+      if now < period.start and start_of(file, duty) == period.start {
+        lines.push("loses swap: {duty.nurse} gave away {duty.shift} at revision {swap.revision}")
+      }
+    } else if now < period.start {
       swap = swaps.last_where(each => hands_over(each, duty)) else continue
       if not listed.any(each => each.shift == period.shift and each.start == period.start) {
         lines.push("loses swap: {duty.nurse} was given {duty.shift} at revision {swap.revision}")

@@ -501,6 +501,41 @@ test "every yes warns of just what's no longer true of its moves, whatever has h
   for count in 0..=6 { expect warning_counts[count] > 5 }
 }
 
+test "through any swaps and files, nobody is put back unwarned on a coming shift they gave away" {
+  var rng = random.new(9), put_back_count = 0, published_count = 0
+  for _ in 0..60 {
+    var state = published(tiny_ward()), swaps = List<model.Swap>()
+    for _ in 0..100 {
+      for _ in 0..4 {
+        request = model.Request { ..any_request(0, edit rng), revision: state.revision }
+        if state.submit(proposal_of(request), morning) is :approved(revision, _) {
+          swaps.push(model.Swap { ring: request.ring, taker: request.taker, revision })
+        }
+      }
+
+      file = any_tiny_ward(edit rng)
+      now = morning + rng.below(4) * 24h
+      lines = state.objections(file, now)
+      puts_back = swaps.flat_map(swap => swap.ring).any(given => {
+        state.roster.shift(given.shift) is some(was)
+          and file.shift(given.shift) is some(next)
+          and now < was.period.start == next.period.start
+          and next.staff.has(given.nurse)
+          and not was.staff.has(given.nurse)
+      })
+
+      expect lines.any(line => line.contains(" gave away ")) == puts_back
+      expect lines == model.losses(state.roster, swaps, file, now)
+      if puts_back { put_back_count += 1 }
+      if state.publish(state.revision, file, now, anyway: rng.below(8) == 0) is :published(_) {
+        published_count += 1
+      }
+    }
+  }
+
+  expect put_back_count > 100 and published_count > 100
+}
+
 fn breaks_a_rule(make_edit: fn(edit State)) -> Bool {
   var before = published()
   _ = before.request(1, two_way)
