@@ -2,6 +2,7 @@
 
 ## Open questions
 - **Should `FIND` and a refusal's options list an exchange that was told no before its revision was reached?** It's fair, but it would get STALE at that revision, so they leave it out, to keep rules 7 and 15. The nurse could still ask for it by naming an earlier revision, unless the current one is a publish's. Then they have to wait for the roster's next change.
+- **Should a giver be remembered once `--anyway` has dropped or moved their shift?** A file is compared with the current roster, since a swap doesn't record its shift's start. So a later file that brings that shift back, with the giver on it, is taken for a new shift with an old name, and isn't refused.
 
 ## What must always hold
 Each rule for a swap holds for a gift too, and each rule for `SWAP` holds for `GIVE`.
@@ -25,6 +26,7 @@ Each rule for a swap holds for a gift too, and each rule for `SWAP` holds for `G
 17. No shift changes hands for a request that names a revision from before the latest publish.
 18. Once a `SWAP` has been told REFUSED or STALE, no request with the same revision and handovers changes the roster.
 19. A repeat always warns a giver who is on the shift again.
+20. Without `--anyway`, publishing never puts a nurse back on a coming shift that they gave away.
 
 ## Other rules
 - Terminals with the key are trusted to have asked each nurse.
@@ -33,7 +35,7 @@ Each rule for a swap holds for a gift too, and each rule for `SWAP` holds for `G
 - A repeat's moves and warnings are in the order that it names its nurses, which may not be the first request's. If its shift is gone from the roster, its taker is no longer on it.
 - The size limits and the search times in README.md are accepted as they are.
 - A bad roster or a wrong revision is refused before any lost duty is looked for, with or without `--anyway`.
-- Lost duties are listed in order of the shift's start, then its name, then the nurse's name. A lost swap gives the revision of the latest swap that handed that nurse a shift of that name.
+- Lost duties are listed in order of the shift's start, then its name, then the nurse's name. A lost swap gives the revision of the latest swap that handed that nurse a shift of that name, or for a giver who is put back, that took one from them.
 - A request for an earlier revision is judged on the current roster, unless it's a repeat, a roster has been published since, or one of its givers isn't on their shift now. It doesn't matter who was on the shift at the revision that it names, and a shift that has started is refused, not stale.
 - A repeat is a request that names the same revision and handovers as an approved one, whichever terminal sends it and whoever is named first. The revision at which the swap was made doesn't count, and a `CHECK` can be a repeat too. A gift is never a repeat of a swap that has the same handover, nor that swap of the gift.
 - Whether a shift has started is judged when the store takes up a `SWAP` or `GIVE`, and not when the swap reaches the disk.

@@ -58,7 +58,8 @@ pub fn explain_warning(warning: Warning) -> Text {
 pub fn explain_loss(loss: Loss) -> Text {
   Loss { nurse, period, kind } = loss
   match kind {
-    :swap(revision) => "loses swap: {nurse} was given {period.shift} at revision {revision}"
+    :was_given(revision) => "loses swap: {nurse} was given {period.shift} at revision {revision}"
+    :gave_away(revision) => "loses swap: {nurse} gave away {period.shift} at revision {revision}"
     :rest => "loses rest: {nurse} worked {period.shift}"
   }
 }

@@ -6,13 +6,14 @@ import ./rest { Period, Rules }
 import ./roster { diary, Duty, Roster }
 import ./week
 
-// One nurse's duty in the current roster, and why it matters.
+// A shift in the current roster that one nurse is on, or has given away, and why it matters.
 pub data Loss { nurse: Name, period: Period, kind: Kind }
 
-pub type Kind = swap(revision: Size) | rest
+pub type Kind = was_given(revision: Size) | gave_away(revision: Size) | rest
 
-// Each duty that a swap has handed to its nurse, with the revision that the latest one gave.
-pub type Handovers = Map<Duty, Size>
+// Each duty that a swap has handed to its nurse, and each that one has taken from its nurse, with
+// the revision that the latest gave.
+pub data Handovers { to: Map<Duty, Size>, from: Map<Duty, Size> }
 
 // ## What losing nothing promises
 
@@ -32,7 +33,7 @@ pub spec fn keeps_handovers(
 ) -> Bool {
   every shift in current.shifts {
     every nurse in shift.staff {
-      if now < shift.period.start and handovers.has(Duty { nurse, shift: shift.period.shift }) {
+      if now < shift.period.start and handovers.to.has(Duty { nurse, shift: shift.period.shift }) {
         keeps_duty(next, nurse, shift.period)
       }
     }
@@ -76,7 +77,8 @@ pub fn find(current: Roster, next: Roster, handovers: Handovers, now: Moment) ->
 
   claim if next == current { result.is_empty() }
 
-  var losses = lost_swaps(current, next, handovers, now)
+  var losses =
+    lost_swaps(current, next, handovers, now) + givers_put_back(current, next, handovers, now)
   for nurse, _ in next.nurses {
     forgotten = lost_rest(next.rules, current.periods(nurse), next.periods(nurse), now)
     losses.append(forgotten.map(period => Loss { nurse, period, kind: :rest }))
@@ -92,13 +94,28 @@ fn lost_swaps(current: Roster, next: Roster, handovers: Handovers, now: Moment) 
   for shift in current.shifts {
     if shift.period.start <= now { continue }
     for nurse in shift.staff {
-      revision = handovers.get(Duty { nurse, shift: shift.name() }) else continue
+      revision = handovers.to.get(Duty { nurse, shift: shift.name() }) else continue
       is_kept = next.shift(shift.name()) is some(kept)
         and kept.period.start == shift.period.start
         and kept.staff.has(nurse)
       if not is_kept {
-        losses.push(Loss { nurse, period: shift.period, kind: :swap(revision) })
+        losses.push(Loss { nurse, period: shift.period, kind: :was_given(revision) })
       }
+    }
+  }
+
+  losses
+}
+
+fn givers_put_back(current: Roster, next: Roster, handovers: Handovers, now: Moment) -> List<Loss> {
+  var losses = List<Loss>()
+  for shift in current.shifts {
+    kept = next.shift(shift.name()) else continue
+    if shift.period.start <= now or kept.period.start != shift.period.start { continue }
+    for nurse in kept.staff {
+      if shift.staff.has(nurse) { continue }
+      revision = handovers.from.get(Duty { nurse, shift: shift.name() }) else continue
+      losses.push(Loss { nurse, period: shift.period, kind: :gave_away(revision) })
     }
   }
 

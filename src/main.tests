@@ -107,8 +107,11 @@ fn with_three_way_swap(scene: fn()) {
 }
 
 const lost_swaps: List<Str> = [
+  "loses swap: ann gave away mon-early at revision 2",
   "loses swap: cat was given mon-early at revision 2",
   "loses swap: ann was given tue-late at revision 2",
+  "loses swap: gus gave away tue-late at revision 2",
+  "loses swap: cat gave away thu-early at revision 2",
   "loses swap: gus was given thu-early at revision 2",
 ]
 
@@ -361,7 +364,7 @@ test "an old file can't undo a gift" {
     send_sigterm()
     refused = publish_sample(2)
     expect refused.exit_code == 1
-    expect refused.stderr == "loses swap: cat was given mon-early at revision 2\n{advice}\n"
+    expect refused.stderr.lines() == lost_swaps[..2] + [advice]
   })
 }
 
@@ -571,7 +574,11 @@ test "a publish makes every earlier revision stale, and a lost swap gives the on
       ("thu-early", ["bob", "fay", "eve"]),
     ]))
     expect refused.exit_code == 1
-    expect refused.stderr == "loses swap: cat was given mon-early at revision 5\n{advice}\n"
+    expect refused.stderr.lines() == [
+      "loses swap: ann gave away mon-early at revision 5",
+      "loses swap: cat was given mon-early at revision 5",
+      advice,
+    ]
   })
 }
 

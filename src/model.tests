@@ -200,8 +200,9 @@ pub fn losses(roster: Roster, swaps: [Swap], file: Roster, now: Moment) -> List<
     not duties(roster).has(duty) and roster.shifts.any(shift => shift.period.shift == duty.shift)
   })
 
-  for duty in (duties(roster) + added)
-      .sorted_by(each => (start_of(roster, each), each.shift[..], each.nurse[..])) {
+  for duty in (duties(roster) + added).sorted_by(
+    each => (start_of(roster, each), each.shift[..], each.nurse[..])
+  ) {
     period = roster.shifts[position(roster, duty)].period
     listed = diary_of(file, duty.nurse)
     if added.has(duty) {

@@ -113,7 +113,7 @@ spec fn State.keeps_swaps(self, next: Roster, now: Moment) -> Bool {
 spec fn State.are_listed(self, handovers: loss.Handovers, last: Int) -> Bool {
   every duty: Duty {
     every revision: Int {
-      if revision <= last and @has_given(duty, revision) { handovers.has(duty) }
+      if revision <= last and @has_given(duty, revision) { handovers.to.has(duty) }
     }
   }
 }
@@ -121,17 +121,18 @@ spec fn State.are_listed(self, handovers: loss.Handovers, last: Int) -> Bool {
 fn State.handovers(self) -> loss.Handovers {
   claim @are_listed(result, @revision)
 
-  var handovers = loss.Handovers()
+  var handovers = loss.Handovers { to: Map(), from: Map() }
   for revision in 0..@revision {
     made = @approvals.get(revision) else continue
     for at, given in made.duties {
       invariant @are_listed(handovers, revision)
       invariant every done in 0..at {
-        handovers.has(Duty { nurse: made.next(done).nurse, shift: made.duties[done].shift })
+        handovers.to.has(Duty { nurse: made.next(done).nurse, shift: made.duties[done].shift })
       }
 
       taker = made.worker(given.nurse, given.shift)
-      handovers[Duty { nurse: taker, shift: given.shift }] = revision + 1
+      handovers.to[Duty { nurse: taker, shift: given.shift }] = revision + 1
+      handovers.from[given] = revision + 1
     }
   }
 
