@@ -206,10 +206,23 @@ test "a recent shift may be renamed, and still counts" {
   })
 }
 
-test "the recent shifts of a nurse who has left may be dropped" {
-  with_small_ward(coming_days + [last_night], () => {
-    bobs = coming_days.map(shift => Shift { ..shift, staff: ["bob"] })
-    expect publish_shifts(1, bobs).stdout == "published revision 2\n"
+const today = day_shift("today", 1, 9, ["bob"])
+
+test "a recent shift is lost even if its nurse has left" {
+  with_small_ward([last_night, today], () => {
+    refused = publish_shifts(1, [today])
+    expect refused.exit_code == 1
+    expect refused.stderr == "loses rest: ann worked last-night\n{advice}\n"
+
+    forced = publish_shifts(1, [today], "publish --anyway")
+    expect forced.exit_code == 0
+    expect forced.stdout == "published revision 2\nwarning loses rest: ann worked last-night\n"
+  })
+}
+
+test "the older shifts of a nurse who has left may be dropped" {
+  with_small_ward([night_shift("last-night", -60, -50, ["ann"]), today], () => {
+    expect publish_shifts(1, [today]).stdout == "published revision 2\n"
   })
 }
 
