@@ -215,7 +215,7 @@ pub fn losses(roster: Roster, swaps: [Swap], file: Roster, now: Moment) -> List<
       if not listed.any(each => each.shift == period.shift and each.start == period.start) {
         lines.push("loses swap: {duty.nurse} was given {duty.shift} at revision {swap.revision}")
       }
-    } else if file.nurses.has(duty.nurse) {
+    } else {
       worked = diary_of(roster, duty.nurse)
       copies = listed.count(each => Period { ..each, shift: period.shift } == period)
       originals = worked.count(each => Period { ..each, shift: period.shift } == period)

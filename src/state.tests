@@ -246,6 +246,39 @@ test "no file that's published lets a swap through that its dropped shifts would
   expect harmless_count > 100
 }
 
+test "no series of files lets a swap through that a shift which any of them listed would stop" {
+  has_limit = each(false, true)
+  var rng = random.new(10), return_count = 0
+  for _ in 0..2_000 {
+    rules = random_rules(edit rng, has_limit)
+    past = List.filled_by(1 + rng.below(3), day => {
+      start = -100 * day - 10 - rng.below(90)
+      var shift = night_shift("past{day}", start, start + 10, ["ann"])
+      shift.period.is_night = rng.below(2) == 0
+      shift
+    })
+
+    // Ann is on the ward only while she has a shift. Each file may drop any of hers.
+    var state = published(small_ward(coming_days + past, rules)), has_left = false
+    for _ in 0..3 {
+      shifts = state.roster.shifts.filter(shift => shift.name() == "today" or rng.below(2) == 0)
+      _ = state.publish(state.revision, small_ward(shifts, rules), morning)
+      if not state.roster.nurses.has("ann") { has_left = true }
+    }
+
+    remembered = state.roster.shifts.filter(shift => past.has(shift))
+    expect state.publish(state.revision, small_ward(coming_days + remembered, rules), morning)
+      == :published([])
+    swap = Proposal { revision: state.revision, exchange: exchange_of("ann later bob today") }
+    if state.submit(swap, morning) is :approved(_, _) {
+      expect model.is_allowed(small_ward(coming_days + past, rules), swap.exchange.duties, morning)
+      if has_left { return_count += 1 }
+    }
+  }
+
+  expect return_count > 20
+}
+
 // Drops, renames, moves and restaffs some shifts, changes the rules, and may lose a nurse.
 fn edited(roster: Roster, edit rng: random.Rng) -> Roster {
   var nurses = copy roster.nurses, shifts = List<Shift>()
