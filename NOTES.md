@@ -27,6 +27,7 @@ Each rule for a swap holds for a gift too, and each rule for `SWAP` holds for `G
 18. Once a `SWAP` has been told REFUSED or STALE, no request with the same revision and handovers changes the roster.
 19. A repeat always warns a giver who is on the shift again.
 20. Without `--anyway`, publishing never puts a nurse back on a coming shift that they gave away.
+21. Without `--anyway`, publishing never forgets anyone's recent duty, even if they've left the ward.
 
 ## Other rules
 - Terminals with the key are trusted to have asked each nurse.

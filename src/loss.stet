@@ -72,14 +72,14 @@ spec fn is_harmless(rules: Rules, worked: [Period], kept: [Period], now: Moment)
 pub fn find(current: Roster, next: Roster, handovers: Handovers, now: Moment) -> List<Loss> {
   claim if result.is_empty() { keeps_handovers(current, next, handovers, now) }
   claim if result.is_empty() {
-    every nurse, _ in next.nurses { keeps_rest(current, next, nurse, now) }
+    every nurse: Name { keeps_rest(current, next, nurse, now) }
   }
 
   claim if next == current { result.is_empty() }
 
   var losses =
     lost_swaps(current, next, handovers, now) + givers_put_back(current, next, handovers, now)
-  for nurse, _ in next.nurses {
+  for nurse, _ in current.nurses {
     forgotten = lost_rest(next.rules, current.periods(nurse), next.periods(nurse), now)
     losses.append(forgotten.map(period => Loss { nurse, period, kind: :rest }))
   }

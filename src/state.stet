@@ -2,6 +2,7 @@
 import server/saved_state
 import server/store
 import ./loss { Loss }
+import ./names { Name }
 import ./rest { Rules }
 import ./ring { Denied, Ring }
 import ./roster { Duty, Obstacle, Roster }
@@ -172,7 +173,7 @@ pub fn State.publish(
   }
 
   claim if result is :published(losses) and losses.is_empty() {
-    every nurse, _ in @roster.nurses { loss.keeps_rest(old @roster, @roster, nurse, now) }
+    every nurse: Name { loss.keeps_rest(old @roster, @roster, nurse, now) }
   }
 
   // An unedited roster loses nothing, so it's never refused.

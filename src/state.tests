@@ -252,7 +252,7 @@ test "no series of files lets a swap through that a shift which any of them list
   for _ in 0..2_000 {
     rules = random_rules(edit rng, has_limit)
     past = List.filled_by(1 + rng.below(3), day => {
-      start = -100 * day - 10 - rng.below(90)
+      start = -10 - rng.below(300)
       var shift = night_shift("past{day}", start, start + 10, ["ann"])
       shift.period.is_night = rng.below(2) == 0
       shift
