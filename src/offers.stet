@@ -115,6 +115,7 @@ pub fn find(roster: Roster, denied: Denied, duty: Duty, from: Name?, now: Moment
 
     if from is some(first) and colleague < first { continue }
     offer = offer_from(roster, denied, colleague, duty, given, wanted, now) else continue
+    prove every done in colleagues[..at] { done < colleague }
     if offers.size == colleagues_per_page { return Page { offers, more: colleague } }
     offers.push(offer)
   }

@@ -59,6 +59,11 @@ pub State is saved_state.Stored {
       if before.has_made(proposal) { after.has_made(proposal) }
     }
 
+    // Nor is a request ever made once it's barred.
+    proved require tx.skips_proof or every proposal: Proposal {
+      if before.is_valid() and before.is_barred(proposal) { after.is_barred(proposal) }
+    }
+
     // A revision that has gone stale stays so.
     proved require tx.skips_proof or every revision in 0..=before.revision {
       if after.is_recent(revision) { before.is_recent(revision) }
@@ -157,6 +162,7 @@ pub fn State.publish(
       and identical(@roster, roster)
       and identical(@approvals, old @approvals)
       and identical(@named_revisions, old @named_revisions)
+      and identical(@noes, old @noes)
   } else {
     identical(self, old self)
   }
@@ -188,6 +194,13 @@ pub fn State.publish(
 }
 
 pub data Proposal { revision: Size, exchange: Exchange }
+
+// Both name the same revision and handovers.
+spec fn Proposal.is_copy_of(self, other: Proposal) -> Bool {
+  @revision == other.revision
+    and @exchange.is_within(other.exchange)
+    and other.exchange.is_within(@exchange)
+}
 
 pub type Verdict =
   | allowed(current: Size, after: Roster)  // It could be made now.
@@ -268,6 +281,10 @@ fn State.was_denied(self, proposal: Proposal) -> Bool {
 }
 
 pub fn State.denied_at(self, revision: Size) -> Denied {
+  claim every exchange: Exchange {
+    result.has(exchange.ring()) == @has_denied(Proposal { revision, exchange })
+  }
+
   Set.of(@noes.all().under(revision).keys().map(key => key.1))
 }
 
@@ -360,6 +377,28 @@ pub fn State.submit(edit self, proposal: Proposal, now: Moment) -> Verdict {
   // However many swaps are made, a revision that a request could name will still do.
   claim every named: Int {
     if (old self).is_recent(named) { @is_recent(named) }
+  }
+
+  // A no bars every copy of the proposal, and is held against nothing else.
+  claim every other: Proposal {
+    if result is not :approved(_, _) and other.is_copy_of(proposal) {
+      @is_barred(other)
+    } else {
+      @has_denied(other) == (old self).has_denied(other)
+    }
+  } by {
+    swap.copies_share_a_ring(other.exchange, proposal.exchange)
+  }
+
+  // What's barred stays so, and changes nobody's shifts.
+  claim every other: Proposal {
+    if (old self).is_barred(other) { @is_barred(other) }
+  } by {
+    swap.copies_share_a_ring(other.exchange, proposal.exchange)
+  }
+
+  claim if (old self).is_barred(proposal) {
+    result is not :approved(_, _) and identical(@roster, old @roster)
   }
 
   // The answer is yes exactly when the swap has been made, whether just now or before. So by the

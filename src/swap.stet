@@ -71,7 +71,6 @@ pub fn Exchange.is_same_as(self, other: Exchange) -> Bool {
     and @duties.all(duty => other.worker(duty.nurse, duty.shift) == @worker(duty.nurse, duty.shift))
 }
 
-// Two exchanges have the same ring just if they make the same handovers.
 pub fn Exchange.ring(self) -> Ring {
   if @taker is some(nurse) { return ring.of_gift(@duties[0], nurse) }
   if @duties[..] is [a, b, c] {
@@ -79,6 +78,11 @@ pub fn Exchange.ring(self) -> Ring {
   } else {
     ring.of_two(@duties[0], @duties[1])
   }
+}
+
+// Two exchanges have the same ring just if they make the same handovers.
+pub proof fn copies_share_a_ring(a: Exchange, b: Exchange) {
+  claim (a.ring() == b.ring()) == (a.is_within(b) and b.is_within(a))
 }
 
 pub type Review = allowed(after: Roster) | refused(List<Obstacle>)
