@@ -320,6 +320,10 @@ pub fn State.judge(self, proposal: Proposal, now: Moment) -> Verdict {
 
   claim (result is :approved(_, _)) == @has_made(proposal)
   claim if result is :approved(revision, _) { @has_made_at(proposal, revision - 1) }
+  claim if result is :approved(_, warnings) {
+    swap.are_warnings(warnings, @roster, @revision, proposal.exchange)
+  }
+
   claim if not @must_review(proposal) and not @has_made(proposal) { result == :stale(@revision) }
 
   match @standing(proposal) {
@@ -406,6 +410,11 @@ pub fn State.submit(edit self, proposal: Proposal, now: Moment) -> Verdict {
   claim (result is :approved(_, _)) == @has_made(proposal)
   claim if result is :approved(revision, _) { @has_made_at(proposal, revision - 1) }
 
+  // A yes never hides that a giver is on their shift, or that a taker isn't.
+  claim if result is :approved(_, warnings) {
+    swap.are_warnings(warnings, @roster, @revision, proposal.exchange)
+  }
+
   verdict = @judge(proposal, now)
   if verdict is :refused(_, _) | :stale(_) {
     @noes.put((proposal.revision, proposal.exchange.ring()), ())
@@ -416,5 +425,14 @@ pub fn State.submit(edit self, proposal: Proposal, now: Moment) -> Verdict {
   @approvals.insert(@revision, proposal.exchange)
   @named_revisions.insert(@revision, proposal.revision)
   @revision += 1
+  proof swap.nothing_to_warn_of(old @roster, @roster, @revision, proposal.exchange, now)
+  prove every other: Proposal {
+    every at: Int {
+      if @has_made_at(other, at) {
+        (old self).has_made_at(other, at) or other.is_copy_of(proposal)
+      }
+    }
+  }
+
   :approved(@revision, [])
 }

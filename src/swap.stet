@@ -354,7 +354,34 @@ fn obstacles_to_change(before: Roster, after: Roster) -> List<Obstacle> {
 // How the roster at this revision differs from what one of an exchange's handovers left.
 pub type Warning = on_again(giver: Duty, revision: Size) | no_longer_on(taker: Duty, revision: Size)
 
+spec fn is_on(duty: Duty, roster: Roster) -> Bool {
+  any shift in roster.shifts {
+    shift.period.shift == duty.shift and shift.staff.has(duty.nurse)
+  }
+}
+
+// The warning is true of the handover at this position, on the roster at this revision.
+spec fn Warning.is_due(self, roster: Roster, revision: Size, made: Exchange, at: Int) -> Bool {
+  0 <= at < made.duties.size and match self {
+    :on_again(giver, named) =>
+      named == revision and giver == made.duties[at] and is_on(giver, roster)
+    :no_longer_on(taker, named) => named == revision
+      and taker == Duty { nurse: made.next(at).nurse, shift: made.duties[at].shift }
+      and not is_on(taker, roster)
+  }
+}
+
+// These are just the warnings that are due.
+pub spec fn are_warnings(found: [Warning], roster: Roster, revision: Size, made: Exchange) -> Bool {
+  every warning: Warning {
+    found.has(warning)
+      == any at in 0..made.duties.size { warning.is_due(roster, revision, made, at) }
+  }
+}
+
 pub fn warnings(roster: Roster, revision: Size, made: Exchange) -> List<Warning> {
+  claim are_warnings(result, roster, revision, made)
+
   var found = List<Warning>()
   for given in made.duties {
     taken = Duty { nurse: made.worker(given.nurse, given.shift), shift: given.shift }

@@ -148,3 +148,20 @@ proof fn work_by_shifts(shifts: [Shift], nurse: Name, taken: Period, start: Mome
     work_by_shifts(shifts[..shifts.size - 1], nurse, taken, start)
   }
 }
+
+// Just after a fair exchange, each giver is off their shift and each taker is on it.
+pub proof fn nothing_to_warn_of(
+  before: Roster,
+  after: Roster,
+  revision: Size,
+  made: Exchange,
+  now: Moment,
+) {
+  require is_fair(before, made, now), is_exchanged(before, after, made)
+  claim are_warnings([], after, revision, made)
+
+  prove every given in made.duties { not is_on(given, after) }
+  prove every at, given in made.duties {
+    is_on(Duty { nurse: made.next(at).nurse, shift: given.shift }, after)
+  }
+}
