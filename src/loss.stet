@@ -3,7 +3,7 @@ part proofs/loss
 
 import ./names { Name }
 import ./rest { Period, Rules }
-import ./roster { diary, Duty, Roster }
+import ./roster { diary, Duty, Roster, Shift }
 import ./week
 
 // A shift in the current roster that one nurse is on, or has given away, and why it matters.
@@ -40,6 +40,30 @@ pub spec fn keeps_handovers(
   }
 }
 
+// The next roster adds nobody to this coming shift who gave it away.
+pub spec fn are_givers_off(shift: Shift, next: Roster, handovers: Handovers, now: Moment) -> Bool {
+  every nurse: Name {
+    if now < shift.period.start and handovers.from.has(Duty { nurse, shift: shift.period.shift }) {
+      shift.staff.has(nurse) or not keeps_duty(next, nurse, shift.period)
+    }
+  }
+}
+
+// The duty is running, or a rest may still be due after it, or it may count toward a coming week.
+spec fn still_matters(rules: Rules, period: Period, now: Moment) -> Bool {
+  period.start <= now
+    and (now - period.end < rules.min_rest_hours * 1h
+      or now - period.end < rules.rest_after_nights_hours * 1h
+      or (rules.max_hours_in_7_days is not none and now - period.start < 168h))
+}
+
+// The next roster still shows the nurse working at the times of each such duty.
+pub spec fn keeps_recent(current: Roster, next: Roster, nurse: Name, now: Moment) -> Bool {
+  every period in dropped(diary(current.shifts, nurse), diary(next.shifts, nurse), now) {
+    not still_matters(next.rules, period, now)
+  }
+}
+
 // The past shifts that a nurse worked, and that the next roster no longer shows them working.
 spec fn dropped(worked: [Period], kept: [Period], now: Moment) -> [Period] {
   worked.filter(period => {
@@ -72,18 +96,20 @@ spec fn is_harmless(rules: Rules, worked: [Period], kept: [Period], now: Moment)
 pub fn find(current: Roster, next: Roster, handovers: Handovers, now: Moment) -> List<Loss> {
   claim if result.is_empty() { keeps_handovers(current, next, handovers, now) }
   claim if result.is_empty() {
-    every nurse: Name { keeps_rest(current, next, nurse, now) }
+    every shift in current.shifts { are_givers_off(shift, next, handovers, now) }
+  }
+
+  claim if result.is_empty() {
+    every nurse: Name {
+      keeps_rest(current, next, nurse, now) and keeps_recent(current, next, nurse, now)
+    }
   }
 
   claim if next == current { result.is_empty() }
 
-  var losses =
-    lost_swaps(current, next, handovers, now) + givers_put_back(current, next, handovers, now)
-  for nurse, _ in current.nurses {
-    forgotten = lost_rest(next.rules, current.periods(nurse), next.periods(nurse), now)
-    losses.append(forgotten.map(period => Loss { nurse, period, kind: :rest }))
-  }
-
+  var losses = lost_swaps(current, next, handovers, now)
+  for shift in current.shifts { losses.append(givers_put_back(shift, next, handovers, now)) }
+  losses.append(lost_rests(current, next, now))
   losses.sorted_by(loss => (loss.period.start, loss.period.shift[..], loss.nurse[..]))
 }
 
@@ -107,16 +133,32 @@ fn lost_swaps(current: Roster, next: Roster, handovers: Handovers, now: Moment) 
   losses
 }
 
-fn givers_put_back(current: Roster, next: Roster, handovers: Handovers, now: Moment) -> List<Loss> {
-  var losses = List<Loss>()
-  for shift in current.shifts {
-    kept = next.shift(shift.name()) else continue
-    if shift.period.start <= now or kept.period.start != shift.period.start { continue }
-    for nurse in kept.staff {
-      if shift.staff.has(nurse) { continue }
-      revision = handovers.from.get(Duty { nurse, shift: shift.name() }) else continue
-      losses.push(Loss { nurse, period: shift.period, kind: :gave_away(revision) })
+fn givers_put_back(shift: Shift, next: Roster, handovers: Handovers, now: Moment) -> List<Loss> {
+  claim result.is_empty() == are_givers_off(shift, next, handovers, now)
+
+  kept = next.shift(shift.name()) else return []
+  if shift.period.start <= now or kept.period.start != shift.period.start { return [] }
+  kept.staff.filter(nurse => not shift.staff.has(nurse)).filter_map(nurse => {
+    revision = try handovers.from.get(Duty { nurse, shift: shift.name() })
+    Loss { nurse, period: shift.period, kind: :gave_away(revision) }
+  })
+}
+
+fn lost_rests(current: Roster, next: Roster, now: Moment) -> List<Loss> {
+  claim every nurse: Name {
+    if result.is_empty() {
+      keeps_rest(current, next, nurse, now) and keeps_recent(current, next, nurse, now)
     }
+  } by {
+    if not current.nurses.has(nurse) { stranger_loses_nothing(current, next, nurse, now) }
+  }
+
+  claim if next == current { result.is_empty() }
+
+  var losses = List<Loss>()
+  for nurse, _ in current.nurses {
+    forgotten = lost_rest(next.rules, current.periods(nurse), next.periods(nurse), now)
+    losses.append(forgotten.map(period => Loss { nurse, period, kind: :rest }))
   }
 
   losses
@@ -125,6 +167,10 @@ fn givers_put_back(current: Roster, next: Roster, handovers: Handovers, now: Mom
 // Returns the recent periods that one nurse worked, and that aren't among those kept.
 fn lost_rest(rules: Rules, worked: [Period], kept: [Period], now: Moment) -> List<Period> {
   claim if result.is_empty() { is_harmless(rules, worked, kept, now) }
+  claim if result.is_empty() {
+    every period in dropped(worked, kept, now) { not still_matters(rules, period, now) }
+  }
+
   claim if kept == worked { result.is_empty() }
 
   // A night that the next roster adds can join older nights to a recent run.

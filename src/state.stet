@@ -115,11 +115,32 @@ spec fn State.keeps_swaps(self, next: Roster, now: Moment) -> Bool {
   }
 }
 
+// The approved swap that led to this revision took a shift of this name from the nurse.
+spec fn State.has_taken(self, duty: Duty, revision: Int) -> Bool {
+  0 < revision <= @revision and @approvals.row(revision - 1) is some(made) and made.duties.has(duty)
+}
+
+// The next roster puts no nurse back on a coming shift that they gave away.
+spec fn State.keeps_givers_off(self, next: Roster, now: Moment) -> Bool {
+  every shift in @roster.shifts {
+    every nurse: Name {
+      every revision: Int {
+        if now < shift.period.start and @has_taken(Duty { nurse, shift: shift.name() }, revision) {
+          shift.staff.has(nurse) or not loss.keeps_duty(next, nurse, shift.period)
+        }
+      }
+    }
+  }
+}
+
 // Every handover up to the last revision is among these.
 spec fn State.are_listed(self, handovers: loss.Handovers, last: Int) -> Bool {
   every duty: Duty {
     every revision: Int {
-      if revision <= last and @has_given(duty, revision) { handovers.to.has(duty) }
+      if revision <= last {
+        (handovers.to.has(duty) or not @has_given(duty, revision))
+          and (handovers.from.has(duty) or not @has_taken(duty, revision))
+      }
     }
   }
 }
@@ -134,6 +155,7 @@ fn State.handovers(self) -> loss.Handovers {
       invariant @are_listed(handovers, revision)
       invariant every done in 0..at {
         handovers.to.has(Duty { nurse: made.next(done).nurse, shift: made.duties[done].shift })
+          and handovers.from.has(made.duties[done])
       }
 
       taker = made.worker(given.nurse, given.shift)
@@ -175,11 +197,14 @@ pub fn State.publish(
   claim if result is :refused(losses) { not anyway and not losses.is_empty() }
   claim if result is :published(losses) { anyway or losses.is_empty() }
   claim if result is :published(losses) and losses.is_empty() {
-    (old self).keeps_swaps(@roster, now)
+    (old self).keeps_swaps(@roster, now) and (old self).keeps_givers_off(@roster, now)
   }
 
   claim if result is :published(losses) and losses.is_empty() {
-    every nurse: Name { loss.keeps_rest(old @roster, @roster, nurse, now) }
+    every nurse: Name {
+      loss.keeps_rest(old @roster, @roster, nurse, now)
+        and loss.keeps_recent(old @roster, @roster, nurse, now)
+    }
   }
 
   // An unedited roster loses nothing, so it's never refused.
