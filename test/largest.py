@@ -74,6 +74,7 @@ def serving(folder):
 
 
 UNSKILLED_SWAP = f"SWAP 1 {NURSES[0]} {SHIFTS[0]} {NURSES[41]} {SHIFTS[1]}"
+EARLY_SWAP = f"{NURSES[2]} {SHIFTS[0]} {NURSES[42]} {SHIFTS[1]} {NURSES[81]} {SHIFTS[2]}"
 FIND = f"FIND {NURSES[0]} {SHIFTS[0]}"
 
 # No shift can spare anyone, so the search for a colleague has to rule out every one.
@@ -109,6 +110,8 @@ with serving("packed"):
 
 # Everyone who isn't already on shift 1 can help.
 publish("loose", role_count=39)
+with open("roster.json") as file:
+    original = json.load(file)
 with serving("loose"):
     options = ask(UNSKILLED_SWAP)[2:]
     assert len(options) == 159, len(options)
@@ -116,6 +119,7 @@ with serving("loose"):
     assert ask(three_way.replace("SWAP", "CHECK"))[0] == "ALLOWED 1"
     approval = ask(three_way)
     assert approval[0] == "APPROVED 2"
+    assert ask(f"SWAP 3 {EARLY_SWAP}") == ["STALE 2"]
 
 # That server was killed.
 with serving("loose") as server:
@@ -145,6 +149,17 @@ assert republish("loose", exported) == (0, ["published revision 3"], [])
 code, _, errors = republish("loose", {**exported, "revision": 3, "shifts": []})
 assert code == 1 and [line[:10] for line in errors[:-1]] == ["loses swap"] * 3
 
+# The no has outlasted a kill and a publish. A repeat warns once its swap has been undone.
+with serving("loose"):
+    assert ask(f"SWAP 3 {EARLY_SWAP}") == ["STALE 3"]
+code, _, errors = republish("loose", {**original, "revision": 3})
+assert code == 1 and sorted(line.split()[3] for line in errors[:-1]) == ["gave"] * 3 + ["was"] * 3
+assert republish("loose", {**original, "revision": 3}, "--anyway")[0] == 0
+with serving("loose"):
+    repeat = ask(three_way)
+    assert repeat[:4] == approval and [line.split()[3] for line in repeat[4:]] == ["on", "no"] * 3
+    assert ask(f"SWAP 4 {EARLY_SWAP}")[0] == "APPROVED 5"
+
 # The same 40 nurses have worked every shift, as one run of nights that's still going on.
 now = datetime.datetime.now(datetime.timezone.utc)
 nights = [{
@@ -159,6 +174,8 @@ assert republish("nights", {**exported, "revision": 0, "shifts": nights})[0] == 
 restaffed = {**exported, "revision": 1, "shifts": [{**night, "staff": []} for night in nights]}
 lost = [f"loses rest: {nurse} worked {shift}" for shift in SHIFTS for nurse in NURSES[1:41]]
 code, _, errors = republish("nights", restaffed)
+assert code == 1 and errors[:-1] == lost
+code, _, errors = republish("nights", {**restaffed, "nurses": {}})
 assert code == 1 and errors[:-1] == lost
 code, lines, _ = republish("nights", restaffed, "--anyway")
 assert code == 0 and lines[1:1 + len(lost)] == [f"warning {line}" for line in lost]
@@ -176,3 +193,11 @@ with serving("busy"):
     assert ask("GIVE 1 ann mon bob")[0] == "APPROVED 2"
     for _ in range(2):
         assert ask("GIVE 1 ann mon cat")[0] == f"APPROVED {GIFTS + 2}"
+
+    # Thousands of noes are saved for one revision, and the one that matters stands.
+    for taker in range(GIFTS):
+        assert ask(f"GIVE {GIFTS + 3} ann mon n{taker}", quiet=True) == [f"STALE {GIFTS + 2}"]
+    assert ask(f"GIVE {GIFTS + 3} ann mon bob") == [f"STALE {GIFTS + 2}"]
+    assert ask(f"GIVE {GIFTS + 2} cat mon ann")[0] == f"APPROVED {GIFTS + 3}"
+    assert ask(f"GIVE {GIFTS + 3} ann mon bob") == [f"STALE {GIFTS + 3}"]
+    assert ask("FIND ann mon") == [f"OK {GIFTS + 3}", "give cat"]
