@@ -10,7 +10,7 @@ Each rule for a swap holds for a gift too, and each rule for `SWAP` holds for `G
 1. One nurse never fills two required roles at once, and nobody fills a role without its skill.
 2. An approved swap leaves every shift that it changes with all of its required roles filled.
 3. An approved swap never puts a nurse on a shift without the configured rest, or in too long a run of nights.
-4. An approved swap changes all of its shifts together, and nothing else. A refused one changes nothing.
+4. An approved swap changes all of its shifts together, and nothing else. A refused one changes no shift, and takes no revision.
 5. Receiving the same request twice never swaps the shifts back. So a repeat changes nothing, even if its nurses are on their old shifts again.
 6. A swap that was approved isn't lost by a crash. Without `--anyway`, publishing never takes from a nurse a coming shift that a swap gave them.
 7. A suggested three-way exchange would be approved, and no colleague who could complete one is left out.
@@ -41,7 +41,7 @@ Each rule for a swap holds for a gift too, and each rule for `SWAP` holds for `G
 - A repeat is a request that names the same revision and handovers as an approved one, whichever terminal sends it and whoever is named first. The revision at which the swap was made doesn't count, and a `CHECK` can be a repeat too. A gift is never a repeat of a swap that has the same handover, nor that swap of the gift.
 - Whether a shift has started is judged when the store takes up a `SWAP` or `GIVE`, and not when the swap reaches the disk.
 - A `SWAP` or `GIVE` waits for earlier ones to be saved, and then for its own yes or no to be. So while the disk is failing, it may get RETRY instead. These don't wait: a repeat, a copy of a no that's saved, a request from before the latest publish, a `CHECK` and a `FIND`.
-- RETRY and BAD aren't a no, but a no may have been saved for a request that got RETRY or no reply.
+- RETRY and BAD aren't a no, but a no may have been saved for a request that got RETRY or no reply. A no to a gift doesn't bind a swap that has the same handover, nor the other way round.
 - A gift of the wrong shift to an unknown taker gets both obstacles, the giver's first.
 - A breach that's already in the roster blocks a swap only if it involves a shift that someone takes. So a short-staffed shift can be swapped only if that fills its roles.
 - A refusal gives at most one rest breach for each nurse, and one shortage for each shift.
