@@ -415,8 +415,6 @@ pub fn State.submit(edit self, proposal: Proposal, now: Moment) -> Verdict {
     } else {
       @has_denied(other) == (old self).has_denied(other)
     }
-  } by {
-    swap.copies_share_a_ring(other.exchange, proposal.exchange)
   }
 
   // What's barred stays so, and changes nobody's shifts.

@@ -43,7 +43,4 @@ proof fn old_drops_are_harmless(
 proof fn stranger_loses_nothing(current: Roster, next: Roster, nurse: Name, now: Moment) {
   require not current.nurses.has(nurse)
   claim keeps_rest(current, next, nurse, now) and keeps_recent(current, next, nurse, now)
-
-  prove diary(current.shifts, nurse).is_empty()
-  prove dropped(diary(current.shifts, nurse), diary(next.shifts, nurse), now).is_empty()
 }
