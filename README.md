@@ -80,7 +80,7 @@ A roster may have 200 nurses with 40 skills each, and 1,200 shifts with 40 staff
 - The rest rules see only the shifts that are listed, and a file is checked by its own rules. So shifts that it drops stay forgotten if you later lengthen a rest or add a limit on hours.
 - A file is compared only with the current roster. So once `--anyway` has dropped or moved a shift that was given away, a later file can bring it back with its giver on it.
 - A no for a future revision stands once that's reached. `FIND` and a refusal's options then leave that exchange out, until the next revision.
-- Each no is kept for good. 50,000 took 5 MB of disk, and added 30 ms to a search or a refusal while their revision was the current one. A no from an earlier build wasn't saved, so publish once to close its revision.
+- Each no is kept for good. 50,000 took 5 MB of disk, and added 30 ms to a search or a refusal while their revision was the current one. A no from an earlier build wasn't saved, so it stands only once a publish has closed its revision.
 - A repeat of an approved swap or gift gets `APPROVED`, with warnings, even after `--anyway` undid it, and doesn't redo it. Nurses who don't ask again hear nothing, so tell them yourself.
 - A recorded listing request (`SHIFTS`, `STAFF` or `FIND`) can be replayed until the key changes, and whoever sends it gets the current answer.
 - A week is 168 hours, even when the clocks change. So when they go forward, it can hold the next week's first shift.
