@@ -73,6 +73,47 @@ test "a bad roster's reason is printed without quotation marks" {
   })
 }
 
+test "with no data yet, the export is a blank roster that can be published" {
+  scenarios.run(main, autostart: false, () => {
+    blank = run_command("export")
+    expect blank.exit_code == 0
+    expect blank.stdout.words().list().join("")
+      == `{"revision":0,"rules":{"min_rest_hours":11,"max_nights_in_a_row":4,`
+        + `"rest_after_nights_hours":46},"nurses":{},"shifts":[]}`
+
+    write_file("new.json", blank.stdout)
+    expect run_command("publish new.json").stdout == "published revision 1\n"
+  })
+}
+
+test "nothing is exported while the server is using the data" {
+  with_server(() => {
+    refused = run_command("export")
+    expect refused.exit_code == 3 and refused.stdout == ""
+  })
+}
+
+test "a file with too many shifts, roles or skills isn't published" {
+  scenarios.run(main, autostart: false, () => {
+    shifts = List.filled_by(1_201, i => day_shift("s{i}", 24 * i, 24 * i + 8, ["ann"]))
+    names = "[{List.filled(41, `"iv"`).join(", ")}]"
+    (file, reason) = each<(Text, Text)>(
+      (
+        roster_file.encode(Draft { revision: 0, roster: small_ward(shifts) }),
+        "a roster may have 200 nurses and 1200 shifts at most",
+      ),
+      (
+        ward_json().replace(`["charge", "iv"], "staff": ["ann"`, names + `, "staff": ["ann"`),
+        "shifts[0].roles may have at most 40 names",
+      ),
+      (ward_json().replace(`"gus": []`, `"gus": ` + names), "nurses.gus may have at most 40 names"),
+    )
+    write_file("new.json", file)
+    refused = run_command("publish new.json")
+    expect refused.exit_code == 1 and refused.stderr == "bad roster: {reason}\n"
+  })
+}
+
 test "a file from before a swap can't undo it, whether or not the server is running" {
   with_roster(() => {
     write_file("old.json", run_command("export").stdout)
@@ -399,6 +440,24 @@ test "a file can't put a nurse back on a shift that they gave away, unless it's 
   })
 }
 
+test "once a shift is dropped, its taker is no longer on it, and its giver is forgotten" {
+  with_server(() => {
+    expect send("a", gift) == gift_approval
+    send_sigterm()
+    exported = roster_file.decode(run_command("export").stdout).roster
+    shifts = exported.shifts.filter(shift => shift.name() != "mon-early")
+    dropped = publish_roster(2, Roster(exported.rules, exported.nurses, shifts), "publish --anyway")
+    expect dropped.stdout.starts_with("published revision 3\n")
+
+    start([])
+    expect send("a", gift) == "{gift_approval}\nwarning cat is no longer on mon-early at revision 3"
+
+    send_sigterm()
+    restored = publish_sample(3)
+    expect restored.stdout == "published revision 4\n" and restored.stderr == ""
+  })
+}
+
 // Serves this file as revision 1, which has to be published with just these warnings.
 fn with_file(file: Str, warnings: [Text], scene: fn()) {
   scenarios.run(main, autostart: false, settings: ["WARD_KEY={key}"], () => {
@@ -699,6 +758,51 @@ test "nothing is suggested that was told no before its revision was reached" {
   })
 }
 
+test "FIND names a colleague's next nearest shift in place of one that was told no" {
+  with_server(() => {
+    was_told_no = each(false, true)
+    if was_told_no {
+      expect send("a", "SWAP 2 ann mon-early eve wed-early") == "STALE 1"
+    }
+
+    expect send("b", wednesday_gift).starts_with("APPROVED 2")
+
+    shifts = if was_told_no {
+      "thu-early fri-night sat-night"
+    } else {
+      "wed-early thu-early fri-night"
+    }
+
+    expect send("a", "FIND ann mon-early").lines().has("swap eve {shifts}")
+  })
+}
+
+test "a refusal asks a colleague for their next nearest shift in place of one that was told no" {
+  with_server(() => {
+    expect send("a", "SWAP 2 eve thu-early fay sun-night dev tue-late") == "STALE 1"
+    send_sigterm()
+    write_file("new.json", run_command("export").stdout)
+    expect run_command("publish new.json").stdout == "published revision 2\n"
+
+    start([])
+    expect send("a", "CHECK 2 eve thu-early fay sun-night").lines() == [
+      "REFUSED 2",
+      "obstacle nights: sun-night would put eve over the limit of 2 in a row",
+      "option eve thu-early fay sun-night ann mon-early",
+      "option eve thu-early fay sun-night cat wed-early",
+      "option eve thu-early fay sun-night dev mon-early",
+    ]
+  })
+}
+
+test "a no to a gift doesn't bind a swap that has the same handover" {
+  with_server(() => {
+    expect send("a", "GIVE 2 ann mon-early cat") == "STALE 1"
+    expect send("b", wednesday_gift).starts_with("APPROVED 2")
+    expect send("a", "SWAP 2 ann mon-early cat thu-early") == "APPROVED 3\n{moves}"
+  })
+}
+
 fn set_clock(to: Moment) { move_clock(to - Moment.from_ms(checkpoint().at)) }
 
 test "once a shift starts, the running server won't swap it or list it" {
@@ -755,6 +859,21 @@ test "only a signed request gets an answer" {
 
     expect send("a", "HELLO").starts_with("BAD expected SWAP")
     expect send("a", "CHECK 0 a x b y") == "STALE 1"
+  })
+}
+
+test "a datagram of 512 bytes is answered, and a longer one isn't" {
+  with_server(() => {
+    request = "STAFF sun-night"
+    room = 512 - wire.seal(key, :request, Message { tag: "t", body: request }).size
+    expect send("a", request + " ".repeat(room)).lines() == [
+      "OK 1",
+      "shift sun-night 2035-01-07T21:00:00Z 2035-01-08T07:30:00Z night",
+      "nurse fay as charge",
+    ]
+
+    too_long = Message { tag: "t", body: request + " ".repeat(room + 1) }
+    expect send_datagram("b", wire.seal(key, :request, too_long)).is_empty()
   })
 }
 
