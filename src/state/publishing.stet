@@ -1,0 +1,127 @@
+// Replaces the roster, and says what that promises to the nurses who have swapped.
+part of state
+
+// The approved swap that led to this revision handed the nurse a shift of this name.
+spec fn State.has_given(self, duty: Duty, revision: Int) -> Bool {
+  0 < revision <= @revision
+    and @approvals.row(revision - 1) is some(made)
+    and any at, given in made.duties {
+      given.shift == duty.shift and made.next(at).nurse == duty.nurse
+    }
+}
+
+// In the next roster, each nurse still has every coming shift that a swap gave them.
+spec fn State.keeps_swaps(self, next: Roster, now: Moment) -> Bool {
+  every shift in @roster.shifts {
+    every nurse in shift.staff {
+      every revision: Int {
+        if now < shift.period.start and @has_given(Duty { nurse, shift: shift.name() }, revision) {
+          loss.keeps_duty(next, nurse, shift.period)
+        }
+      }
+    }
+  }
+}
+
+// The approved swap that led to this revision took a shift of this name from the nurse.
+spec fn State.has_taken(self, duty: Duty, revision: Int) -> Bool {
+  0 < revision <= @revision and @approvals.row(revision - 1) is some(made) and made.duties.has(duty)
+}
+
+// The next roster puts no nurse back on a coming shift that they gave away.
+spec fn State.keeps_givers_off(self, next: Roster, now: Moment) -> Bool {
+  every shift in @roster.shifts {
+    every nurse: Name {
+      every revision: Int {
+        if now < shift.period.start and @has_taken(Duty { nurse, shift: shift.name() }, revision) {
+          shift.staff.has(nurse) or not loss.keeps_duty(next, nurse, shift.period)
+        }
+      }
+    }
+  }
+}
+
+// Every handover up to the last revision is among these.
+spec fn State.are_listed(self, handovers: loss.Handovers, last: Int) -> Bool {
+  every duty: Duty {
+    every revision: Int {
+      if revision <= last {
+        (handovers.to.has(duty) or not @has_given(duty, revision))
+          and (handovers.from.has(duty) or not @has_taken(duty, revision))
+      }
+    }
+  }
+}
+
+fn State.handovers(self) -> loss.Handovers {
+  claim @are_listed(result, @revision)
+
+  var handovers = loss.Handovers { to: Map(), from: Map() }
+  for revision in 0..@revision {
+    made = @approvals.get(revision) else continue
+    for at, given in made.duties {
+      invariant @are_listed(handovers, revision)
+      invariant every done in 0..at {
+        handovers.to.has(Duty { nurse: made.next(done).nurse, shift: made.duties[done].shift })
+          and handovers.from.has(made.duties[done])
+      }
+
+      taker = made.worker(given.nurse, given.shift)
+      handovers.to[Duty { nurse: taker, shift: given.shift }] = revision + 1
+      handovers.from[given] = revision + 1
+    }
+  }
+
+  handovers
+}
+
+pub type Publication = published(List<Loss>) | refused(List<Loss>) | stale
+
+// Replaces the roster, if it's still at the revision that the new one's author saw. A roster that
+// loses a duty is refused, unless it's to be published anyway.
+pub fn State.publish(
+  edit self,
+  revision: Size,
+  roster: Roster,
+  now: Moment,
+  anyway: Bool = false,
+) -> Publication {
+  claim (result is :stale) == (revision != old @revision)
+  claim if result is :published(_) {
+    @revision == revision + 1
+      and identical(@roster, roster)
+      and identical(@approvals, old @approvals)
+      and identical(@named_revisions, old @named_revisions)
+      and identical(@noes, old @noes)
+  } else {
+    identical(self, old self)
+  }
+
+  // A request may name the revision that a publish gives, and none before it.
+  claim if result is :published(_) and (old self).is_valid() {
+    every named: Int { @is_recent(named) == (named == @revision) }
+  }
+
+  claim if result is :refused(losses) { not anyway and not losses.is_empty() }
+  claim if result is :published(losses) { anyway or losses.is_empty() }
+  claim if result is :published(losses) and losses.is_empty() {
+    (old self).keeps_swaps(@roster, now) and (old self).keeps_givers_off(@roster, now)
+  }
+
+  claim if result is :published(losses) and losses.is_empty() {
+    every nurse: Name {
+      loss.keeps_rest(old @roster, @roster, nurse, now)
+        and loss.keeps_recent(old @roster, @roster, nurse, now)
+    }
+  }
+
+  // An unedited roster loses nothing, so it's never refused.
+  claim if revision == old @revision and roster == old @roster { result == :published([]) }
+
+  if revision != @revision { return :stale }
+  losses = loss.find(@roster, roster, @handovers(), now)
+  if not losses.is_empty() and not anyway { return :refused(losses) }
+  @roster = roster
+  @revision += 1
+  :published(losses)
+}

@@ -1,0 +1,244 @@
+// Where a request for a swap or a gift stands, and the verdict that it gets.
+part of state
+
+pub data Proposal { revision: Size, exchange: Exchange }
+
+// Both name the same revision and handovers.
+spec fn Proposal.is_copy_of(self, other: Proposal) -> Bool {
+  @revision == other.revision
+    and @exchange.is_within(other.exchange)
+    and other.exchange.is_within(@exchange)
+}
+
+pub type Verdict =
+  | allowed(current: Size, after: Roster)  // It could be made now.
+  // It has been made, and that gave this revision.
+  | approved(revision: Size, warnings: List<Warning>)
+  | refused(current: Size, obstacles: List<Obstacle>)
+  | stale(current: Size)
+
+// Every change between these two revisions was a swap or a gift, so none was a publish.
+spec fn State.has_only_swaps(self, from: Int, to: Int) -> Bool {
+  every at in from..to { @approvals.row(at) is not none }
+}
+
+// The roster has reached this revision, and none has been published since.
+pub spec fn State.is_recent(self, revision: Int) -> Bool {
+  revision <= @revision and @has_only_swaps(revision, @revision)
+}
+
+// These very handovers, and no others, were made at this revision, for a request that named the
+// same one as the proposal.
+spec fn State.has_made_at(self, proposal: Proposal, at: Int) -> Bool {
+  proposal.revision <= at < @revision
+    and @has_only_swaps(proposal.revision, at)
+    and (@named_revisions.row(at) else at) == proposal.revision
+    and @approvals.row(at) is some(made)
+    and made.is_within(proposal.exchange)
+    and proposal.exchange.is_within(made)
+}
+
+pub spec fn State.has_made(self, proposal: Proposal) -> Bool {
+  any at in proposal.revision..@revision { @has_made_at(proposal, at) }
+}
+
+spec fn State.has_denied(self, proposal: Proposal) -> Bool {
+  @noes.row((proposal.revision, proposal.exchange.ring())) is not none
+}
+
+// The proposal hasn't been made, and never may be: it was told no, or a publish closed its
+// revision.
+pub spec fn State.is_barred(self, proposal: Proposal) -> Bool {
+  not @has_made(proposal)
+    and (@has_denied(proposal)
+      or (proposal.revision <= @revision and not @is_recent(proposal.revision)))
+}
+
+// The proposal is neither a repeat nor out of date, so it's judged on the current roster.
+spec fn State.must_review(self, proposal: Proposal) -> Bool {
+  @is_recent(proposal.revision)
+    and not @has_made(proposal)
+    and (proposal.revision == @revision or swap.are_givers_on(@roster, proposal.exchange))
+}
+
+// What the changes since a proposal's revision mean for it.
+type Standing =
+  | open                    // Its verdict depends on the roster.
+  | repeat(revision: Size)  // It has been made, and that gave this revision.
+  | closed                  // Its revision is from before the latest publish.
+  | early                   // Its revision is still to come.
+
+fn State.standing(self, proposal: Proposal) -> Standing {
+  claim (result is :open) == (@is_recent(proposal.revision) and not @has_made(proposal))
+  claim (result is :repeat(_)) == @has_made(proposal)
+  claim if result is :repeat(revision) { @has_made_at(proposal, revision - 1) }
+  claim (result is :early) == (proposal.revision > @revision)
+
+  if proposal.revision > @revision { return :early }
+  for at in proposal.revision..@revision {
+    made = @approvals.get(at) else return :closed
+    named = @named_revisions.get(at) else at
+    if named == proposal.revision and made.is_same_as(proposal.exchange) { return :repeat(at + 1) }
+  }
+
+  :open
+}
+
+fn State.was_denied(self, proposal: Proposal) -> Bool {
+  @noes.has((proposal.revision, proposal.exchange.ring()))
+}
+
+pub fn State.denied_at(self, revision: Size) -> Denied {
+  claim every exchange: Exchange {
+    result.has(exchange.ring()) == @has_denied(Proposal { revision, exchange })
+  }
+
+  Set.of(@noes.all().under(revision).keys().map(key => key.1))
+}
+
+// Whether the proposal's yes or no is final already, so that there's nothing to save for a copy.
+pub fn State.is_settled(self, proposal: Proposal) -> Bool {
+  claim result == (@has_made(proposal) or @is_barred(proposal))
+
+  @was_denied(proposal) or @standing(proposal) is :repeat(_) | :closed
+}
+
+pub fn State.judge(self, proposal: Proposal, now: Moment) -> Verdict {
+  claim if result is :allowed(_, after) {
+    @is_recent(proposal.revision)
+      and swap.is_exchanged(@roster, after, proposal.exchange)
+      and swap.is_safe_change(@roster, after)
+      and every duty in proposal.exchange.duties { swap.is_theirs_to_give(duty, @roster, now) }
+  }
+
+  claim if @must_review(proposal) {
+    if not swap.is_fair(@roster, proposal.exchange, now) {
+      result is :refused(_, _)
+    } else if @has_denied(proposal) {
+      result is :stale(_)
+    } else {
+      result is :allowed(_, _)
+    }
+  }
+
+  claim if result is :refused(_, found) { swap.are_reasons(found, @roster, proposal.exchange, now) }
+  claim if result is :allowed(current, _) | :refused(current, _) | :stale(current) {
+    current == @revision
+  }
+
+  claim (result is :approved(_, _)) == @has_made(proposal)
+  claim if result is :approved(revision, _) { @has_made_at(proposal, revision - 1) }
+  claim if result is :approved(_, warnings) {
+    swap.are_warnings(warnings, @roster, @revision, proposal.exchange)
+  }
+
+  claim if not @must_review(proposal) and not @has_made(proposal) { result == :stale(@revision) }
+
+  match @standing(proposal) {
+    :repeat(revision) =>
+      return :approved(revision, swap.warnings(@roster, @revision, proposal.exchange))
+    :closed | :early => return :stale(@revision)
+    :open => {}
+  }
+
+  if proposal.revision < @revision and not swap.has_givers(@roster, proposal.exchange) {
+    return :stale(@revision)
+  }
+
+  match take swap.review(@roster, proposal.exchange, now) {
+    :allowed(after) => if @was_denied(proposal) {
+      :stale(@revision)
+    } else {
+      :allowed(@revision, after)
+    }
+    :refused(obstacles) => :refused(@revision, obstacles)
+  }
+}
+
+// Makes the exchange if it's allowed, and otherwise saves the no.
+pub fn State.submit(edit self, proposal: Proposal, now: Moment) -> Verdict {
+  claim result is not :allowed(_, _)
+  claim if result is :approved(revision, _) and not (old self).has_made(proposal) {
+    (old self).is_recent(proposal.revision)
+      and revision == @revision == old @revision + 1
+      and @approvals.row(old @revision) == proposal.exchange
+      and @approvals.differs_only_at(old @approvals, old @revision)
+      and @named_revisions.differs_only_at(old @named_revisions, old @revision)
+      and identical(@noes, old @noes)
+      and swap.is_exchanged(old @roster, @roster, proposal.exchange)
+      and swap.is_safe_change(old @roster, @roster)
+      and every duty in proposal.exchange.duties { swap.is_theirs_to_give(duty, old @roster, now) }
+  } else if result is :approved(_, _) {
+    identical(self, old self)
+  } else {
+    identical(self, State { ..old self, noes: @noes })
+      and @noes.differs_only_at(old @noes, (proposal.revision, proposal.exchange.ring()))
+  }
+
+  claim if (old self).is_recent(proposal.revision) and not (old self).has_made(proposal) {
+    (result is :approved(_, _))
+      == (swap.is_fair(old @roster, proposal.exchange, now) and not (old self).has_denied(proposal))
+  }
+
+  // A no that isn't a refusal is stale.
+  claim (result is :refused(_, _))
+    == ((old self).must_review(proposal) and not swap.is_fair(old @roster, proposal.exchange, now))
+  claim if result is :refused(_, found) { swap.are_reasons(found, @roster, proposal.exchange, now) }
+  claim if result is :refused(current, _) | :stale(current) { current == @revision }
+
+  // However many swaps are made, a revision that a request could name will still do.
+  claim every named: Int {
+    if (old self).is_recent(named) { @is_recent(named) }
+  }
+
+  // A no bars every copy of the proposal, and is held against nothing else.
+  claim every other: Proposal {
+    if result is not :approved(_, _) and other.is_copy_of(proposal) {
+      @is_barred(other)
+    } else {
+      @has_denied(other) == (old self).has_denied(other)
+    }
+  }
+
+  // What's barred stays so, and changes nobody's shifts.
+  claim every other: Proposal {
+    if (old self).is_barred(other) { @is_barred(other) }
+  } by {
+    swap.copies_share_a_ring(other.exchange, proposal.exchange)
+  }
+
+  claim if (old self).is_barred(proposal) {
+    result is not :approved(_, _) and identical(@roster, old @roster)
+  }
+
+  // The answer is yes exactly when the swap has been made, whether just now or before. So by the
+  // second claim, no later copy of this proposal changes anything.
+  claim (result is :approved(_, _)) == @has_made(proposal)
+  claim if result is :approved(revision, _) { @has_made_at(proposal, revision - 1) }
+
+  // A yes never hides that a giver is on their shift, or that a taker isn't.
+  claim if result is :approved(_, warnings) {
+    swap.are_warnings(warnings, @roster, @revision, proposal.exchange)
+  }
+
+  verdict = @judge(proposal, now)
+  if verdict is :refused(_, _) | :stale(_) {
+    @noes.put((proposal.revision, proposal.exchange.ring()), ())
+  }
+
+  :allowed(_, after) = verdict else return verdict
+  @roster = after
+  @approvals.insert(@revision, proposal.exchange)
+  @named_revisions.insert(@revision, proposal.revision)
+  @revision += 1
+  proof swap.nothing_to_warn_of(old @roster, @roster, @revision, proposal.exchange, now)
+  prove every other: Proposal {
+    every at: Int {
+      if @has_made_at(other, at) {
+        (old self).has_made_at(other, at) or other.is_copy_of(proposal)
+      }
+    }
+  }
+
+  :approved(@revision, [])
+}
