@@ -139,12 +139,12 @@ pub data Swap { ring: List<Duty>, taker: Name?, revision: Size }
 pub data Request { revision: Size, ring: List<Duty>, taker: Name? }
 
 // All that has happened to a ward. Each approved request has the revision that it gave, and those
-// that were refused or stale are `denied`.
+// that were refused or stale are the `noes`.
 pub data History {
   revision: Size,
   published: Size,
   approved: List<(Request, Size)> = [],
-  denied: List<Request> = [],
+  noes: List<Request> = [],
 }
 
 pub fn is_copy(a: Request, b: Request) -> Bool { a.revision == b.revision and moves(a) == moves(b) }
@@ -160,8 +160,8 @@ pub fn answer(roster: Roster, history: History, request: Request, now: Moment) -
   if request.revision != history.revision and not is_recent_enough {
     "STALE {history.revision}"
   } else if are_on and is_allowed(roster, request.ring, now, request.taker) {
-    was_denied = history.denied.any(earlier => is_copy(earlier, request))
-    if was_denied { "STALE {history.revision}" } else { "APPROVED {history.revision + 1}" }
+    was_told_no = history.noes.any(earlier => is_copy(earlier, request))
+    if was_told_no { "STALE {history.revision}" } else { "APPROVED {history.revision + 1}" }
   } else {
     "REFUSED {history.revision}"
   }

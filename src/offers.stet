@@ -4,7 +4,7 @@
 part proofs/offers
 
 import ./names { Name }
-import ./ring { Denied }
+import ./ring { Noes }
 import ./roster { apart_from, Duty, one_exception, periods_worked, Roster, Shift }
 import ./suggest { can_join, stays_covered }
 import ./swap { can_hand_over, Exchange }
@@ -20,43 +20,43 @@ pub data Page { offers: List<Offer>, more: Name? }
 
 // ## What a page promises
 
-spec fn can_give(roster: Roster, denied: Denied, duty: Duty, colleague: Name, now: Moment) -> Bool {
+spec fn can_give(roster: Roster, noes: Noes, duty: Duty, colleague: Name, now: Moment) -> Bool {
   can_hand_over(roster, duty, Duty { nurse: colleague, shift: duty.shift }, now)
-    and not denied.has(ring.of_gift(duty, colleague))
+    and not noes.has(ring.of_gift(duty, colleague))
 }
 
-spec fn can_swap(roster: Roster, denied: Denied, duty: Duty, other: Duty, now: Moment) -> Bool {
+spec fn can_swap(roster: Roster, noes: Noes, duty: Duty, other: Duty, now: Moment) -> Bool {
   can_hand_over(roster, duty, other, now)
     and can_hand_over(roster, other, duty, now)
-    and not denied.has(ring.of_two(duty, other))
+    and not noes.has(ring.of_two(duty, other))
 }
 
 // Those are just the gifts and two-way swaps that are fair and haven't been told no, and so would
 // be approved.
-pub proof fn offers_are_fair(roster: Roster, denied: Denied, exchange: Exchange, now: Moment) {
-  spec would_pass = swap.is_fair(roster, exchange, now) and not denied.has(exchange.ring())
+pub proof fn offers_are_fair(roster: Roster, noes: Noes, exchange: Exchange, now: Moment) {
+  spec would_pass = swap.is_fair(roster, exchange, now) and not noes.has(exchange.ring())
   claim if exchange.taker is some(colleague) {
-    would_pass == can_give(roster, denied, exchange.duties[0], colleague, now)
+    would_pass == can_give(roster, noes, exchange.duties[0], colleague, now)
   }
 
   claim if exchange.duties[..] is [duty, other] {
-    would_pass == can_swap(roster, denied, duty, other, now)
+    would_pass == can_swap(roster, noes, duty, other, now)
   }
 }
 
-spec fn can_help(roster: Roster, denied: Denied, duty: Duty, colleague: Name, now: Moment) -> Bool {
-  can_give(roster, denied, duty, colleague, now) or any shift: Name {
-    can_swap(roster, denied, duty, Duty { nurse: colleague, shift }, now)
+spec fn can_help(roster: Roster, noes: Noes, duty: Duty, colleague: Name, now: Moment) -> Bool {
+  can_give(roster, noes, duty, colleague, now) or any shift: Name {
+    can_swap(roster, noes, duty, Duty { nurse: colleague, shift }, now)
   }
 }
 
 // It offers something, and all of it is fair. It leaves out a swap only if it has three others.
-spec fn Offer.is_right(self, roster: Roster, denied: Denied, duty: Duty, now: Moment) -> Bool {
+spec fn Offer.is_right(self, roster: Roster, noes: Noes, duty: Duty, now: Moment) -> Bool {
   (@takes_gift or not @swaps.is_empty())
-    and @takes_gift == can_give(roster, denied, duty, @colleague, now)
-    and @swaps.all(shift => can_swap(roster, denied, duty, Duty { nurse: @colleague, shift }, now))
+    and @takes_gift == can_give(roster, noes, duty, @colleague, now)
+    and @swaps.all(shift => can_swap(roster, noes, duty, Duty { nurse: @colleague, shift }, now))
     and every shift: Name {
-      if can_swap(roster, denied, duty, Duty { nurse: @colleague, shift }, now) {
+      if can_swap(roster, noes, duty, Duty { nurse: @colleague, shift }, now) {
         @swaps.has(shift) or @swaps.size == 3
       }
     }
@@ -70,22 +70,22 @@ spec fn is_between(name: Name, from: Name?, more: Name?) -> Bool {
 // ## Finding one
 
 // Goes through the colleagues in order of name, leaving out any that come before `from`.
-pub fn find(roster: Roster, denied: Denied, duty: Duty, from: Name?, now: Moment) -> Page {
+pub fn find(roster: Roster, noes: Noes, duty: Duty, from: Name?, now: Moment) -> Page {
   proved require swap.is_theirs_to_give(duty, roster, now)
   claim never panics except ["deep recursion"]
   claim every offer in result.offers {
-    offer.is_right(roster, denied, duty, now) and is_between(offer.colleague, from, result.more)
+    offer.is_right(roster, noes, duty, now) and is_between(offer.colleague, from, result.more)
   }
 
   // Nobody is left out who could help, and the next page starts after a full one.
   claim every colleague: Name {
-    if is_between(colleague, from, result.more) and can_help(roster, denied, duty, colleague, now) {
+    if is_between(colleague, from, result.more) and can_help(roster, noes, duty, colleague, now) {
       result.offers.any(offer => offer.colleague == colleague)
     }
   }
 
   claim if result.more is some(next) {
-    result.offers.size == 6 and can_help(roster, denied, duty, next, now)
+    result.offers.size == 6 and can_help(roster, noes, duty, next, now)
   }
 
   given = roster.shift(duty.shift) else panic("the duty was checked")
@@ -93,7 +93,7 @@ pub fn find(roster: Roster, denied: Denied, duty: Duty, from: Name?, now: Moment
   var offers = List<Offer>()
   colleagues = roster.nurses.keys().sorted()
   prove every colleague: Name {
-    if can_help(roster, denied, duty, colleague, now) { roster.nurses.has(colleague) }
+    if can_help(roster, noes, duty, colleague, now) { roster.nurses.has(colleague) }
   }
 
   prove every colleague: Name {
@@ -102,19 +102,19 @@ pub fn find(roster: Roster, denied: Denied, duty: Duty, from: Name?, now: Moment
 
   for at, colleague in colleagues {
     invariant every offer in offers {
-      offer.is_right(roster, denied, duty, now)
+      offer.is_right(roster, noes, duty, now)
         and is_between(offer.colleague, from, none)
         and colleagues[..at].has(offer.colleague)
     }
 
     invariant every done in colleagues[..at] {
-      if is_between(done, from, none) and can_help(roster, denied, duty, done, now) {
+      if is_between(done, from, none) and can_help(roster, noes, duty, done, now) {
         offers.any(offer => offer.colleague == done)
       }
     }
 
     if from is some(first) and colleague < first { continue }
-    offer = offer_from(roster, denied, colleague, duty, given, wanted, now) else continue
+    offer = offer_from(roster, noes, colleague, duty, given, wanted, now) else continue
     prove every done in colleagues[..at] { done < colleague }
     if offers.size == colleagues_per_page { return Page { offers, more: colleague } }
     offers.push(offer)
@@ -141,7 +141,7 @@ fn shifts_to_ask_for(roster: Roster, duty: Duty, start: Moment, now: Moment) -> 
 
 fn offer_from(
   roster: Roster,
-  denied: Denied,
+  noes: Noes,
   colleague: Name,
   duty: Duty,
   given: Shift,
@@ -151,9 +151,9 @@ fn offer_from(
   proved require roster.shifts.has(given) and given.period.shift == duty.shift
   proved require given.staff.has(duty.nurse) and now < given.period.start
   proved require roster.nurses.has(colleague) and are_wanted(wanted, roster, duty, now)
-  claim (result is not none) == can_help(roster, denied, duty, colleague, now)
+  claim (result is not none) == can_help(roster, noes, duty, colleague, now)
   claim if result is some(offer) {
-    offer.colleague == colleague and offer.is_right(roster, denied, duty, now)
+    offer.colleague == colleague and offer.is_right(roster, noes, duty, now)
   }
 
   if given.staff.has(colleague) or not stays_covered(roster, given, duty.nurse, colleague) {
@@ -162,15 +162,15 @@ fn offer_from(
 
   periods = roster.other_periods(colleague, duty.shift)
   takes_gift =
-    can_join(roster, colleague, given, periods) and not denied.has(ring.of_gift(duty, colleague))
-  prove takes_gift == can_give(roster, denied, duty, colleague, now)
+    can_join(roster, colleague, given, periods) and not noes.has(ring.of_gift(duty, colleague))
+  prove takes_gift == can_give(roster, noes, duty, colleague, now)
   var swaps = List<Name>()
   for at, shift in wanted {
     invariant swaps.all(
-      name => can_swap(roster, denied, duty, Duty { nurse: colleague, shift: name }, now)
+      name => can_swap(roster, noes, duty, Duty { nurse: colleague, shift: name }, now)
     )
     invariant every done in wanted[..at] {
-      if can_swap(roster, denied, duty, Duty { nurse: colleague, shift: done.period.shift }, now) {
+      if can_swap(roster, noes, duty, Duty { nurse: colleague, shift: done.period.shift }, now) {
         swaps.has(done.period.shift)
       }
     }
@@ -184,13 +184,13 @@ fn offer_from(
     proof one_exception(roster.shifts, colleague, duty.shift, shift.period.shift)
     if can_join(roster, colleague, given, keeps)
         and stays_covered(roster, shift, colleague, duty.nurse)
-        and not denied.has(ring.of_two(duty, Duty { nurse: colleague, shift: shift.name() })) {
+        and not noes.has(ring.of_two(duty, Duty { nurse: colleague, shift: shift.name() })) {
       swaps.push(shift.name())
     }
   }
 
   prove if not swaps.is_empty() {
-    can_swap(roster, denied, duty, Duty { nurse: colleague, shift: swaps[0] }, now)
+    can_swap(roster, noes, duty, Duty { nurse: colleague, shift: swaps[0] }, now)
   }
 
   if takes_gift or not swaps.is_empty() { Offer { colleague, takes_gift, swaps } } else { none }

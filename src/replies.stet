@@ -4,7 +4,7 @@ import ./explain { explain, explain_warning }
 import ./names { Name }
 import ./offers
 import ./rest { Period }
-import ./ring { Denied }
+import ./ring { Noes }
 import ./roster { Duty, Roster }
 import ./state { State, Verdict }
 import ./suggest
@@ -12,11 +12,11 @@ import ./swap { Exchange }
 
 const shifts_per_page = 12  // so that a page fits in one Ethernet frame
 
-// For a refusal, `roster` has to be the one that the exchange was judged on, and `denied` has to be
+// For a refusal, `roster` has to be the one that the exchange was judged on, and `noes` has to be
 // for its revision.
 pub fn verdict(
   roster: Roster,
-  denied: Denied,
+  noes: Noes,
   exchange: Exchange,
   found: Verdict,
   now: Moment,
@@ -36,7 +36,7 @@ pub fn verdict(
     :refused(current, obstacles) => {
       var reply = "REFUSED {current}"
       for obstacle in obstacles { reply.add("\nobstacle {explain(obstacle)}") }
-      for option in suggest.three_way_exchanges(roster, denied, exchange, now) {
+      for option in suggest.three_way_exchanges(roster, noes, exchange, now) {
         reply.add("\noption {option.duties.map(duty => "{duty.nurse} {duty.shift}").join(" ")}")
       }
 
@@ -60,7 +60,7 @@ pub fn find(state: State, duty: Duty, from: Name?, now: Moment) -> Text {
     return "REFUSED {revision}\nobstacle {explain(obstacle)}"
   }
 
-  page = offers.find(roster, state.denied_at(revision), duty, from, now)
+  page = offers.find(roster, state.noes_for(revision), duty, from, now)
   var reply = "OK {revision}"
   for offer in page.offers {
     if offer.takes_gift { reply.add("\ngive {offer.colleague}") }

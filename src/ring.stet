@@ -9,7 +9,7 @@ pub data Ring { first: Duty, second: Duty, third: Duty }
 pub Ring is Ordered
 
 // The exchanges that have been told no for one revision.
-pub type Denied = Set<Ring>
+pub type Noes = Set<Ring>
 
 pub fn of_gift(given: Duty, taker: Name) -> Ring {
   taken = Duty { nurse: taker, shift: given.shift }

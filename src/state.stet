@@ -7,7 +7,7 @@ import server/store
 import ./loss { Loss }
 import ./names { Name }
 import ./rest { Rules }
-import ./ring { Denied, Ring }
+import ./ring { Noes, Ring }
 import ./roster { Duty, Obstacle, Roster }
 import ./swap { Exchange, Warning }
 
@@ -62,14 +62,14 @@ pub State is saved_state.Stored {
       if before.has_made(proposal) { after.has_made(proposal) }
     }
 
-    // Nor is a request ever made once it's barred.
+    // What will never be made stays so.
     proved require tx.skips_proof or every proposal: Proposal {
-      if before.is_valid() and before.is_barred(proposal) { after.is_barred(proposal) }
+      if before.is_valid() and before.will_never_make(proposal) { after.will_never_make(proposal) }
     }
 
-    // A revision that has gone stale stays so.
+    // A revision that a publish has closed stays closed.
     proved require tx.skips_proof or every revision in 0..=before.revision {
-      if after.is_recent(revision) { before.is_recent(revision) }
+      if after.is_open(revision) { before.is_open(revision) }
     }
 
     proved require tx.skips_proof or if before.is_valid() { after.is_valid() }
@@ -81,7 +81,7 @@ pub State is saved_state.Stored {
           and after.revision == revision + 1
           and swap.is_exchanged(before.roster, after.roster, made)
           and swap.is_safe_change(before.roster, after.roster)
-          and before.is_recent(after.named_revisions.row(revision) else revision)
+          and before.is_open(after.named_revisions.row(revision) else revision)
       }
     }
   }

@@ -404,7 +404,7 @@ test "on random wards, a request for any revision gets the plain model's answer"
       expected = model.answer(before, history, request, now)
       answer = first_line(state.submit(Proposal { revision: request.revision, exchange }, now))
       expect answer == expected
-      if not answer.starts_with("APPROVED") { history.denied.push(request) }
+      if not answer.starts_with("APPROVED") { history.noes.push(request) }
       is_made = answer == "APPROVED {history.revision + 1}"
       if history.published <= request.revision < history.revision {
         kinds.increment(if is_made { "made" } else { answer.cut(' ').0 })
@@ -471,16 +471,16 @@ test "once a request is told no, no copy of it changes the roster, and no other 
       before = copy state.roster
       expected = model.answer(before, history, request, now)
       answer = first_line(state.submit(proposal_of(request), now))
-      if history.denied.any(earlier => model.is_copy(earlier, request)) {
+      if history.noes.any(earlier => model.is_copy(earlier, request)) {
         expect state.roster == before and state.revision == history.revision
-        if answer != model.answer(before, model.History { ..history, denied: [] }, request, now) {
+        if answer != model.answer(before, model.History { ..history, noes: [] }, request, now) {
           held_sizes.increment(request.ring.size)
         }
       }
 
       expect answer == expected
       if not answer.starts_with("APPROVED") {
-        history.denied.push(request)
+        history.noes.push(request)
       } else if state.revision > history.revision {
         history.revision += 1
         history.approved.push((request, history.revision))

@@ -8,7 +8,7 @@ part proofs/suggest
 import ./cover
 import ./names { Name }
 import ./rest { Period }
-import ./ring { Denied }
+import ./ring { Noes }
 import ./roster { apart_from, Duty, one_exception, periods_worked, Roster, Shift }
 import ./swap { can_hand_over, Exchange }
 
@@ -26,20 +26,20 @@ spec fn is_offered(nurse: Name, options: [Exchange]) -> Bool {
 // Returns one exchange for each colleague who could complete one, in order of their names.
 pub fn three_way_exchanges(
   roster: Roster,
-  denied: Denied,
+  noes: Noes,
   refused: Exchange,
   now: Moment,
 ) -> List<Exchange> {
   claim never panics except ["deep recursion"]
   claim every option in result {
-    extends(option, refused) and swap.is_fair(roster, option, now) and not denied.has(option.ring())
+    extends(option, refused) and swap.is_fair(roster, option, now) and not noes.has(option.ring())
   }
 
   // Nobody is left out who could complete it, either way round and with any of their shifts.
   claim every option: Exchange {
     if extends(option, refused)
         and swap.is_fair(roster, option, now)
-        and not denied.has(option.ring()) {
+        and not noes.has(option.ring()) {
       is_offered(option.duties[2].nurse, result)
     }
   }
@@ -50,14 +50,14 @@ pub fn three_way_exchanges(
   }
 
   // At most one of these finds any, since a swap is allowed if both of its handovers are.
-  completions(roster, denied, first, second, now) + completions(roster, denied, second, first, now)
+  completions(roster, noes, first, second, now) + completions(roster, noes, second, first, now)
 }
 
 // Finds the exchanges in which the second nurse takes the first's shift, a colleague takes the
 // second's, and the first takes the colleague's.
 fn completions(
   roster: Roster,
-  denied: Denied,
+  noes: Noes,
   first: Duty,
   second: Duty,
   now: Moment,
@@ -68,11 +68,11 @@ fn completions(
     option.duties[..] is [a, b, third]
       and a == first
       and b == second
-      and completes(roster, denied, first, second, third, now)
+      and completes(roster, noes, first, second, third, now)
   }
 
   claim every third: Duty {
-    if completes(roster, denied, first, second, third, now) { is_offered(third.nurse, result) }
+    if completes(roster, noes, first, second, third, now) { is_offered(third.nurse, result) }
   }
 
   first_shift = roster.shift(first.shift) else panic("the duty was checked")
@@ -82,7 +82,7 @@ fn completions(
   if not stays_covered(roster, first_shift, first.nurse, second.nurse) { return [] }
 
   prove can_hand_over(roster, first, second, now)
-  var thirds = third_duties(roster, denied, first, second, second_shift, now)
+  var thirds = third_duties(roster, noes, first, second, second_shift, now)
   thirds.sort_by(third => third.nurse)
   thirds.map(third => Exchange { duties: [first, second, third] })
 }
@@ -116,7 +116,7 @@ fn stand_ins(
 // Returns one duty for each colleague who could close the ring.
 fn third_duties(
   roster: Roster,
-  denied: Denied,
+  noes: Noes,
   first: Duty,
   second: Duty,
   second_shift: Shift,
@@ -125,9 +125,9 @@ fn third_duties(
   proved require roster.shifts.has(second_shift) and second_shift.period.shift == second.shift
   proved require second_shift.staff.has(second.nurse) and now < second_shift.period.start
   proved require roster.nurses.has(first.nurse)
-  claim every third in result { closes_ring(roster, denied, first, second, third, now) }
+  claim every third in result { closes_ring(roster, noes, first, second, third, now) }
   claim every third: Duty {
-    if closes_ring(roster, denied, first, second, third, now) {
+    if closes_ring(roster, noes, first, second, third, now) {
       result.any(found => found.nurse == third.nurse)
     }
   }
@@ -137,9 +137,9 @@ fn third_duties(
   var thirds = List<Duty>()
   shifts = nearest_first(roster, second_shift)
   for at, shift in shifts {
-    invariant is_sound_so_far(roster, denied, first, second, second_shift, now, candidates, thirds)
+    invariant is_sound_so_far(roster, noes, first, second, second_shift, now, candidates, thirds)
     invariant every done in shifts[..at] {
-      is_ruled_out(roster, denied, first, second, now, candidates, done, done.staff)
+      is_ruled_out(roster, noes, first, second, now, candidates, done, done.staff)
     }
 
     prove roster.shifts.has(shift)
@@ -147,16 +147,14 @@ fn third_duties(
     if not can_join(roster, first.nurse, shift, first_keeps) { continue }
 
     for place, nurse in shift.staff {
-      invariant is_sound_so_far(
-        roster, denied, first, second, second_shift, now, candidates, thirds,
-      )
+      invariant is_sound_so_far(roster, noes, first, second, second_shift, now, candidates, thirds)
       invariant every done in shifts[..at] {
-        is_ruled_out(roster, denied, first, second, now, candidates, done, done.staff)
+        is_ruled_out(roster, noes, first, second, now, candidates, done, done.staff)
       }
 
       invariant is_ruled_out(
         roster,
-        denied,
+        noes,
         first,
         second,
         now,
@@ -172,7 +170,7 @@ fn third_duties(
       third = Duty { nurse, shift: shift.name() }
       if can_join(roster, nurse, second_shift, keeps)
           and stays_covered(roster, shift, nurse, first.nurse)
-          and not denied.has(ring.of_three(first, second, third)) {
+          and not noes.has(ring.of_three(first, second, third)) {
         thirds.push(third)
         _ = candidates.swap_remove(nurse)
       }

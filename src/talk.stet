@@ -94,17 +94,17 @@ fn answer_proposal(proposal: Proposal, should_make: Bool) -> Text? {
       }
   }
 
-  // A SWAP or a GIVE is told no only if it was already barred on disk, or the no has just been
-  // saved.
+  // A SWAP or a GIVE is told no only if what's on disk already rules it out, or the no has just
+  // been saved.
   claim if should_make and result is some(reply) and reply.starts_with("REFUSED") {
-    (any saved_state.Database<State>.state(_) returned saved { saved.is_barred(proposal) })
+    (any saved_state.Database<State>.state(_) returned saved { saved.will_never_make(proposal) })
       or any saved_state.Database<State>.change<Ruling>(_, _) returned made {
         made.verdict is :refused(_, _)
       }
   }
 
   claim if should_make and result is some(reply) and reply.starts_with("STALE") {
-    (any saved_state.Database<State>.state(_) returned saved { saved.is_barred(proposal) })
+    (any saved_state.Database<State>.state(_) returned saved { saved.will_never_make(proposal) })
       or any saved_state.Database<State>.change<Ruling>(_, _) returned made {
         made.verdict is :stale(_)
       }
@@ -143,7 +143,7 @@ fn write_reply(roster: Roster, proposal: Proposal, ruling: Ruling) -> Text? {
   if verdict is :refused(current, _) {
     latest = database.state()
     return cores.compute(
-      () => replies.verdict(roster, latest.denied_at(current), proposal.exchange, verdict, at)
+      () => replies.verdict(roster, latest.noes_for(current), proposal.exchange, verdict, at)
     )
   }
 

@@ -4,7 +4,7 @@ part of suggest
 // The second nurse could take the first's shift, the third the second's, and the first the third's.
 spec fn completes(
   roster: Roster,
-  denied: Denied,
+  noes: Noes,
   first: Duty,
   second: Duty,
   third: Duty,
@@ -13,13 +13,13 @@ spec fn completes(
   can_hand_over(roster, first, second, now)
     and can_hand_over(roster, second, third, now)
     and can_hand_over(roster, third, first, now)
-    and not denied.has(ring.of_three(first, second, third))
+    and not noes.has(ring.of_three(first, second, third))
 }
 
 // This colleague could take the second nurse's shift, and give theirs to the first.
 spec fn closes_ring(
   roster: Roster,
-  denied: Denied,
+  noes: Noes,
   first: Duty,
   second: Duty,
   third: Duty,
@@ -28,7 +28,7 @@ spec fn closes_ring(
   third.nurse != first.nurse
     and can_hand_over(roster, second, third, now)
     and can_hand_over(roster, third, first, now)
-    and not denied.has(ring.of_three(first, second, third))
+    and not noes.has(ring.of_three(first, second, third))
 }
 
 spec fn may_stand_in(
@@ -51,7 +51,7 @@ spec fn may_stand_in(
 // Each third closes the ring, and each stand-in has either given one or is still a candidate.
 spec fn is_sound_so_far(
   roster: Roster,
-  denied: Denied,
+  noes: Noes,
   first: Duty,
   second: Duty,
   second_shift: Shift,
@@ -59,7 +59,7 @@ spec fn is_sound_so_far(
   candidates: Map<Name, List<Period>>,
   thirds: [Duty],
 ) -> Bool {
-  thirds.all(third => closes_ring(roster, denied, first, second, third, now))
+  thirds.all(third => closes_ring(roster, noes, first, second, third, now))
     and (every nurse, periods in candidates {
       may_stand_in(roster, first, second, second_shift, nurse)
         and identical(periods, periods_worked(roster.shifts, nurse, second.shift))
@@ -74,7 +74,7 @@ spec fn is_sound_so_far(
 // None of the remaining candidates could close the ring with this shift.
 spec fn is_ruled_out(
   roster: Roster,
-  denied: Denied,
+  noes: Noes,
   first: Duty,
   second: Duty,
   now: Moment,
@@ -84,7 +84,7 @@ spec fn is_ruled_out(
 ) -> Bool {
   every nurse in nurses {
     if candidates.has(nurse) {
-      not closes_ring(roster, denied, first, second, Duty { nurse, shift: shift.period.shift }, now)
+      not closes_ring(roster, noes, first, second, Duty { nurse, shift: shift.period.shift }, now)
     }
   }
 }

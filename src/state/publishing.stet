@@ -2,7 +2,7 @@
 part of state
 
 // The approved swap that led to this revision handed the nurse a shift of this name.
-spec fn State.has_given(self, duty: Duty, revision: Int) -> Bool {
+spec fn State.was_given(self, duty: Duty, revision: Int) -> Bool {
   0 < revision <= @revision
     and @approvals.row(revision - 1) is some(made)
     and any at, given in made.duties {
@@ -15,7 +15,7 @@ spec fn State.keeps_swaps(self, next: Roster, now: Moment) -> Bool {
   every shift in @roster.shifts {
     every nurse in shift.staff {
       every revision: Int {
-        if now < shift.period.start and @has_given(Duty { nurse, shift: shift.name() }, revision) {
+        if now < shift.period.start and @was_given(Duty { nurse, shift: shift.name() }, revision) {
           loss.keeps_duty(next, nurse, shift.period)
         }
       }
@@ -24,7 +24,7 @@ spec fn State.keeps_swaps(self, next: Roster, now: Moment) -> Bool {
 }
 
 // The approved swap that led to this revision took a shift of this name from the nurse.
-spec fn State.has_taken(self, duty: Duty, revision: Int) -> Bool {
+spec fn State.gave_away(self, duty: Duty, revision: Int) -> Bool {
   0 < revision <= @revision and @approvals.row(revision - 1) is some(made) and made.duties.has(duty)
 }
 
@@ -33,7 +33,7 @@ spec fn State.keeps_givers_off(self, next: Roster, now: Moment) -> Bool {
   every shift in @roster.shifts {
     every nurse: Name {
       every revision: Int {
-        if now < shift.period.start and @has_taken(Duty { nurse, shift: shift.name() }, revision) {
+        if now < shift.period.start and @gave_away(Duty { nurse, shift: shift.name() }, revision) {
           shift.staff.has(nurse) or not loss.keeps_duty(next, nurse, shift.period)
         }
       }
@@ -46,8 +46,8 @@ spec fn State.are_listed(self, handovers: loss.Handovers, last: Int) -> Bool {
   every duty: Duty {
     every revision: Int {
       if revision <= last {
-        (handovers.to.has(duty) or not @has_given(duty, revision))
-          and (handovers.from.has(duty) or not @has_taken(duty, revision))
+        (handovers.to.has(duty) or not @was_given(duty, revision))
+          and (handovers.from.has(duty) or not @gave_away(duty, revision))
       }
     }
   }
@@ -99,7 +99,7 @@ pub fn State.publish(
 
   // A request may name the revision that a publish gives, and none before it.
   claim if result is :published(_) and (old self).is_valid() {
-    every named: Int { @is_recent(named) == (named == @revision) }
+    every named: Int { @is_open(named) == (named == @revision) }
   }
 
   claim if result is :refused(losses) { not anyway and not losses.is_empty() }

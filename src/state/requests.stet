@@ -23,7 +23,7 @@ spec fn State.has_only_swaps(self, from: Int, to: Int) -> Bool {
 }
 
 // The roster has reached this revision, and none has been published since.
-pub spec fn State.is_recent(self, revision: Int) -> Bool {
+pub spec fn State.is_open(self, revision: Int) -> Bool {
   revision <= @revision and @has_only_swaps(revision, @revision)
 }
 
@@ -42,21 +42,21 @@ pub spec fn State.has_made(self, proposal: Proposal) -> Bool {
   any at in proposal.revision..@revision { @has_made_at(proposal, at) }
 }
 
-spec fn State.has_denied(self, proposal: Proposal) -> Bool {
+spec fn State.has_no_for(self, proposal: Proposal) -> Bool {
   @noes.row((proposal.revision, proposal.exchange.ring())) is not none
 }
 
 // The proposal hasn't been made, and never may be: it was told no, or a publish closed its
 // revision.
-pub spec fn State.is_barred(self, proposal: Proposal) -> Bool {
+pub spec fn State.will_never_make(self, proposal: Proposal) -> Bool {
   not @has_made(proposal)
-    and (@has_denied(proposal)
-      or (proposal.revision <= @revision and not @is_recent(proposal.revision)))
+    and (@has_no_for(proposal)
+      or (proposal.revision <= @revision and not @is_open(proposal.revision)))
 }
 
 // The proposal is neither a repeat nor out of date, so it's judged on the current roster.
 spec fn State.must_review(self, proposal: Proposal) -> Bool {
-  @is_recent(proposal.revision)
+  @is_open(proposal.revision)
     and not @has_made(proposal)
     and (proposal.revision == @revision or swap.are_givers_on(@roster, proposal.exchange))
 }
@@ -69,7 +69,7 @@ type Standing =
   | early                   // Its revision is still to come.
 
 fn State.standing(self, proposal: Proposal) -> Standing {
-  claim (result is :open) == (@is_recent(proposal.revision) and not @has_made(proposal))
+  claim (result is :open) == (@is_open(proposal.revision) and not @has_made(proposal))
   claim (result is :repeat(_)) == @has_made(proposal)
   claim if result is :repeat(revision) { @has_made_at(proposal, revision - 1) }
   claim (result is :early) == (proposal.revision > @revision)
@@ -84,13 +84,13 @@ fn State.standing(self, proposal: Proposal) -> Standing {
   :open
 }
 
-fn State.was_denied(self, proposal: Proposal) -> Bool {
+fn State.was_told_no(self, proposal: Proposal) -> Bool {
   @noes.has((proposal.revision, proposal.exchange.ring()))
 }
 
-pub fn State.denied_at(self, revision: Size) -> Denied {
+pub fn State.noes_for(self, revision: Size) -> Noes {
   claim every exchange: Exchange {
-    result.has(exchange.ring()) == @has_denied(Proposal { revision, exchange })
+    result.has(exchange.ring()) == @has_no_for(Proposal { revision, exchange })
   }
 
   Set.of(@noes.all().under(revision).keys().map(key => key.1))
@@ -98,14 +98,14 @@ pub fn State.denied_at(self, revision: Size) -> Denied {
 
 // Whether the proposal's yes or no is final already, so that there's nothing to save for a copy.
 pub fn State.is_settled(self, proposal: Proposal) -> Bool {
-  claim result == (@has_made(proposal) or @is_barred(proposal))
+  claim result == (@has_made(proposal) or @will_never_make(proposal))
 
-  @was_denied(proposal) or @standing(proposal) is :repeat(_) | :closed
+  @was_told_no(proposal) or @standing(proposal) is :repeat(_) | :closed
 }
 
 pub fn State.judge(self, proposal: Proposal, now: Moment) -> Verdict {
   claim if result is :allowed(_, after) {
-    @is_recent(proposal.revision)
+    @is_open(proposal.revision)
       and swap.is_exchanged(@roster, after, proposal.exchange)
       and swap.is_safe_change(@roster, after)
       and every duty in proposal.exchange.duties { swap.is_theirs_to_give(duty, @roster, now) }
@@ -114,7 +114,7 @@ pub fn State.judge(self, proposal: Proposal, now: Moment) -> Verdict {
   claim if @must_review(proposal) {
     if not swap.is_fair(@roster, proposal.exchange, now) {
       result is :refused(_, _)
-    } else if @has_denied(proposal) {
+    } else if @has_no_for(proposal) {
       result is :stale(_)
     } else {
       result is :allowed(_, _)
@@ -146,7 +146,7 @@ pub fn State.judge(self, proposal: Proposal, now: Moment) -> Verdict {
   }
 
   match take swap.review(@roster, proposal.exchange, now) {
-    :allowed(after) => if @was_denied(proposal) {
+    :allowed(after) => if @was_told_no(proposal) {
       :stale(@revision)
     } else {
       :allowed(@revision, after)
@@ -159,7 +159,7 @@ pub fn State.judge(self, proposal: Proposal, now: Moment) -> Verdict {
 pub fn State.submit(edit self, proposal: Proposal, now: Moment) -> Verdict {
   claim result is not :allowed(_, _)
   claim if result is :approved(revision, _) and not (old self).has_made(proposal) {
-    (old self).is_recent(proposal.revision)
+    (old self).is_open(proposal.revision)
       and revision == @revision == old @revision + 1
       and @approvals.row(old @revision) == proposal.exchange
       and @approvals.differs_only_at(old @approvals, old @revision)
@@ -175,9 +175,9 @@ pub fn State.submit(edit self, proposal: Proposal, now: Moment) -> Verdict {
       and @noes.differs_only_at(old @noes, (proposal.revision, proposal.exchange.ring()))
   }
 
-  claim if (old self).is_recent(proposal.revision) and not (old self).has_made(proposal) {
+  claim if (old self).is_open(proposal.revision) and not (old self).has_made(proposal) {
     (result is :approved(_, _))
-      == (swap.is_fair(old @roster, proposal.exchange, now) and not (old self).has_denied(proposal))
+      == (swap.is_fair(old @roster, proposal.exchange, now) and not (old self).has_no_for(proposal))
   }
 
   // A no that isn't a refusal is stale.
@@ -188,26 +188,26 @@ pub fn State.submit(edit self, proposal: Proposal, now: Moment) -> Verdict {
 
   // However many swaps are made, a revision that a request could name will still do.
   claim every named: Int {
-    if (old self).is_recent(named) { @is_recent(named) }
+    if (old self).is_open(named) { @is_open(named) }
   }
 
-  // A no bars every copy of the proposal, and is held against nothing else.
+  // A no stands for every copy of the proposal, and is held against nothing else.
   claim every other: Proposal {
     if result is not :approved(_, _) and other.is_copy_of(proposal) {
-      @is_barred(other)
+      @will_never_make(other)
     } else {
-      @has_denied(other) == (old self).has_denied(other)
+      @has_no_for(other) == (old self).has_no_for(other)
     }
   }
 
-  // What's barred stays so, and changes nobody's shifts.
+  // What will never be made stays so, and changes nobody's shifts.
   claim every other: Proposal {
-    if (old self).is_barred(other) { @is_barred(other) }
+    if (old self).will_never_make(other) { @will_never_make(other) }
   } by {
     swap.copies_share_a_ring(other.exchange, proposal.exchange)
   }
 
-  claim if (old self).is_barred(proposal) {
+  claim if (old self).will_never_make(proposal) {
     result is not :approved(_, _) and identical(@roster, old @roster)
   }
 
