@@ -111,7 +111,11 @@ fn answer_proposal(proposal: Proposal, should_make: Bool) -> Text? {
   }
 
   seen = database.state()
-  ruling = if should_make and not seen.is_settled(proposal) {
+  now = Clock.now()
+  known = if should_make { seen.final_verdict(proposal, now) } else { seen.judge(proposal, now) }
+  ruling = if take known is some(verdict) {
+    Ruling { verdict, at: now }
+  } else {
     // The store judges it after any copy that it's still saving, and by the time of its turn.
     database.change(rules.no_caller(), (state, tx) => {
       verdict = state.submit(proposal, tx.now)
@@ -121,9 +125,6 @@ fn answer_proposal(proposal: Proposal, should_make: Bool) -> Text? {
       Log.line("couldn't save a swap: {e}")
       return "RETRY the swap couldn't be confirmed, so send the same request again"
     }
-  } else {
-    now = Clock.now()
-    Ruling { verdict: seen.judge(proposal, now), at: now }
   }
 
   write_reply(ruling.roster else seen.roster, proposal, ruling)

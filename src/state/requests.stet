@@ -61,31 +61,38 @@ spec fn State.must_review(self, proposal: Proposal) -> Bool {
     and (proposal.revision == @revision or swap.are_givers_on(@roster, proposal.exchange))
 }
 
-// What the changes since a proposal's revision mean for it.
+// What the saved yeses, noes and publishes mean for a proposal.
 type Standing =
-  | open                    // Its verdict depends on the roster.
-  | repeat(revision: Size)  // It has been made, and that gave this revision.
-  | closed                  // Its revision is from before the latest publish.
-  | early                   // Its revision is still to come.
+  | repeat(revision: Size)    // It has been made, and that gave this revision.
+  | closed                    // Its revision is from before the latest publish.
+  | early(was_told_no: Bool)  // Its revision is still to come.
+  | open(was_told_no: Bool)   // Its verdict depends on the roster.
+
+// Whether the proposal has its yes or no for good.
+fn Standing.is_final(self) -> Bool {
+  match self {
+    :repeat(_) | :closed => true
+    :early(was_told_no) | :open(was_told_no) => was_told_no
+  }
+}
 
 fn State.standing(self, proposal: Proposal) -> Standing {
-  claim (result is :open) == (@is_open(proposal.revision) and not @has_made(proposal))
   claim (result is :repeat(_)) == @has_made(proposal)
+  claim (result is :early(_)) == (proposal.revision > @revision)
+  claim (result is :open(_)) == (@is_open(proposal.revision) and not @has_made(proposal))
   claim if result is :repeat(revision) { @has_made_at(proposal, revision - 1) }
-  claim (result is :early) == (proposal.revision > @revision)
+  claim if result is :early(was_told_no) | :open(was_told_no) {
+    was_told_no == @has_no_for(proposal)
+  }
 
-  if proposal.revision > @revision { return :early }
   for at in proposal.revision..@revision {
     made = @approvals.get(at) else return :closed
     named = @named_revisions.get(at) else at
     if named == proposal.revision and made.is_same_as(proposal.exchange) { return :repeat(at + 1) }
   }
 
-  :open
-}
-
-fn State.was_told_no(self, proposal: Proposal) -> Bool {
-  @noes.has((proposal.revision, proposal.exchange.ring()))
+  was_told_no = @noes.has((proposal.revision, proposal.exchange.ring()))
+  if proposal.revision > @revision { :early(was_told_no) } else { :open(was_told_no) }
 }
 
 pub fn State.noes_for(self, revision: Size) -> Noes {
@@ -94,13 +101,6 @@ pub fn State.noes_for(self, revision: Size) -> Noes {
   }
 
   Set.of(@noes.all().under(revision).keys().map(key => key.1))
-}
-
-// Whether the proposal's yes or no is final already, so that there's nothing to save for a copy.
-pub fn State.is_settled(self, proposal: Proposal) -> Bool {
-  claim result == (@has_made(proposal) or @will_never_make(proposal))
-
-  @was_told_no(proposal) or @standing(proposal) is :repeat(_) | :closed
 }
 
 pub fn State.judge(self, proposal: Proposal, now: Moment) -> Verdict {
@@ -134,24 +134,28 @@ pub fn State.judge(self, proposal: Proposal, now: Moment) -> Verdict {
 
   claim if not @must_review(proposal) and not @has_made(proposal) { result == :stale(@revision) }
 
-  match @standing(proposal) {
-    :repeat(revision) =>
-      return :approved(revision, swap.warnings(@roster, @revision, proposal.exchange))
-    :closed | :early => return :stale(@revision)
-    :open => {}
-  }
+  @verdict(proposal, @standing(proposal), now)
+}
 
-  if proposal.revision < @revision and not swap.has_givers(@roster, proposal.exchange) {
-    return :stale(@revision)
-  }
+// Judges the proposal only if it has its yes or no for good, so that there's nothing to save.
+pub fn State.final_verdict(self, proposal: Proposal, now: Moment) -> Verdict? {
+  claim (result is not none) == (@has_made(proposal) or @will_never_make(proposal))
+  claim if result is some(verdict) { identical(verdict, @judge(proposal, now)) }
 
-  match take swap.review(@roster, proposal.exchange, now) {
-    :allowed(after) => if @was_told_no(proposal) {
-      :stale(@revision)
-    } else {
-      :allowed(@revision, after)
+  standing = @standing(proposal)
+  if standing.is_final() { @verdict(proposal, standing, now) } else { none }
+}
+
+fn State.verdict(self, proposal: Proposal, standing: Standing, now: Moment) -> Verdict {
+  Proposal { revision: named, exchange } = proposal
+  match standing {
+    :repeat(revision) => :approved(revision, swap.warnings(@roster, @revision, exchange))
+    :closed | :early(_) => :stale(@revision)
+    :open(_) if named < @revision and not swap.has_givers(@roster, exchange) => :stale(@revision)
+    :open(was_told_no) => match take swap.review(@roster, exchange, now) {
+      :allowed(after) => if was_told_no { :stale(@revision) } else { :allowed(@revision, after) }
+      :refused(obstacles) => :refused(@revision, obstacles)
     }
-    :refused(obstacles) => :refused(@revision, obstacles)
   }
 }
 
