@@ -17,6 +17,8 @@ pub type Verdict =
   | refused(current: Size, obstacles: List<Obstacle>)
   | stale(current: Size)
 
+// ## Where a request stands
+
 // Every change between these two revisions was a swap or a gift, so none was a publish.
 spec fn State.has_only_swaps(self, from: Int, to: Int) -> Bool {
   every at in from..to { @approvals.row(at) is not none }
@@ -52,13 +54,6 @@ pub spec fn State.will_never_make(self, proposal: Proposal) -> Bool {
   not @has_made(proposal)
     and (@has_no_for(proposal)
       or (proposal.revision <= @revision and not @is_open(proposal.revision)))
-}
-
-// The proposal is neither a repeat nor out of date, so it's judged on the current roster.
-spec fn State.must_review(self, proposal: Proposal) -> Bool {
-  @is_open(proposal.revision)
-    and not @has_made(proposal)
-    and (proposal.revision == @revision or swap.are_givers_on(@roster, proposal.exchange))
 }
 
 // What the saved yeses, noes and publishes mean for a proposal.
@@ -103,36 +98,53 @@ pub fn State.noes_for(self, revision: Size) -> Noes {
   Set.of(@noes.all().under(revision).keys().map(key => key.1))
 }
 
+// ## Judging one
+
+// The proposal is neither a repeat nor out of date, so it's judged on the current roster.
+spec fn State.must_review(self, proposal: Proposal) -> Bool {
+  @is_open(proposal.revision)
+    and not @has_made(proposal)
+    and (proposal.revision == @revision or swap.are_givers_on(@roster, proposal.exchange))
+}
+
+spec fn State.must_allow(self, proposal: Proposal, now: Moment) -> Bool {
+  @is_open(proposal.revision)
+    and not @has_made(proposal)
+    and not @has_no_for(proposal)
+    and swap.is_fair(@roster, proposal.exchange, now)
+}
+
+spec fn State.must_refuse(self, proposal: Proposal, now: Moment) -> Bool {
+  @must_review(proposal) and not swap.is_fair(@roster, proposal.exchange, now)
+}
+
+// The nurses' own, coming shifts have changed hands safely, and the rest is as it was.
+spec fn is_safely_made(before: Roster, after: Roster, exchange: Exchange, now: Moment) -> Bool {
+  swap.is_exchanged(before, after, exchange)
+    and swap.is_safe_change(before, after)
+    and every duty in exchange.duties { swap.is_theirs_to_give(duty, before, now) }
+}
+
+// All that the verdict says is so.
+spec fn State.bears_out(self, verdict: Verdict, proposal: Proposal, now: Moment) -> Bool {
+  match verdict {
+    :allowed(current, after) =>
+      current == @revision and is_safely_made(@roster, after, proposal.exchange, now)
+    :approved(revision, warnings) => @has_made_at(proposal, revision - 1)
+      and swap.are_warnings(warnings, @roster, @revision, proposal.exchange)
+    :refused(current, found) =>
+      current == @revision and swap.are_reasons(found, @roster, proposal.exchange, now)
+    :stale(current) => current == @revision
+  }
+}
+
 pub fn State.judge(self, proposal: Proposal, now: Moment) -> Verdict {
-  claim if result is :allowed(_, after) {
-    @is_open(proposal.revision)
-      and swap.is_exchanged(@roster, after, proposal.exchange)
-      and swap.is_safe_change(@roster, after)
-      and every duty in proposal.exchange.duties { swap.is_theirs_to_give(duty, @roster, now) }
-  }
+  claim @bears_out(result, proposal, now)
 
-  claim if @must_review(proposal) {
-    if not swap.is_fair(@roster, proposal.exchange, now) {
-      result is :refused(_, _)
-    } else if @has_no_for(proposal) {
-      result is :stale(_)
-    } else {
-      result is :allowed(_, _)
-    }
-  }
-
-  claim if result is :refused(_, found) { swap.are_reasons(found, @roster, proposal.exchange, now) }
-  claim if result is :allowed(current, _) | :refused(current, _) | :stale(current) {
-    current == @revision
-  }
-
+  // It's stale if it's none of these.
   claim (result is :approved(_, _)) == @has_made(proposal)
-  claim if result is :approved(revision, _) { @has_made_at(proposal, revision - 1) }
-  claim if result is :approved(_, warnings) {
-    swap.are_warnings(warnings, @roster, @revision, proposal.exchange)
-  }
-
-  claim if not @must_review(proposal) and not @has_made(proposal) { result == :stale(@revision) }
+  claim (result is :allowed(_, _)) == @must_allow(proposal, now)
+  claim (result is :refused(_, _)) == @must_refuse(proposal, now)
 
   @verdict(proposal, @standing(proposal), now)
 }
@@ -159,70 +171,65 @@ fn State.verdict(self, proposal: Proposal, standing: Standing, now: Moment) -> V
   }
 }
 
+// ## Saving its yes or no
+
+// The exchange has been made and has taken the next revision, and its approval is all that's new.
+spec fn State.adds_yes_to(self, before: State, proposal: Proposal, now: Moment) -> Bool {
+  is_safely_made(before.roster, @roster, proposal.exchange, now)
+    and @revision == before.revision + 1
+    and @approvals.row(before.revision) == proposal.exchange
+    and @approvals.differs_only_at(before.approvals, before.revision)
+    and @named_revisions.differs_only_at(before.named_revisions, before.revision)
+    and identical(@noes, before.noes)
+}
+
+// The proposal's no is all that's new. It stands for every copy, and is held against nothing else.
+spec fn State.adds_no_to(self, before: State, proposal: Proposal) -> Bool {
+  identical(self, State { ..before, noes: @noes })
+    and @noes.differs_only_at(before.noes, (proposal.revision, proposal.exchange.ring()))
+    and every other: Proposal {
+      if other.is_copy_of(proposal) {
+        @will_never_make(other)
+      } else {
+        @has_no_for(other) == before.has_no_for(other)
+      }
+    }
+}
+
 // Makes the exchange if it's allowed, and otherwise saves the no.
 pub fn State.submit(edit self, proposal: Proposal, now: Moment) -> Verdict {
-  claim result is not :allowed(_, _)
-  claim if result is :approved(revision, _) and not (old self).has_made(proposal) {
-    (old self).is_open(proposal.revision)
-      and revision == @revision == old @revision + 1
-      and @approvals.row(old @revision) == proposal.exchange
-      and @approvals.differs_only_at(old @approvals, old @revision)
-      and @named_revisions.differs_only_at(old @named_revisions, old @revision)
-      and identical(@noes, old @noes)
-      and swap.is_exchanged(old @roster, @roster, proposal.exchange)
-      and swap.is_safe_change(old @roster, @roster)
-      and every duty in proposal.exchange.duties { swap.is_theirs_to_give(duty, old @roster, now) }
-  } else if result is :approved(_, _) {
-    identical(self, old self)
+  spec before = old self
+
+  claim result is not :allowed(_, _) and @bears_out(result, proposal, now)
+
+  // It's stale if it's neither of these.
+  claim (result is :approved(_, _))
+    == (before.has_made(proposal) or before.must_allow(proposal, now))
+  claim (result is :refused(_, _)) == before.must_refuse(proposal, now)
+
+  // A repeat changes nothing, and any other request saves just its own yes or no.
+  claim if before.has_made(proposal) {
+    identical(self, before)
+  } else if result is :approved(revision, _) {
+    revision == @revision and @adds_yes_to(before, proposal, now)
   } else {
-    identical(self, State { ..old self, noes: @noes })
-      and @noes.differs_only_at(old @noes, (proposal.revision, proposal.exchange.ring()))
+    @adds_no_to(before, proposal)
   }
-
-  claim if (old self).is_open(proposal.revision) and not (old self).has_made(proposal) {
-    (result is :approved(_, _))
-      == (swap.is_fair(old @roster, proposal.exchange, now) and not (old self).has_no_for(proposal))
-  }
-
-  // A no that isn't a refusal is stale.
-  claim (result is :refused(_, _))
-    == ((old self).must_review(proposal) and not swap.is_fair(old @roster, proposal.exchange, now))
-  claim if result is :refused(_, found) { swap.are_reasons(found, @roster, proposal.exchange, now) }
-  claim if result is :refused(current, _) | :stale(current) { current == @revision }
 
   // However many swaps are made, a revision that a request could name will still do.
   claim every named: Int {
-    if (old self).is_open(named) { @is_open(named) }
+    if before.is_open(named) { @is_open(named) }
   }
 
-  // A no stands for every copy of the proposal, and is held against nothing else.
-  claim every other: Proposal {
-    if result is not :approved(_, _) and other.is_copy_of(proposal) {
-      @will_never_make(other)
-    } else {
-      @has_no_for(other) == (old self).has_no_for(other)
-    }
+  // A late copy of a request that was told no changes nobody's shifts, however late it comes.
+  claim if before.will_never_make(proposal) {
+    result is not :approved(_, _) and identical(@roster, before.roster)
   }
 
-  // What will never be made stays so, and changes nobody's shifts.
   claim every other: Proposal {
-    if (old self).will_never_make(other) { @will_never_make(other) }
+    if before.will_never_make(other) { @will_never_make(other) }
   } by {
     swap.copies_share_a_ring(other.exchange, proposal.exchange)
-  }
-
-  claim if (old self).will_never_make(proposal) {
-    result is not :approved(_, _) and identical(@roster, old @roster)
-  }
-
-  // The answer is yes exactly when the swap has been made, whether just now or before. So by the
-  // second claim, no later copy of this proposal changes anything.
-  claim (result is :approved(_, _)) == @has_made(proposal)
-  claim if result is :approved(revision, _) { @has_made_at(proposal, revision - 1) }
-
-  // A yes never hides that a giver is on their shift, or that a taker isn't.
-  claim if result is :approved(_, warnings) {
-    swap.are_warnings(warnings, @roster, @revision, proposal.exchange)
   }
 
   verdict = @judge(proposal, now)
