@@ -1,6 +1,7 @@
 import random
 import ./fixtures { day_shift, morning, small_ward }
 import ./model
+import ./roster { Roster }
 import ./swap { Exchange }
 
 test "a colleague's nearest three shifts are named, and ties go by start and then by name" {
@@ -11,7 +12,8 @@ test "a colleague's nearest three shifts are named, and ties go by start and the
     day_shift("mine", 100, 108, ["ann"]),
     day_shift("after", 124, 132, ["bob"]),
   ])
-  expect find(roster, Set(), Duty { nurse: "ann", shift: "mine" }, none, morning).offers
+  search = Search { roster, noes: Set(), now: morning }
+  expect find(search, Duty { nurse: "ann", shift: "mine" }, none).offers
     == [Offer { colleague: "bob", takes_gift: true, swaps: ["y-before", "z-before", "after"] }]
 }
 
@@ -48,15 +50,15 @@ test "on random wards, the pages have just the plain model's offers, and each wo
   for _ in 0..200 {
     roster = model.random_ward(edit rng, is_odd, has_limit)
     now = Moment.epoch() + rng.below(3) * 14h
+    search = Search { roster, noes: Set(), now }
     var duties = model.duties(roster).filter(duty => now < model.start_of(roster, duty))
     rng.shuffle(edit duties)
     for duty in duties.first_items(4) {
       expected = model_offers(roster, duty, now)
-      page = find(roster, Set(), duty, none, now)
+      page = find(search, duty, none)
       expect page == Page { offers: expected.first_items(6), more: expected.get(6)?.colleague }
       if page.more is not none {
-        expect find(roster, Set(), duty, page.more, now)
-          == Page { offers: expected[6..], more: none }
+        expect find(search, duty, page.more) == Page { offers: expected[6..], more: none }
         paged_count += 1
       }
 

@@ -6,6 +6,7 @@ import ./offers
 import ./rest { Period }
 import ./ring { Noes }
 import ./roster { Duty, Roster }
+import ./search { Search }
 import ./state { State, Verdict }
 import ./suggest
 import ./swap { Exchange }
@@ -36,7 +37,7 @@ pub fn verdict(
     :refused(current, obstacles) => {
       var reply = "REFUSED {current}"
       for obstacle in obstacles { reply.add("\nobstacle {explain(obstacle)}") }
-      for option in suggest.three_way_exchanges(roster, noes, exchange, now) {
+      for option in suggest.three_way_exchanges(Search { roster, noes, now }, exchange) {
         reply.add("\noption {option.duties.map(duty => "{duty.nurse} {duty.shift}").join(" ")}")
       }
 
@@ -60,7 +61,7 @@ pub fn find(state: State, duty: Duty, from: Name?, now: Moment) -> Text {
     return "REFUSED {revision}\nobstacle {explain(obstacle)}"
   }
 
-  page = offers.find(roster, state.noes_for(revision), duty, from, now)
+  page = offers.find(Search { roster, noes: state.noes_for(revision), now }, duty, from)
   var reply = "OK {revision}"
   for offer in page.offers {
     if offer.takes_gift { reply.add("\ngive {offer.colleague}") }

@@ -1,9 +1,10 @@
 import random
 import ./fixtures { exchange_of, ward }
 import ./model
+import ./roster { Roster }
 
 fn suggestions(text: Str, now: Moment = Moment.epoch()) -> List<Exchange> {
-  three_way_exchanges(ward(), Set(), exchange_of(text), now)
+  three_way_exchanges(Search { roster: ward(), noes: Set(), now }, exchange_of(text))
 }
 
 test "each colleague is offered once, whichever way round the swap was asked for" {
@@ -59,7 +60,7 @@ test "on random wards, verdicts and suggestions are those of the plain model" {
       if is_allowed {
         allowed += 1
       } else if exchange.duties.size == 2 {
-        options = three_way_exchanges(roster, Set(), exchange, now)
+        options = three_way_exchanges(Search { roster, noes: Set(), now }, exchange)
         expect options == model_suggestions(roster, duties[0], duties[1], now)
         expect options.all(option => swap.review(roster, option, now) is :allowed(_))
         suggested += options.size
