@@ -952,6 +952,19 @@ test "a refusal that waited for the store has the options of the roster that it 
   })
 }
 
+test "a refusal's options leave out an exchange whose no was still on its way to the disk" {
+  with_server(() => {
+    set_disk_fault(:slow(3s))
+    replies = send_in_turn([
+      (0, "SWAP 2 gus tue-late ann mon-early bob thu-early"),
+      (1, "GIVE 1 cat thu-early fay"),
+      (2, "SWAP 1 ann mon-early gus tue-late"),
+    ])
+    expect replies[0] == "STALE 1"
+    expect replies[2].lines() == later_refusal.filter(line => not line.ends_with("bob thu-early"))
+  })
+}
+
 test "a copy isn't stale while the first is on its way to the disk, though its giver has left" {
   with_server(() => {
     set_disk_fault(:slow(3s))

@@ -4,24 +4,14 @@ import ./explain { explain, explain_warning }
 import ./names { Name }
 import ./offers
 import ./rest { Period }
-import ./ring { Noes }
-import ./roster { Duty, Roster }
+import ./roster { Duty }
 import ./search { Search }
 import ./state { State, Verdict }
-import ./suggest
 import ./swap { Exchange }
 
 const shifts_per_page = 12  // so that a page fits in one Ethernet frame
 
-// For a refusal, `roster` has to be the one that the exchange was judged on, and `noes` has to be
-// for its revision.
-pub fn verdict(
-  roster: Roster,
-  noes: Noes,
-  exchange: Exchange,
-  found: Verdict,
-  now: Moment,
-) -> Text {
+pub fn verdict(found: Verdict, exchange: Exchange) -> Text {
   claim result.starts_with("APPROVED") == (found is :approved(_, _))
   claim result.starts_with("REFUSED") == (found is :refused(_, _))
   claim result.starts_with("STALE") == (found is :stale(_))
@@ -37,13 +27,18 @@ pub fn verdict(
     :refused(current, obstacles) => {
       var reply = "REFUSED {current}"
       for obstacle in obstacles { reply.add("\nobstacle {explain(obstacle)}") }
-      for option in suggest.three_way_exchanges(Search { roster, noes, now }, exchange) {
-        reply.add("\noption {option.duties.map(duty => "{duty.nurse} {duty.shift}").join(" ")}")
-      }
-
       reply
     }
   }
+}
+
+// The lines that follow a refusal's obstacles, each with a line break before it.
+pub fn options(exchanges: [Exchange]) -> Text {
+  lines = exchanges.map(option => {
+    "\noption {option.duties.map(duty => "{duty.nurse} {duty.shift}").join(" ")}"
+  })
+
+  lines.join("")
 }
 
 fn handovers(exchange: Exchange) -> Text {

@@ -1,5 +1,5 @@
 import ./fixtures { exchange_of, ward, ward_with }
-import ./roster { Shift }
+import ./roster { Roster, Shift }
 
 fn state_with(roster: Roster) -> State {
   var state = State.new()
@@ -9,9 +9,8 @@ fn state_with(roster: Roster) -> State {
 
 test "a reply gives the revision in its verdict" {
   gift = exchange_of("ann mon-early cat")
-  expect verdict(ward(), Set(), gift, :allowed(7, ward()), Moment.epoch())
-    == "ALLOWED 7\nmove mon-early from ann to cat"
-  expect verdict(ward(), Set(), gift, :refused(7, [:started("mon-early")]), Moment.epoch())
+  expect verdict(:allowed(7, ward()), gift) == "ALLOWED 7\nmove mon-early from ann to cat"
+  expect verdict(:refused(7, [:started("mon-early")]), gift)
     == "REFUSED 7\nobstacle started: mon-early has already started"
 }
 

@@ -521,7 +521,7 @@ test "every yes warns of just what's no longer true of its moves, whatever has h
 
       proposal = proposal_of(request)
       verdict = state.submit(proposal, morning)
-      reply = replies.verdict(state.roster, Set(), proposal.exchange, verdict, morning)
+      reply = replies.verdict(verdict, proposal.exchange)
       if not reply.starts_with("APPROVED") { continue }
 
       expected = model.warnings(state.roster, state.revision, request)

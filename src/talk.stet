@@ -9,7 +9,10 @@ import ./names { Name }
 import ./protocol
 import ./replies
 import ./roster { Duty, Roster }
+import ./search { Search }
 import ./state { database, Proposal, State, Verdict }
+import ./suggest
+import ./swap { Exchange }
 import ./wire { Message }
 
 // Later requests wait in the socket's buffer, and any that overflow it are sent again.
@@ -79,9 +82,14 @@ fn answer_search(duty: Duty, from: Name?) -> Text? {
   cores.compute(() => replies.find(seen, duty, from, now))
 }
 
-// A verdict, and the time that it was judged by. If other swaps were made while this one waited for
-// the store, a refusal comes with the roster that they left.
-data Ruling { verdict: Verdict, at: Moment, roster: Roster? = none }
+data Ruling {
+  verdict: Verdict,
+  at: Moment,  // the time that it was judged by
+
+  // The roster that a refusal was judged on, if swaps changed it while the request waited for the
+  // store. It isn't kept otherwise, since copying a whole roster holds up every other swap.
+  changed_roster: Roster? = none,
+}
 
 fn answer_proposal(proposal: Proposal, should_make: Bool) -> Text? {
   claim before State.submit(_, submitted, _) { should_make and submitted == proposal }
@@ -120,33 +128,31 @@ fn answer_proposal(proposal: Proposal, should_make: Bool) -> Text? {
     database.change(rules.no_caller(), (state, tx) => {
       verdict = state.submit(proposal, tx.now)
       needs_roster = verdict is :refused(current, _) and current != seen.revision
-      Ruling { verdict, at: tx.now, roster: if needs_roster { state.roster } else { none } }
+      Ruling { verdict, at: tx.now, changed_roster: if needs_roster { state.roster } else { none } }
     }) catch e {
       Log.line("couldn't save a swap: {e}")
       return "RETRY the swap couldn't be confirmed, so send the same request again"
     }
   }
 
-  write_reply(ruling.roster else seen.roster, proposal, ruling)
+  var reply = replies.verdict(ruling.verdict, proposal.exchange)
+  if ruling.verdict is :refused(revision, _) {
+    roster = ruling.changed_roster else seen.roster
+    reply.add(replies.options(try find_options(proposal.exchange, roster, revision, ruling.at)))
+  }
+
+  reply
 }
 
+// Finds the options for an exchange that was refused on this roster, which was this revision's.
 // Returns none if the server stops first.
-fn write_reply(roster: Roster, proposal: Proposal, ruling: Ruling) -> Text? {
-  claim if result is some(reply) {
-    reply.starts_with("APPROVED") == (ruling.verdict is :approved(_, _))
-      and reply.starts_with("REFUSED") == (ruling.verdict is :refused(_, _))
-      and reply.starts_with("STALE") == (ruling.verdict is :stale(_))
-  }
+fn find_options(refused: Exchange, roster: Roster, revision: Size, at: Moment) -> List<Exchange>? {
+  // Noes are only ever added, so this has all that were saved by the time of the refusal. Gathering
+  // them is slow if there are many, so it's left to the search and not done in the store's turn.
+  saved = database.state()
 
-  Ruling { verdict, at, .. } = ruling
-
-  // On a large roster, the search for colleagues would hold up other requests.
-  if verdict is :refused(current, _) {
-    latest = database.state()
-    return cores.compute(
-      () => replies.verdict(roster, latest.noes_for(current), proposal.exchange, verdict, at)
-    )
-  }
-
-  replies.verdict(roster, Set(), proposal.exchange, verdict, at)
+  // On a large roster, the search would hold up other requests.
+  cores.compute(() => {
+    suggest.three_way_exchanges(Search { roster, noes: saved.noes_for(revision), now: at }, refused)
+  })
 }
