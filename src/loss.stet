@@ -13,7 +13,7 @@ pub type Kind = was_given(revision: Size) | gave_away(revision: Size) | rest
 
 // Each duty that a swap has handed to its nurse, and each that one has taken from its nurse, with
 // the revision that the latest gave.
-pub data Handovers { to: Map<Duty, Size>, from: Map<Duty, Size> }
+pub data SwapHistory { was_given: Map<Duty, Size>, gave_away: Map<Duty, Size> }
 
 // ## What losing nothing promises
 
@@ -28,12 +28,13 @@ pub spec fn keeps_duty(next: Roster, nurse: Name, period: Period) -> Bool {
 pub spec fn keeps_handovers(
   current: Roster,
   next: Roster,
-  handovers: Handovers,
+  history: SwapHistory,
   now: Moment,
 ) -> Bool {
   every shift in current.shifts {
     every nurse in shift.staff {
-      if now < shift.period.start and handovers.to.has(Duty { nurse, shift: shift.period.shift }) {
+      if now < shift.period.start
+          and history.was_given.has(Duty { nurse, shift: shift.period.shift }) {
         keeps_duty(next, nurse, shift.period)
       }
     }
@@ -41,9 +42,10 @@ pub spec fn keeps_handovers(
 }
 
 // The next roster adds nobody to this coming shift who gave it away.
-pub spec fn are_givers_off(shift: Shift, next: Roster, handovers: Handovers, now: Moment) -> Bool {
+pub spec fn are_givers_off(shift: Shift, next: Roster, history: SwapHistory, now: Moment) -> Bool {
   every nurse: Name {
-    if now < shift.period.start and handovers.from.has(Duty { nurse, shift: shift.period.shift }) {
+    if now < shift.period.start
+        and history.gave_away.has(Duty { nurse, shift: shift.period.shift }) {
       shift.staff.has(nurse) or not keeps_duty(next, nurse, shift.period)
     }
   }
@@ -93,10 +95,10 @@ spec fn is_harmless(rules: Rules, worked: [Period], kept: [Period], now: Moment)
 
 // ## Finding the losses
 
-pub fn find(current: Roster, next: Roster, handovers: Handovers, now: Moment) -> List<Loss> {
-  claim if result.is_empty() { keeps_handovers(current, next, handovers, now) }
+pub fn find(current: Roster, next: Roster, history: SwapHistory, now: Moment) -> List<Loss> {
+  claim if result.is_empty() { keeps_handovers(current, next, history, now) }
   claim if result.is_empty() {
-    every shift in current.shifts { are_givers_off(shift, next, handovers, now) }
+    every shift in current.shifts { are_givers_off(shift, next, history, now) }
   }
 
   claim if result.is_empty() {
@@ -107,20 +109,20 @@ pub fn find(current: Roster, next: Roster, handovers: Handovers, now: Moment) ->
 
   claim if next == current { result.is_empty() }
 
-  var losses = lost_swaps(current, next, handovers, now)
-  for shift in current.shifts { losses.append(givers_put_back(shift, next, handovers, now)) }
+  var losses = lost_swaps(current, next, history, now)
+  for shift in current.shifts { losses.append(givers_put_back(shift, next, history, now)) }
   losses.append(lost_rests(current, next, now))
   losses.sorted_by(loss => (loss.period.start, loss.period.shift[..], loss.nurse[..]))
 }
 
-fn lost_swaps(current: Roster, next: Roster, handovers: Handovers, now: Moment) -> List<Loss> {
-  claim result.is_empty() == keeps_handovers(current, next, handovers, now)
+fn lost_swaps(current: Roster, next: Roster, history: SwapHistory, now: Moment) -> List<Loss> {
+  claim result.is_empty() == keeps_handovers(current, next, history, now)
 
   var losses = List<Loss>()
   for shift in current.shifts {
     if shift.period.start <= now { continue }
     for nurse in shift.staff {
-      revision = handovers.to.get(Duty { nurse, shift: shift.name() }) else continue
+      revision = history.was_given.get(Duty { nurse, shift: shift.name() }) else continue
       is_kept = next.shift(shift.name()) is some(kept)
         and kept.period.start == shift.period.start
         and kept.staff.has(nurse)
@@ -133,13 +135,13 @@ fn lost_swaps(current: Roster, next: Roster, handovers: Handovers, now: Moment) 
   losses
 }
 
-fn givers_put_back(shift: Shift, next: Roster, handovers: Handovers, now: Moment) -> List<Loss> {
-  claim result.is_empty() == are_givers_off(shift, next, handovers, now)
+fn givers_put_back(shift: Shift, next: Roster, history: SwapHistory, now: Moment) -> List<Loss> {
+  claim result.is_empty() == are_givers_off(shift, next, history, now)
 
   kept = next.shift(shift.name()) else return []
   if shift.period.start <= now or kept.period.start != shift.period.start { return [] }
   kept.staff.filter(nurse => not shift.staff.has(nurse)).filter_map(nurse => {
-    revision = try handovers.from.get(Duty { nurse, shift: shift.name() })
+    revision = try history.gave_away.get(Duty { nurse, shift: shift.name() })
     Loss { nurse, period: shift.period, kind: :gave_away(revision) }
   })
 }

@@ -17,9 +17,9 @@ pub fn verdict(found: Verdict, exchange: Exchange) -> Text {
   claim result.starts_with("STALE") == (found is :stale(_))
 
   match found {
-    :allowed(current, _) => "ALLOWED {current}\n{handovers(exchange)}"
+    :allowed(current, _) => "ALLOWED {current}\n{moves(exchange)}"
     :approved(revision, warnings) => {
-      var reply = "APPROVED {revision}\n{handovers(exchange)}"
+      var reply = "APPROVED {revision}\n{moves(exchange)}"
       for warning in warnings { reply.add("\nwarning {explain_warning(warning)}") }
       reply
     }
@@ -41,9 +41,9 @@ pub fn options(exchanges: [Exchange]) -> Text {
   lines.join("")
 }
 
-fn handovers(exchange: Exchange) -> Text {
-  lines = exchange.duties.map(duty => {
-    "move {duty.shift} from {duty.nurse} to {exchange.worker(duty.nurse, duty.shift)}"
+fn moves(exchange: Exchange) -> Text {
+  lines = exchange.handovers().map(handover => {
+    "move {handover.given.shift} from {handover.given.nurse} to {handover.taken.nurse}"
   })
 
   lines.join("\n")

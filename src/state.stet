@@ -4,7 +4,7 @@ part state/publishing, state/requests
 
 import server/saved_state
 import server/store
-import ./loss { Loss }
+import ./loss { Loss, SwapHistory }
 import ./names { Name }
 import ./rest { Rules }
 import ./ring { Noes, Ring }

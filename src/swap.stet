@@ -49,6 +49,20 @@ pub spec fn Exchange.is_within(self, other: Exchange) -> Bool {
   }
 }
 
+// One shift's change of hands: the giver's duty, and the one that its taker has in its place.
+pub data Handover { given: Duty, taken: Duty }
+
+// Returns them in the order that the givers are named.
+pub fn Exchange.handovers(self) -> List<Handover> {
+  claim result.size == @duties.size and every at, given in @duties {
+    result[at] == Handover { given, taken: Duty { nurse: @next(at).nurse, shift: given.shift } }
+  }
+
+  @duties.map(given => {
+    Handover { given, taken: Duty { nurse: @worker(given.nurse, given.shift), shift: given.shift } }
+  })
+}
+
 // Who works this duty once the exchange is made.
 pub fn Exchange.worker(self, nurse: Name, shift: Name) -> Name {
   claim every i, duty in @duties {
@@ -306,11 +320,8 @@ fn double_bookings(roster: Roster, exchange: Exchange) -> List<Obstacle> {
   }
 
   var obstacles = List<Obstacle>()
-  for duty in exchange.duties {
-    nurse = exchange.worker(duty.nurse, duty.shift)
-    if roster.shift(duty.shift) is some(shift) and shift.staff.has(nurse) {
-      obstacles.push(:already_working(Duty { nurse, shift: duty.shift }))
-    }
+  for handover in exchange.handovers() {
+    if roster.has(handover.taken) { obstacles.push(:already_working(handover.taken)) }
   }
 
   obstacles
@@ -383,8 +394,13 @@ pub fn warnings(roster: Roster, revision: Size, made: Exchange) -> List<Warning>
   claim are_warnings(result, roster, revision, made)
 
   var found = List<Warning>()
-  for given in made.duties {
-    taken = Duty { nurse: made.worker(given.nurse, given.shift), shift: given.shift }
+  for at, handover in made.handovers() {
+    invariant every warning: Warning {
+      found.has(warning) == any done in 0..at { warning.is_due(roster, revision, made, done) }
+    }
+
+    Handover { given, taken } = handover
+    prove roster.has(given) == is_on(given, roster) and roster.has(taken) == is_on(taken, roster)
     if roster.has(given) { found.push(:on_again(given, revision)) }
     if not roster.has(taken) { found.push(:no_longer_on(taken, revision)) }
   }

@@ -41,38 +41,37 @@ spec fn State.keeps_givers_off(self, next: Roster, now: Moment) -> Bool {
   }
 }
 
-// Every handover up to the last revision is among these.
-spec fn State.are_listed(self, handovers: loss.Handovers, last: Int) -> Bool {
+// The history has every handover up to the last revision.
+spec fn State.is_recorded_in(self, history: SwapHistory, last: Int) -> Bool {
   every duty: Duty {
     every revision: Int {
       if revision <= last {
-        (handovers.to.has(duty) or not @was_given(duty, revision))
-          and (handovers.from.has(duty) or not @gave_away(duty, revision))
+        (history.was_given.has(duty) or not @was_given(duty, revision))
+          and (history.gave_away.has(duty) or not @gave_away(duty, revision))
       }
     }
   }
 }
 
-fn State.handovers(self) -> loss.Handovers {
-  claim @are_listed(result, @revision)
+fn State.swap_history(self) -> SwapHistory {
+  claim @is_recorded_in(result, @revision)
 
-  var handovers = loss.Handovers { to: Map(), from: Map() }
+  var history = SwapHistory { was_given: Map(), gave_away: Map() }
   for revision in 0..@revision {
     made = @approvals.get(revision) else continue
-    for at, given in made.duties {
-      invariant @are_listed(handovers, revision)
-      invariant every done in 0..at {
-        handovers.to.has(Duty { nurse: made.next(done).nurse, shift: made.duties[done].shift })
-          and handovers.from.has(made.duties[done])
+    handovers = made.handovers()
+    for at, handover in handovers {
+      invariant @is_recorded_in(history, revision)
+      invariant every done in handovers[..at] {
+        history.was_given.has(done.taken) and history.gave_away.has(done.given)
       }
 
-      taker = made.worker(given.nurse, given.shift)
-      handovers.to[Duty { nurse: taker, shift: given.shift }] = revision + 1
-      handovers.from[given] = revision + 1
+      history.was_given[handover.taken] = revision + 1
+      history.gave_away[handover.given] = revision + 1
     }
   }
 
-  handovers
+  history
 }
 
 pub type Publication = published(List<Loss>) | refused(List<Loss>) | stale
@@ -119,7 +118,7 @@ pub fn State.publish(
   claim if revision == old @revision and roster == old @roster { result == :published([]) }
 
   if revision != @revision { return :stale }
-  losses = loss.find(@roster, roster, @handovers(), now)
+  losses = loss.find(@roster, roster, @swap_history(), now)
   if not losses.is_empty() and not anyway { return :refused(losses) }
   @roster = roster
   @revision += 1
