@@ -49,7 +49,7 @@ fn random_skills(edit rng: random.Rng, count: Int) -> List<Name> {
   skills
 }
 
-pub fn duties(roster: Roster) -> List<Duty> {
+pub fn all_duties(roster: Roster) -> List<Duty> {
   roster.shifts.flat_map(shift => shift.staff.map(nurse => Duty {
     nurse,
     shift: shift.period.shift,
@@ -64,11 +64,11 @@ pub fn start_of(roster: Roster, duty: Duty) -> Moment {
   roster.shifts[position(roster, duty)].period.start
 }
 
-// The duties have to be on the roster. With a taker, the ring is one duty, which is given away.
-pub fn is_allowed(roster: Roster, ring: [Duty], now: Moment, taker: Name? = none) -> Bool {
+// The duties have to be on the roster. With a taker, there's one duty, which is given away.
+pub fn is_allowed(roster: Roster, duties: [Duty], now: Moment, taker: Name? = none) -> Bool {
   var shifts = copy roster.shifts, taken = List<Duty>()
-  for i, duty in ring {
-    nurse = taker else ring[(i + 1) % ring.size].nurse
+  for i, duty in duties {
+    nurse = taker else duties[(i + 1) % duties.size].nurse
     at = position(roster, duty)
     edit shift = shifts[at]
     if shift.period.start <= now or shift.staff.has(nurse) { return false }
@@ -132,11 +132,11 @@ pub fn heaviest_week(roster: Roster, duty: Duty) -> Duration {
   heaviest
 }
 
-// A ring of duties that was swapped, or one that was given to a taker, and the revision that gave.
-pub data Swap { ring: List<Duty>, taker: Name?, revision: Size }
+// Duties that were swapped, or one that was given to a taker, and the revision that gave.
+pub data Swap { duties: List<Duty>, taker: Name?, revision: Size }
 
 // A request for a swap or a gift, with the revision that it names.
-pub data Request { revision: Size, ring: List<Duty>, taker: Name? }
+pub data Request { revision: Size, duties: List<Duty>, taker: Name? }
 
 // All that has happened to a ward. Each approved request has the revision that it gave, and those
 // that were refused or stale are the `noes`.
@@ -155,11 +155,11 @@ pub fn answer(roster: Roster, history: History, request: Request, now: Moment) -
     if is_copy(earlier, request) { return "APPROVED {revision}" }
   }
 
-  are_on = request.ring.all(duty => duties(roster).has(duty))
+  are_on = request.duties.all(duty => all_duties(roster).has(duty))
   is_recent_enough = history.published <= request.revision < history.revision and are_on
   if request.revision != history.revision and not is_recent_enough {
     "STALE {history.revision}"
-  } else if are_on and is_allowed(roster, request.ring, now, request.taker) {
+  } else if are_on and is_allowed(roster, request.duties, now, request.taker) {
     was_told_no = history.noes.any(earlier => is_copy(earlier, request))
     if was_told_no { "STALE {history.revision}" } else { "APPROVED {history.revision + 1}" }
   } else {
@@ -171,11 +171,11 @@ pub fn answer(roster: Roster, history: History, request: Request, now: Moment) -
 pub fn warnings(roster: Roster, revision: Size, request: Request) -> List<Text> {
   var lines = List<Text>()
   for given, taker in moves(request) {
-    if duties(roster).has(given) {
+    if all_duties(roster).has(given) {
       lines.push("warning {given.nurse} is on {given.shift} again at revision {revision}")
     }
 
-    if not duties(roster).has(Duty { nurse: taker, shift: given.shift }) {
+    if not all_duties(roster).has(Duty { nurse: taker, shift: given.shift }) {
       lines.push("warning {taker} is no longer on {given.shift} at revision {revision}")
     }
   }
@@ -186,8 +186,8 @@ pub fn warnings(roster: Roster, revision: Size, request: Request) -> List<Text> 
 // Each duty that a request hands over, and who would take it.
 pub fn moves(request: Request) -> Map<Duty, Name> {
   var takers = Map<Duty, Name>()
-  for i, duty in request.ring {
-    takers[duty] = request.taker else request.ring[(i + 1) % request.ring.size].nurse
+  for i, duty in request.duties {
+    takers[duty] = request.taker else request.duties[(i + 1) % request.duties.size].nurse
   }
 
   takers
@@ -196,17 +196,18 @@ pub fn moves(request: Request) -> Map<Duty, Name> {
 // The lines that publishing `file` should be refused with. The swaps are oldest first.
 pub fn losses(roster: Roster, swaps: [Swap], file: Roster, now: Moment) -> List<Text> {
   var lines = List<Text>()
-  added = duties(file).filter(duty => {
-    not duties(roster).has(duty) and roster.shifts.any(shift => shift.period.shift == duty.shift)
+  added = all_duties(file).filter(duty => {
+    not all_duties(roster).has(duty)
+      and roster.shifts.any(shift => shift.period.shift == duty.shift)
   })
 
-  for duty in (duties(roster) + added).sorted_by(
+  for duty in (all_duties(roster) + added).sorted_by(
     each => (start_of(roster, each), each.shift[..], each.nurse[..])
   ) {
     period = roster.shifts[position(roster, duty)].period
     listed = diary_of(file, duty.nurse)
     if added.has(duty) {
-      swap = swaps.last_where(each => each.ring.has(duty)) else continue
+      swap = swaps.last_where(each => each.duties.has(duty)) else continue
       if now < period.start and start_of(file, duty) == period.start {
         lines.push("loses swap: {duty.nurse} gave away {duty.shift} at revision {swap.revision}")
       }
@@ -236,9 +237,9 @@ fn diary_of(roster: Roster, nurse: Name) -> List<Period> {
 }
 
 fn hands_over(swap: Swap, duty: Duty) -> Bool {
-  Swap { ring, taker, .. } = swap
-  at = ring.find_where(given => given.shift == duty.shift) else return false
-  (taker else ring[(at + 1) % ring.size].nurse) == duty.nurse
+  Swap { duties, taker, .. } = swap
+  at = duties.find_where(given => given.shift == duty.shift) else return false
+  (taker else duties[(at + 1) % duties.size].nurse) == duty.nurse
 }
 
 fn is_recent(period: Period, diary: [Period], rules: Rules, now: Moment) -> Bool {

@@ -22,7 +22,7 @@ fn model_offers(roster: Roster, duty: Duty, now: Moment) -> List<Offer> {
   var offers = List<Offer>()
   for colleague in roster.nurses.keys().sorted().filter(nurse => nurse != duty.nurse) {
     takes_gift = model.is_allowed(roster, [duty], now, taker: colleague)
-    var theirs = model.duties(roster).filter(other => {
+    var theirs = model.all_duties(roster).filter(other => {
       other.nurse == colleague and model.is_allowed(roster, [duty, other], now)
     })
 
@@ -51,7 +51,7 @@ test "on random wards, the pages have just the plain model's offers, and each wo
     roster = model.random_ward(edit rng, is_odd, has_limit)
     now = Moment.epoch() + rng.below(3) * 14h
     search = Search { roster, noes: Set(), now }
-    var duties = model.duties(roster).filter(duty => now < model.start_of(roster, duty))
+    var duties = model.all_duties(roster).filter(duty => now < model.start_of(roster, duty))
     rng.shuffle(edit duties)
     for duty in duties.first_items(4) {
       expected = model_offers(roster, duty, now)

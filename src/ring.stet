@@ -1,4 +1,5 @@
-// An exchange's handovers, in a form that's the same whoever is named first.
+// An exchange's handovers, in a form that's the same whoever is named first. Noes are saved under
+// it, so the ring of an exchange must never change.
 import ./names { Name }
 import ./roster { Duty }
 

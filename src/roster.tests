@@ -35,7 +35,7 @@ test "on random wards, the warnings are for just the duties and shifts that the 
     }
 
     expect tired.sorted_by(duty => duty.nurse)
-      == model.duties(roster)
+      == model.all_duties(roster)
         .filter(duty => not model.is_rested(roster, duty))
         .sorted_by(duty => duty.nurse)
     expect short

@@ -235,9 +235,9 @@ test "no file that's published lets a swap through that its dropped shifts would
     next = small_ward(file, rules)
     if not published(small_ward(current)).objections(next, morning).is_empty() { continue }
     for swap in ["ann later bob today", "ann later cat tonight"] {
-      ring = exchange_of(swap).duties
-      if model.is_allowed(next, ring, morning) {
-        expect model.is_allowed(small_ward(file + dropped, rules), ring, morning)
+      duties = exchange_of(swap).duties
+      if model.is_allowed(next, duties, morning) {
+        expect model.is_allowed(small_ward(file + dropped, rules), duties, morning)
         if not dropped.is_empty() { harmless_count += 1 }
       }
     }
@@ -310,7 +310,7 @@ test "on random wards, a file is refused for just the duties that the plain mode
     var state = published(model.random_ward(edit rng, is_odd, has_limit))
     var swaps = List<model.Swap>()
     for turn in 0..50 {
-      var duties = model.duties(state.roster)
+      var duties = model.all_duties(state.roster)
       rng.shuffle(edit duties)
       drawn = if turn % 5 == 0 {
         Exchange.gift(duties[0], duties[1].nurse)
@@ -321,7 +321,7 @@ test "on random wards, a file is refused for just the duties that the plain mode
       exchange = drawn else continue
       if state.submit(Proposal { revision: state.revision, exchange }, Moment.epoch())
           is :approved(revision, _) {
-        swaps.push(model.Swap { ring: exchange.duties, taker: exchange.taker, revision })
+        swaps.push(model.Swap { duties: exchange.duties, taker: exchange.taker, revision })
       }
     }
 
@@ -346,24 +346,24 @@ test "on random wards, a file is refused for just the duties that the plain mode
 fn random_request(roster: Roster, history: model.History, edit rng: random.Rng) -> model.Request {
   revision = max(history.revision + 1 - rng.below(8), 0)
   if rng.below(3) == 0 and rng.choice(history.approved.last_items(3)) is some((earlier, _)) {
-    var ring = earlier.ring.reversed()
+    reversed = earlier.duties.reversed()
     match rng.below(3) {
-      0 => return model.Request { ..earlier, ring }
+      0 => return model.Request { ..earlier, duties: reversed }
       1 => return model.Request { ..earlier, revision }
       else => {
-        ring = ring.map(duty => Duty { nurse: model.moves(earlier)[duty], shift: duty.shift })
-        taker = earlier.taker.map(_ => earlier.ring[0].nurse)
-        return model.Request { revision, ring, taker }
+        duties = reversed.map(duty => Duty { nurse: model.moves(earlier)[duty], shift: duty.shift })
+        taker = earlier.taker.map(_ => earlier.duties[0].nurse)
+        return model.Request { revision, duties, taker }
       }
     }
   }
 
-  var duties = model.duties(roster)
+  var duties = model.all_duties(roster)
   rng.shuffle(edit duties)
   size = 1 + rng.below(3)
   model.Request {
     revision,
-    ring: duties[..size],
+    duties: duties[..size],
     taker: if size == 1 { duties[1].nurse } else { none },
   }
 }
@@ -395,9 +395,9 @@ test "on random wards, a request for any revision gets the plain model's answer"
 
       request = random_request(before, history, edit rng)
       drawn = if request.taker is some(taker) {
-        Exchange.gift(request.ring[0], taker)
+        Exchange.gift(request.duties[0], taker)
       } else {
-        Exchange.of(request.ring)
+        Exchange.of(request.duties)
       }
 
       exchange = drawn else continue
@@ -435,7 +435,7 @@ fn any_request(revision: Size, edit rng: random.Rng) -> model.Request {
   size = 1 + rng.below(3)
   model.Request {
     revision: max(revision + 2 - rng.below(6), 0),
-    ring: List.filled_by(size, i => Duty { nurse: nurses[i], shift: shifts[i] }),
+    duties: List.filled_by(size, i => Duty { nurse: nurses[i], shift: shifts[i] }),
     taker: if size == 1 { nurses[1] } else { none },
   }
 }
@@ -450,8 +450,8 @@ fn tiny_ward() -> Roster {
 }
 
 fn proposal_of(request: model.Request) -> Proposal {
-  model.Request { revision, ring, taker } = request
-  Proposal { revision, exchange: Exchange { duties: ring, taker } }
+  model.Request { revision, duties, taker } = request
+  Proposal { revision, exchange: Exchange { duties, taker } }
 }
 
 test "once a request is told no, no copy of it changes the roster, and no other is held back" {
@@ -474,7 +474,7 @@ test "once a request is told no, no copy of it changes the roster, and no other 
       if history.noes.any(earlier => model.is_copy(earlier, request)) {
         expect state.roster == before and state.revision == history.revision
         if answer != model.answer(before, model.History { ..history, noes: [] }, request, now) {
-          held_sizes.increment(request.ring.size)
+          held_sizes.increment(request.duties.size)
         }
       }
 
@@ -516,7 +516,7 @@ test "every yes warns of just what's no longer true of its moves, whatever has h
 
       var request = any_request(state.revision, edit rng)
       if rng.below(4) == 0 and rng.choice(approved) is some(earlier) {
-        request = model.Request { ..earlier, ring: earlier.ring[1..] + earlier.ring[..1] }
+        request = model.Request { ..earlier, duties: earlier.duties[1..] + earlier.duties[..1] }
       }
 
       proposal = proposal_of(request)
@@ -525,7 +525,7 @@ test "every yes warns of just what's no longer true of its moves, whatever has h
       if not reply.starts_with("APPROVED") { continue }
 
       expected = model.warnings(state.roster, state.revision, request)
-      expect reply.lines()[1 + request.ring.size..].join("\n") == expected.join("\n")
+      expect reply.lines()[1 + request.duties.size..].join("\n") == expected.join("\n")
       approved.push(request)
       warning_counts.increment(expected.size)
     }
@@ -542,14 +542,14 @@ test "through any swaps and files, nobody is put back unwarned on a coming shift
       for _ in 0..4 {
         request = model.Request { ..any_request(0, edit rng), revision: state.revision }
         if state.submit(proposal_of(request), morning) is :approved(revision, _) {
-          swaps.push(model.Swap { ring: request.ring, taker: request.taker, revision })
+          swaps.push(model.Swap { duties: request.duties, taker: request.taker, revision })
         }
       }
 
       file = any_tiny_ward(edit rng)
       now = morning + rng.below(4) * 24h
       lines = state.objections(file, now)
-      puts_back = swaps.flat_map(swap => swap.ring).any(given => {
+      puts_back = swaps.flat_map(swap => swap.duties).any(given => {
         state.roster.shift(given.shift) is some(was)
           and file.shift(given.shift) is some(next)
           and now < was.period.start == next.period.start

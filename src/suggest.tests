@@ -26,7 +26,7 @@ fn model_suggestions(roster: Roster, a: Duty, b: Duty, now: Moment) -> List<Exch
   var found = List<Exchange>()
   for nurse in roster.nurses.keys().sorted() {
     var options = List<Exchange>()
-    for third in model.duties(roster).filter(duty => duty.nurse == nurse) {
+    for third in model.all_duties(roster).filter(duty => duty.nurse == nurse) {
       for duties in [[a, b, third], [b, a, third]] {
         exchange = Exchange.of(duties) else continue
         if model.is_allowed(roster, duties, now) { options.push(exchange) }
@@ -51,7 +51,7 @@ test "on random wards, verdicts and suggestions are those of the plain model" {
   for _ in 0..400 {
     roster = model.random_ward(edit rng, is_odd, has_limit)
     now = Moment.epoch() + rng.below(3) * 8h
-    var duties = model.duties(roster)
+    var duties = model.all_duties(roster)
     for turn in 0..20 {
       rng.shuffle(edit duties)
       exchange = Exchange.of(duties.first_items(2 + turn % 2)) else continue

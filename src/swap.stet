@@ -76,15 +76,7 @@ pub fn Exchange.worker(self, nurse: Name, shift: Name) -> Name {
   @taker else @duties[(at + 1) % @duties.size].nurse
 }
 
-// Whether both make the same handovers, whoever is named first. The sizes are compared because a
-// gift can be just a part of a swap.
-pub fn Exchange.is_same_as(self, other: Exchange) -> Bool {
-  claim result == (@is_within(other) and other.is_within(self))
-
-  @duties.size == other.duties.size
-    and @duties.all(duty => other.worker(duty.nurse, duty.shift) == @worker(duty.nurse, duty.shift))
-}
-
+// A repeat of a yes and a copy of a no are both known by this.
 pub fn Exchange.ring(self) -> Ring {
   if @taker is some(nurse) { return ring.of_gift(@duties[0], nurse) }
   if @duties[..] is [a, b, c] {

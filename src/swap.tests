@@ -95,7 +95,7 @@ test "on random wards, a gift is allowed just when the plain model allows it" {
     roster = model.random_ward(edit rng, is_odd, has_limit)
     now = Moment.epoch() + rng.below(3) * 8h
     nurses = roster.nurses.keys()
-    for duty in model.duties(roster) {
+    for duty in model.all_duties(roster) {
       taker = nurses[rng.below(nurses.size)]
       gift = Exchange.gift(duty, taker) else continue
       is_allowed = review(roster, gift, now) is :allowed(_)

@@ -80,13 +80,18 @@ fn State.standing(self, proposal: Proposal) -> Standing {
     was_told_no == @has_no_for(proposal)
   }
 
+  asked = proposal.exchange.ring()
   for at in proposal.revision..@revision {
-    made = @approvals.get(at) else return :closed
     named = @named_revisions.get(at) else at
-    if named == proposal.revision and made.is_same_as(proposal.exchange) { return :repeat(at + 1) }
+    proof if @approvals.row(at) is some(made) { swap.copies_share_a_ring(made, proposal.exchange) }
+
+    // There may be thousands of approvals to look at, and `get` would copy each.
+    is_repeat = @approvals.read(at, made => named == proposal.revision and made.ring() == asked)
+      else return :closed
+    if is_repeat { return :repeat(at + 1) }
   }
 
-  was_told_no = @noes.has((proposal.revision, proposal.exchange.ring()))
+  was_told_no = @noes.has((proposal.revision, asked))
   if proposal.revision > @revision { :early(was_told_no) } else { :open(was_told_no) }
 }
 
