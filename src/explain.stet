@@ -60,7 +60,7 @@ pub fn explain_loss(loss: Loss) -> Text {
   match kind {
     :was_given(revision) => "loses swap: {nurse} was given {period.shift} at revision {revision}"
     :gave_away(revision) => "loses swap: {nurse} gave away {period.shift} at revision {revision}"
-    :rest => "loses rest: {nurse} worked {period.shift}"
+    :worked => "loses rest: {nurse} worked {period.shift}"
   }
 }
 

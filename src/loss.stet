@@ -9,7 +9,7 @@ import ./week
 // A shift in the current roster that one nurse is on, or has given away, and why it matters.
 pub data Loss { nurse: Name, period: Period, kind: Kind }
 
-pub type Kind = was_given(revision: Size) | gave_away(revision: Size) | rest
+pub type Kind = was_given(revision: Size) | gave_away(revision: Size) | worked
 
 // Each duty that a swap has handed to its nurse, and each that one has taken from its nurse, with
 // the revision that the latest gave.
@@ -17,42 +17,41 @@ pub data SwapHistory { was_given: Map<Duty, Size>, gave_away: Map<Duty, Size> }
 
 // ## What losing nothing promises
 
-pub spec fn keeps_duty(next: Roster, nurse: Name, period: Period) -> Bool {
-  any kept in next.shifts {
-    kept.period.shift == period.shift
-      and kept.period.start == period.start
-      and kept.staff.has(nurse)
+// The roster has the nurse on a shift with this name and start.
+pub spec fn lists_duty(roster: Roster, nurse: Name, period: Period) -> Bool {
+  any listed in roster.shifts {
+    listed.period.shift == period.shift
+      and listed.period.start == period.start
+      and listed.staff.has(nurse)
   }
 }
 
-pub spec fn keeps_handovers(
-  current: Roster,
-  next: Roster,
-  history: SwapHistory,
-  now: Moment,
-) -> Bool {
+// The next roster takes nobody off a coming shift that they were given.
+spec fn keeps_takers_on(current: Roster, next: Roster, history: SwapHistory, now: Moment) -> Bool {
   every shift in current.shifts {
     every nurse in shift.staff {
       if now < shift.period.start
           and history.was_given.has(Duty { nurse, shift: shift.period.shift }) {
-        keeps_duty(next, nurse, shift.period)
+        lists_duty(next, nurse, shift.period)
       }
     }
   }
 }
 
-// The next roster adds nobody to this coming shift who gave it away.
-pub spec fn are_givers_off(shift: Shift, next: Roster, history: SwapHistory, now: Moment) -> Bool {
-  every nurse: Name {
-    if now < shift.period.start
-        and history.gave_away.has(Duty { nurse, shift: shift.period.shift }) {
-      shift.staff.has(nurse) or not keeps_duty(next, nurse, shift.period)
+// The next roster adds nobody to a coming shift that they gave away.
+spec fn keeps_givers_off(current: Roster, next: Roster, history: SwapHistory, now: Moment) -> Bool {
+  every shift in current.shifts {
+    every nurse: Name {
+      if now < shift.period.start
+          and history.gave_away.has(Duty { nurse, shift: shift.period.shift }) {
+        shift.staff.has(nurse) or not lists_duty(next, nurse, shift.period)
+      }
     }
   }
 }
 
 // The duty is running, or a rest may still be due after it, or it may count toward a coming week.
-spec fn still_matters(rules: Rules, period: Period, now: Moment) -> Bool {
+spec fn is_recent(rules: Rules, period: Period, now: Moment) -> Bool {
   period.start <= now
     and (now - period.end < rules.min_rest_hours * 1h
       or now - period.end < rules.rest_after_nights_hours * 1h
@@ -60,9 +59,9 @@ spec fn still_matters(rules: Rules, period: Period, now: Moment) -> Bool {
 }
 
 // The next roster still shows the nurse working at the times of each such duty.
-pub spec fn keeps_recent(current: Roster, next: Roster, nurse: Name, now: Moment) -> Bool {
+pub spec fn drops_no_recent_duty(current: Roster, next: Roster, nurse: Name, now: Moment) -> Bool {
   every period in dropped(diary(current.shifts, nurse), diary(next.shifts, nurse), now) {
-    not still_matters(next.rules, period, now)
+    not is_recent(next.rules, period, now)
   }
 }
 
@@ -76,7 +75,7 @@ spec fn dropped(worked: [Period], kept: [Period], now: Moment) -> [Period] {
 }
 
 // If the rest rules let a nurse take a coming shift, they would with the dropped shifts listed too.
-pub spec fn keeps_rest(current: Roster, next: Roster, nurse: Name, now: Moment) -> Bool {
+pub spec fn lets_no_swap_through(current: Roster, next: Roster, nurse: Name, now: Moment) -> Bool {
   is_harmless(next.rules, diary(current.shifts, nurse), diary(next.shifts, nurse), now)
 }
 
@@ -96,60 +95,72 @@ spec fn is_harmless(rules: Rules, worked: [Period], kept: [Period], now: Moment)
 // ## Finding the losses
 
 pub fn find(current: Roster, next: Roster, history: SwapHistory, now: Moment) -> List<Loss> {
-  claim if result.is_empty() { keeps_handovers(current, next, history, now) }
   claim if result.is_empty() {
-    every shift in current.shifts { are_givers_off(shift, next, history, now) }
+    keeps_takers_on(current, next, history, now) and keeps_givers_off(current, next, history, now)
   }
 
   claim if result.is_empty() {
     every nurse: Name {
-      keeps_rest(current, next, nurse, now) and keeps_recent(current, next, nurse, now)
+      drops_no_recent_duty(current, next, nurse, now)
+        and lets_no_swap_through(current, next, nurse, now)
     }
   }
 
   claim if next == current { result.is_empty() }
 
-  var losses = lost_swaps(current, next, history, now)
-  for shift in current.shifts { losses.append(givers_put_back(shift, next, history, now)) }
-  losses.append(lost_rests(current, next, now))
+  losses = takers_taken_off(current, next, history, now)
+    + givers_put_back(current, next, history, now)
+    + recent_duties_dropped(current, next, now)
   losses.sorted_by(loss => (loss.period.start, loss.period.shift[..], loss.nurse[..]))
 }
 
-fn lost_swaps(current: Roster, next: Roster, history: SwapHistory, now: Moment) -> List<Loss> {
-  claim result.is_empty() == keeps_handovers(current, next, history, now)
+fn takers_taken_off(
+  current: Roster,
+  next: Roster,
+  history: SwapHistory,
+  now: Moment,
+) -> List<Loss> {
+  claim result.is_empty() == keeps_takers_on(current, next, history, now)
 
-  var losses = List<Loss>()
-  for shift in current.shifts {
-    if shift.period.start <= now { continue }
-    for nurse in shift.staff {
-      revision = history.was_given.get(Duty { nurse, shift: shift.name() }) else continue
-      is_kept = next.shift(shift.name()) is some(kept)
-        and kept.period.start == shift.period.start
-        and kept.staff.has(nurse)
-      if not is_kept {
-        losses.push(Loss { nurse, period: shift.period, kind: :was_given(revision) })
-      }
-    }
-  }
-
-  losses
-}
-
-fn givers_put_back(shift: Shift, next: Roster, history: SwapHistory, now: Moment) -> List<Loss> {
-  claim result.is_empty() == are_givers_off(shift, next, history, now)
-
-  kept = next.shift(shift.name()) else return []
-  if shift.period.start <= now or kept.period.start != shift.period.start { return [] }
-  kept.staff.filter(nurse => not shift.staff.has(nurse)).filter_map(nurse => {
-    revision = try history.gave_away.get(Duty { nurse, shift: shift.name() })
-    Loss { nurse, period: shift.period, kind: :gave_away(revision) }
+  current.shifts.flat_map(shift => {
+    if shift.period.start <= now { return [] }
+    next_staff = staff_of(next, shift.period)
+    shift.staff.filter(nurse => not next_staff.has(nurse)).filter_map(nurse => {
+      revision = try history.was_given.get(Duty { nurse, shift: shift.name() })
+      Loss { nurse, period: shift.period, kind: :was_given(revision) }
+    })
   })
 }
 
-fn lost_rests(current: Roster, next: Roster, now: Moment) -> List<Loss> {
+fn givers_put_back(current: Roster, next: Roster, history: SwapHistory, now: Moment) -> List<Loss> {
+  claim result.is_empty() == keeps_givers_off(current, next, history, now)
+
+  current.shifts.flat_map(shift => {
+    if shift.period.start <= now { return [] }
+    next_staff = staff_of(next, shift.period)
+    next_staff.filter(nurse => not shift.staff.has(nurse)).filter_map(nurse => {
+      revision = try history.gave_away.get(Duty { nurse, shift: shift.name() })
+      Loss { nurse, period: shift.period, kind: :gave_away(revision) }
+    })
+  })
+}
+
+// Returns who is on the roster's shift with this name and start, or nobody if it has no such shift.
+fn staff_of(roster: Roster, period: Period) -> [Name] {
+  claim every nurse: Name { result.has(nurse) == lists_duty(roster, nurse, period) }
+
+  if roster.shift(period.shift) is some(shift) and shift.period.start == period.start {
+    shift.staff
+  } else {
+    []
+  }
+}
+
+fn recent_duties_dropped(current: Roster, next: Roster, now: Moment) -> List<Loss> {
   claim every nurse: Name {
     if result.is_empty() {
-      keeps_rest(current, next, nurse, now) and keeps_recent(current, next, nurse, now)
+      drops_no_recent_duty(current, next, nurse, now)
+        and lets_no_swap_through(current, next, nurse, now)
     }
   } by {
     if not current.nurses.has(nurse) { stranger_loses_nothing(current, next, nurse, now) }
@@ -159,18 +170,19 @@ fn lost_rests(current: Roster, next: Roster, now: Moment) -> List<Loss> {
 
   var losses = List<Loss>()
   for nurse, _ in current.nurses {
-    forgotten = lost_rest(next.rules, current.periods(nurse), next.periods(nurse), now)
-    losses.append(forgotten.map(period => Loss { nurse, period, kind: :rest }))
+    for period in forgotten_periods(next.rules, current.periods(nurse), next.periods(nurse), now) {
+      losses.push(Loss { nurse, period, kind: :worked })
+    }
   }
 
   losses
 }
 
 // Returns the recent periods that one nurse worked, and that aren't among those kept.
-fn lost_rest(rules: Rules, worked: [Period], kept: [Period], now: Moment) -> List<Period> {
+fn forgotten_periods(rules: Rules, worked: [Period], kept: [Period], now: Moment) -> List<Period> {
   claim if result.is_empty() { is_harmless(rules, worked, kept, now) }
   claim if result.is_empty() {
-    every period in dropped(worked, kept, now) { not still_matters(rules, period, now) }
+    every period in dropped(worked, kept, now) { not is_recent(rules, period, now) }
   }
 
   claim if kept == worked { result.is_empty() }
@@ -178,7 +190,7 @@ fn lost_rest(rules: Rules, worked: [Period], kept: [Period], now: Moment) -> Lis
   // A night that the next roster adds can join older nights to a recent run.
   first_night = start_of_recent_nights(rules, worked + kept, now)
   lost = worked.filter(period => {
-    is_recent = if period.is_night {
+    affects_rest = if period.is_night {
       first_night <= period.start
     } else {
       is_fresh(rules, period, now)
@@ -186,7 +198,7 @@ fn lost_rest(rules: Rules, worked: [Period], kept: [Period], now: Moment) -> Lis
 
     adds_hours = adds_to_coming_weeks(rules, period, now)
     period.start <= now
-      and (is_recent or adds_hours)
+      and (affects_rest or adds_hours)
       and not is_still_listed(period, worked, kept, each_counts: period.is_night or adds_hours)
   })
 

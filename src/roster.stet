@@ -65,6 +65,12 @@ pub fn Roster.has(self, duty: Duty) -> Bool {
   @shift(duty.shift) is some(shift) and shift.staff.has(duty.nurse)
 }
 
+// All that a nurse works, in the order of these shifts.
+pub spec fn diary(shifts: [Shift], nurse: Name) -> [Period] {
+  shifts.filter(shift => shift.staff.has(nurse)).map(shift => shift.period)
+}
+
+// The nurse's diary, apart from one shift.
 pub spec fn periods_worked(shifts: [Shift], nurse: Name, except: Name) -> [Period] {
   shifts
     .filter(shift => shift.staff.has(nurse) and shift.period.shift != except)
@@ -77,7 +83,6 @@ pub fn Roster.periods(self, nurse: Name) -> List<Period> {
   @shifts.filter(shift => shift.staff.has(nurse)).map(shift => shift.period)
 }
 
-// All that a nurse works, apart from one shift.
 pub fn Roster.other_periods(self, nurse: Name, except: Name) -> List<Period> {
   claim identical(result, periods_worked(@shifts, nurse, except))
   claim every shift in @shifts {

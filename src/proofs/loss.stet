@@ -42,5 +42,6 @@ proof fn old_drops_are_harmless(
 // Someone who isn't one of the current roster's nurses has no shifts in it to drop.
 proof fn stranger_loses_nothing(current: Roster, next: Roster, nurse: Name, now: Moment) {
   require not current.nurses.has(nurse)
-  claim keeps_rest(current, next, nurse, now) and keeps_recent(current, next, nurse, now)
+  claim lets_no_swap_through(current, next, nurse, now)
+    and drops_no_recent_duty(current, next, nurse, now)
 }

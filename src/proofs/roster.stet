@@ -1,10 +1,6 @@
 // Two ways to list the same periods.
 part of roster
 
-pub spec fn diary(shifts: [Shift], nurse: Name) -> [Period] {
-  shifts.filter(shift => shift.staff.has(nurse)).map(shift => shift.period)
-}
-
 pub spec fn apart_from(periods: [Period], except: Name) -> [Period] {
   periods.filter(period => period.shift != except)
 }

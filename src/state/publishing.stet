@@ -11,12 +11,12 @@ spec fn State.was_given(self, duty: Duty, revision: Int) -> Bool {
 }
 
 // In the next roster, each nurse still has every coming shift that a swap gave them.
-spec fn State.keeps_swaps(self, next: Roster, now: Moment) -> Bool {
+spec fn State.keeps_takers_on(self, next: Roster, now: Moment) -> Bool {
   every shift in @roster.shifts {
     every nurse in shift.staff {
       every revision: Int {
         if now < shift.period.start and @was_given(Duty { nurse, shift: shift.name() }, revision) {
-          loss.keeps_duty(next, nurse, shift.period)
+          loss.lists_duty(next, nurse, shift.period)
         }
       }
     }
@@ -34,7 +34,7 @@ spec fn State.keeps_givers_off(self, next: Roster, now: Moment) -> Bool {
     every nurse: Name {
       every revision: Int {
         if now < shift.period.start and @gave_away(Duty { nurse, shift: shift.name() }, revision) {
-          shift.staff.has(nurse) or not loss.keeps_duty(next, nurse, shift.period)
+          shift.staff.has(nurse) or not loss.lists_duty(next, nurse, shift.period)
         }
       }
     }
@@ -104,13 +104,13 @@ pub fn State.publish(
   claim if result is :refused(losses) { not anyway and not losses.is_empty() }
   claim if result is :published(losses) { anyway or losses.is_empty() }
   claim if result is :published(losses) and losses.is_empty() {
-    (old self).keeps_swaps(@roster, now) and (old self).keeps_givers_off(@roster, now)
+    (old self).keeps_takers_on(@roster, now) and (old self).keeps_givers_off(@roster, now)
   }
 
   claim if result is :published(losses) and losses.is_empty() {
     every nurse: Name {
-      loss.keeps_rest(old @roster, @roster, nurse, now)
-        and loss.keeps_recent(old @roster, @roster, nurse, now)
+      loss.lets_no_swap_through(old @roster, @roster, nurse, now)
+        and loss.drops_no_recent_duty(old @roster, @roster, nurse, now)
     }
   }
 
