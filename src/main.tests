@@ -1,53 +1,32 @@
 // These tests run the real main on a simulated network, disk and clock.
 import server/scenarios {
-  checkpoint, kill, move_clock, power_loss, run_command, send_sigterm, set_disk_fault, start,
-  udp_connect_to, udp_listen_at, wait, write_bytes, write_file,
+  checkpoint, kill, power_loss, run_command, send_sigterm, set_disk_fault, start, udp_listen_at,
+  wait, write_bytes, write_file,
 }
 import ./fixtures {
   coming_days, day_shift, last_night, limited_rules, limited_ward_json, morning, night_shift,
   small_ward, ward, ward_json, ward_with,
 }
 import ./roster { Roster, Shift }
+import ./scenes/samples {
+  clearing_gift, gift, gift_approval, gift_move, later_refusal, night_gift, night_refusal, two_way,
+  two_way_approval, two_way_moves, undone_warnings, wednesday_gift,
+}
+import ./scenes/steps {
+  file_of, key, publish_export, publish_file, publish_roster, publish_sample, send, send_datagram,
+  send_in_turn, set_clock, start_server, with_no_data, with_roster, with_server, with_small_ward,
+}
 import ./wire { Message }
 
 with scenarios
 
-const key = "0123456789abcdef0123456789abcdef"
-const two_way = "SWAP 1 ann mon-early cat thu-early"
 const three_way = "SWAP 1 gus tue-late ann mon-early cat thu-early"
-const moves = "move mon-early from ann to cat\nmove thu-early from cat to ann"
-
-fn with_roster(scene: fn()) {
-  scenarios.run(main, autostart: false, settings: ["WARD_KEY={key}"], () => {
-    write_file("ward.json", ward_json())
-    expect run_command("publish ward.json").stdout == "published revision 1\n"
-    scene()
-  })
-}
-
-fn with_server(scene: fn()) {
-  with_roster(() => {
-    start(["serve", "--listen", "127.0.0.1:8090"])
-    scene()
-  })
-}
-
-fn send_datagram(terminal: Str, datagram: Str, patience: Duration = 5s) -> List<u8> {
-  udp_connect_to(terminal, 8090)
-  write_bytes(terminal, datagram, patience).bytes()
-}
-
-// Returns the body of the reply, or "" if there isn't one.
-fn send(terminal: Str, body: Str, patience: Duration = 5s) -> Text {
-  reply = send_datagram(terminal, wire.seal(key, :request, Message { tag: "t", body }), patience)
-  wire.open(key, :reply, reply)?.body else ""
-}
 
 test "a roster can be exported, edited and published again, with a warning for what it breaks" {
   with_roster(() => {
     exported = run_command("export").stdout
-    write_file("new.json", exported.replace(`"max_nights_in_a_row": 2`, `"max_nights_in_a_row": 1`))
-    expect run_command("publish new.json").stdout.lines() == [
+    edited = exported.replace(`"max_nights_in_a_row": 2`, `"max_nights_in_a_row": 1`)
+    expect publish_file(edited).stdout.lines() == [
       "published revision 2",
       "warning nights: fri-night would put eve over the limit of 1 in a row",
       "warning nights: sat-night would put eve over the limit of 1 in a row",
@@ -57,32 +36,29 @@ test "a roster can be exported, edited and published again, with a warning for w
 
 test "a file that's out of date or invalid isn't published" {
   with_roster(() => {
-    write_file("new.json", each<Text>(ward_json().replace("gus", "hal"), "[]"))
-    expect run_command("publish new.json").exit_code == 1
-    expect run_command("export").stdout.trim()
-      == roster_file.encode(Draft { revision: 1, roster: ward() })
+    expect publish_file(each<Text>(ward_json().replace("gus", "hal"), "[]")).exit_code == 1
+    expect run_command("export").stdout.trim() == file_of(1, ward())
   })
 }
 
 test "a bad roster's reason is printed without quotation marks" {
   with_roster(() => {
-    write_file("new.json", ward_json().replace(`["ann", "dev"]`, `["ann", "dev", "zed"]`))
-    refused = run_command(each("publish new.json", "publish --anyway new.json"))
+    file = ward_json().replace(`["ann", "dev"]`, `["ann", "dev", "zed"]`)
+    refused = publish_file(file, anyway: each(false, true))
     expect refused.exit_code == 1
     expect refused.stderr == "bad roster: mon-early lists zed, who isn't one of the nurses\n"
   })
 }
 
 test "with no data yet, the export is a blank roster that can be published" {
-  scenarios.run(main, autostart: false, () => {
+  with_no_data(() => {
     blank = run_command("export")
     expect blank.exit_code == 0
     expect blank.stdout.words().list().join("")
       == `{"revision":0,"rules":{"min_rest_hours":11,"max_nights_in_a_row":4,`
         + `"rest_after_nights_hours":46},"nurses":{},"shifts":[]}`
 
-    write_file("new.json", blank.stdout)
-    expect run_command("publish new.json").stdout == "published revision 1\n"
+    expect publish_file(blank.stdout).stdout == "published revision 1\n"
   })
 }
 
@@ -94,22 +70,18 @@ test "nothing is exported while the server is using the data" {
 }
 
 test "a file with too many shifts, roles or skills isn't published" {
-  scenarios.run(main, autostart: false, () => {
+  with_no_data(() => {
     shifts = List.filled_by(1_201, i => day_shift("s{i}", 24 * i, 24 * i + 8, ["ann"]))
     names = "[{List.filled(41, `"iv"`).join(", ")}]"
     (file, reason) = each<(Text, Text)>(
-      (
-        roster_file.encode(Draft { revision: 0, roster: small_ward(shifts) }),
-        "a roster may have 200 nurses and 1200 shifts at most",
-      ),
+      (file_of(0, small_ward(shifts)), "a roster may have 200 nurses and 1200 shifts at most"),
       (
         ward_json().replace(`["charge", "iv"], "staff": ["ann"`, names + `, "staff": ["ann"`),
         "shifts[0].roles may have at most 40 names",
       ),
       (ward_json().replace(`"gus": []`, `"gus": ` + names), "nurses.gus may have at most 40 names"),
     )
-    write_file("new.json", file)
-    refused = run_command("publish new.json")
+    refused = publish_file(file)
     expect refused.exit_code == 1 and refused.stderr == "bad roster: {reason}\n"
   })
 }
@@ -117,25 +89,18 @@ test "a file with too many shifts, roles or skills isn't published" {
 test "a file from before a swap can't undo it, whether or not the server is running" {
   with_roster(() => {
     write_file("old.json", run_command("export").stdout)
-    start(["serve", "--listen", "127.0.0.1:8090"])
+    start_server()
     expect run_command("publish old.json").exit_code == 3  // The store is in use.
-    expect send("a", two_way) == "APPROVED 2\n{moves}"
+    expect send("a", two_way) == two_way_approval
 
     send_sigterm()
     expect run_command("publish old.json").stderr.contains("the roster is at revision 2")
-    write_file("new.json", run_command("export").stdout)
-    expect run_command("publish new.json").stdout == "published revision 3\n"
+    expect publish_export().stdout == "published revision 3\n"
 
     start([])
     expect send("b", "STAFF mon-early").contains("nurse cat")
-    expect send("b", two_way) == "APPROVED 2\n{moves}"
+    expect send("b", two_way) == two_way_approval
   })
-}
-
-// Publishes the sample ward, under this revision.
-fn publish_sample(revision: Int, command: Str = "publish") -> scenarios.CommandResult {
-  write_file("new.json", ward_json().replace(`"revision": 0`, `"revision": ` + "{revision}"))
-  run_command("{command} new.json")
 }
 
 // The scene begins at revision 2, with the server stopped.
@@ -166,12 +131,11 @@ test "an old file can't undo a swap, even with its revision brought up to date" 
     expect refused.stderr.lines() == lost_swaps + [advice]
     expect run_command("export").stdout == exported
 
-    write_file("new.json", exported)
-    unedited = run_command("publish new.json")
+    unedited = publish_file(exported)
     expect unedited.stdout == "published revision 3\n" and unedited.stderr == ""
     expect publish_sample(3).stderr.lines() == lost_swaps + [advice]
 
-    stale = publish_sample(2, each("publish", "publish --anyway"))
+    stale = publish_sample(2, anyway: each(false, true))
     expect stale.exit_code == 1
     expect stale.stderr == "the roster is at revision 3, so export it and edit that\n"
   })
@@ -179,10 +143,9 @@ test "an old file can't undo a swap, even with its revision brought up to date" 
 
 test "a swap can be undone with --anyway, which warns of it once, and a repeat doesn't redo it" {
   with_three_way_swap(() => {
-    write_file("new.json", run_command("export").stdout)
-    expect run_command("publish new.json").exit_code == 0
+    expect publish_export().exit_code == 0
 
-    undone = publish_sample(3, "publish --anyway")
+    undone = publish_sample(3, anyway: true)
     expect undone.exit_code == 0 and undone.stderr == ""
     expect undone.stdout == "published revision 4\nwarning {lost_swaps.join("\nwarning ")}\n"
     expect publish_sample(4).stdout == "published revision 5\n"
@@ -193,34 +156,16 @@ test "a swap can be undone with --anyway, which warns of it once, and a repeat d
   })
 }
 
-fn publish_roster(
-  revision: Size,
-  roster: Roster,
-  command: Str = "publish",
-) -> scenarios.CommandResult {
-  write_file("new.json", roster_file.encode(Draft { revision, roster }))
-  run_command("{command} new.json")
-}
-
 fn publish_shifts(
   revision: Size,
   shifts: [Shift],
-  command: Str = "publish",
+  anyway: Bool = false,
 ) -> scenarios.CommandResult {
-  publish_roster(revision, small_ward(shifts), command)
-}
-
-// The scene begins at revision 1, in the morning, with the server stopped.
-fn with_small_ward(shifts: [Shift], scene: fn()) {
-  scenarios.run(main, autostart: false, settings: ["WARD_KEY={key}"], () => {
-    set_clock(morning)
-    expect publish_shifts(0, shifts).exit_code == 0
-    scene()
-  })
+  publish_roster(revision, small_ward(shifts), anyway)
 }
 
 fn is_today_refused_for_recovery(revision: Size) -> Bool {
-  start(["serve", "--listen", "127.0.0.1:8090"])
+  start_server()
   send("a", "SWAP {revision} ann later bob today")
     .starts_with("REFUSED {revision}\nobstacle recovery: ann would have 2h")
 }
@@ -255,7 +200,7 @@ test "a recent shift is lost even if its nurse has left" {
     expect refused.exit_code == 1
     expect refused.stderr == "loses rest: ann worked last-night\n{advice}\n"
 
-    forced = publish_shifts(1, [today], "publish --anyway")
+    forced = publish_shifts(1, [today], anyway: true)
     expect forced.exit_code == 0
     expect forced.stdout == "published revision 2\nwarning loses rest: ann worked last-night\n"
   })
@@ -283,28 +228,24 @@ test "a recent night's whole run has to stay, and older shifts needn't" {
 
 test "with --anyway, a lost duty's warning comes before the others" {
   with_small_ward(coming_days + [last_night], () => {
-    expect publish_shifts(
-      1,
-      coming_days + [day_shift("empty", -30, -22, [])],
-      "publish --anyway",
-    ).stdout.lines()
-      == [
-        "published revision 2",
-        "warning loses rest: ann worked last-night",
-        "warning skills: empty needs rn, and nobody on it would be qualified",
-      ]
+    shifts = coming_days + [day_shift("empty", -30, -22, [])]
+    expect publish_shifts(1, shifts, anyway: true).stdout.lines() == [
+      "published revision 2",
+      "warning loses rest: ann worked last-night",
+      "warning skills: empty needs rn, and nobody on it would be qualified",
+    ]
   })
 }
 
 test "a swap can be checked and then made, and is approved again after a power loss" {
   with_server(() => {
-    expect send("a", two_way.replace("SWAP", "CHECK")) == "ALLOWED 1\n{moves}"
+    expect send("a", two_way.replace("SWAP", "CHECK")) == "ALLOWED 1\n{two_way_moves}"
     expect send("a", "CHECK 2 a x b y") == "STALE 1"
-    expect send("a", two_way) == "APPROVED 2\n{moves}"
+    expect send("a", two_way) == two_way_approval
 
     power_loss()
     start([])
-    expect send("b", two_way) == "APPROVED 2\n{moves}"
+    expect send("b", two_way) == two_way_approval
     expect send("b", "SWAP 1 ann mon-early bob tue-late") == "STALE 2"
     expect send("b", "SWAP 1 bob tue-late cat wed-early").starts_with("APPROVED 3")
   })
@@ -331,8 +272,6 @@ test "a refusal explains the obstacle, and lists exchanges that can be sent as t
   })
 }
 
-const gift = "GIVE 1 ann mon-early cat"
-
 test "a gift is refused with a swap's obstacles and no options, and can't be to oneself" {
   with_server(() => {
     expect send("a", "GIVE 1 ann mon-early gus")
@@ -346,28 +285,19 @@ test "a gift is refused with a swap's obstacles and no options, and can't be to 
   })
 }
 
-// The lines that a repeat of `gift` has after its move, once Ann has the shift back from Cat.
-fn gift_warnings(revision: Int) -> Text {
-  "warning ann is on mon-early again at revision {revision}\n"
-    + "warning cat is no longer on mon-early at revision {revision}"
-}
-
 test "a repeat of a gift gets its first revision after a restart, and doesn't give the shift again" {
   with_server(() => {
-    approval = "APPROVED 2\nmove mon-early from ann to cat"
-    expect send("a", gift) == approval
+    expect send("a", gift) == gift_approval
     expect send("a", "GIVE 2 cat mon-early ann") == "APPROVED 3\nmove mon-early from cat to ann"
 
     power_loss()
     start([])
-    expect send("b", gift) == "{approval}\n{gift_warnings(3)}"
+    expect send("b", gift) == "{gift_approval}\n{undone_warnings("ann", "mon-early", "cat", 3)}"
     expect send("b", "STAFF mon-early").contains("nurse ann")
     expect send("b", "SWAP 3 ann mon-early bob tue-late").starts_with("APPROVED 4")
     expect send("b", "GIVE 3 ann mon-early bob") == "STALE 4"
   })
 }
-
-const gift_approval = "APPROVED 2\nmove mon-early from ann to cat"
 
 test "a repeat warns if its taker has left the shift, and if its giver is on it again" {
   with_server(() => {
@@ -389,7 +319,7 @@ test "a repeat warns if its taker has left the shift, and if its giver is on it 
 
 test "a repeat's warnings are in the order of its own moves, even for a CHECK" {
   with_server(() => {
-    expect send("a", two_way) == "APPROVED 2\n{moves}"
+    expect send("a", two_way) == two_way_approval
     expect send("a", "GIVE 2 cat mon-early eve").starts_with("APPROVED 3")
     expect send("a", "GIVE 3 ann thu-early cat").starts_with("APPROVED 4")
     expect send("b", "{each("SWAP", "CHECK")} 1 cat thu-early ann mon-early").lines() == [
@@ -408,7 +338,7 @@ test "a repeat that waited for the store warns of the swaps that were made meanw
     set_disk_fault(:slow(3s))
     replies = send_in_turn([(0, gift), (1, "GIVE 2 cat mon-early ann"), (2, gift)])
     expect replies[0] == gift_approval
-    expect replies[2] == "{gift_approval}\n{gift_warnings(3)}"
+    expect replies[2] == "{gift_approval}\n{undone_warnings("ann", "mon-early", "cat", 3)}"
   })
 }
 
@@ -433,10 +363,9 @@ test "a file can't put a nurse back on a shift that they gave away, unless it's 
     expect publish_roster(2, ward()).stderr
       == "{line}\nloses swap: cat was given mon-early at revision 2\n{advice}\n"
 
-    forced = publish_roster(2, beside, "publish --anyway")
+    forced = publish_roster(2, beside, anyway: true)
     expect forced.exit_code == 0 and forced.stdout == "published revision 3\nwarning {line}\n"
-    write_file("new.json", run_command("export").stdout)
-    expect run_command("publish new.json").stdout == "published revision 4\n"
+    expect publish_export().stdout == "published revision 4\n"
   })
 }
 
@@ -446,7 +375,7 @@ test "once a shift is dropped, its taker is no longer on it, and its giver is fo
     send_sigterm()
     exported = roster_file.decode(run_command("export").stdout).roster
     shifts = exported.shifts.filter(shift => shift.name() != "mon-early")
-    dropped = publish_roster(2, Roster(exported.rules, exported.nurses, shifts), "publish --anyway")
+    dropped = publish_roster(2, Roster(exported.rules, exported.nurses, shifts), anyway: true)
     expect dropped.stdout.starts_with("published revision 3\n")
 
     start([])
@@ -455,17 +384,6 @@ test "once a shift is dropped, its taker is no longer on it, and its giver is fo
     send_sigterm()
     restored = publish_sample(3)
     expect restored.stdout == "published revision 4\n" and restored.stderr == ""
-  })
-}
-
-// Serves this file as revision 1, which has to be published with just these warnings.
-fn with_file(file: Str, warnings: [Text], scene: fn()) {
-  scenarios.run(main, autostart: false, settings: ["WARD_KEY={key}"], () => {
-    write_file("ward.json", file)
-    expect run_command("publish ward.json").stdout
-      == "published revision 1\n{warnings.map(line => "warning {line}\n").join("")}"
-    start(["serve", "--listen", "127.0.0.1:8090"])
-    scene()
   })
 }
 
@@ -504,7 +422,7 @@ test "a nurse can look for someone only to take their own, coming shift" {
 
 test "colleagues are found six at a time" {
   extra = ["h4", "h3", "h2", "h1"].map(name => `"` + name + `": ["charge", "iv"], `).join("")
-  with_file(ward_json().replace(`"gus": []`, extra + `"gus": []`), [], () => {
+  with_server(ward_json().replace(`"gus": []`, extra + `"gus": []`), () => {
     expect send("a", "FIND ann mon-early").lines()
       == monday_offers + ["give h1", "give h2", "more h3"]
     expect send("a", "FIND ann mon-early h3") == "OK 1\ngive h3\ngive h4"
@@ -514,7 +432,7 @@ test "colleagues are found six at a time" {
 }
 
 test "a gift can't take a nurse over the limit on hours, though a swap may leave them at it" {
-  with_file(limited_ward_json("29"), [], () => {
+  with_server(limited_ward_json("29"), () => {
     expect send("a", "GIVE 1 ann mon-early eve")
       == "REFUSED 1\nobstacle hours: eve would work 37h in 7 days with mon-early, and may work 29h"
     expect send("a", "FIND ann mon-early").lines()
@@ -531,7 +449,7 @@ test "a nurse who is over the limit is warned of and isn't suggested, but can gi
     "hours: eve would work 29h in 7 days with {shift}, and may work 28h"
   })
 
-  with_file(limited_ward_json("28"), warnings, () => {
+  with_server(limited_ward_json("28"), warnings, () => {
     expect send("a", "CHECK 1 ann mon-early gus tue-late").lines()[2..] == [
       "option gus tue-late ann mon-early bob thu-early",
       "option gus tue-late ann mon-early cat thu-early",
@@ -546,20 +464,20 @@ test "past shifts count toward the limit on hours, so a file can't drop last wee
   soon.period.end += 30m
   coming: List<Shift> = [soon, day_shift("later", 68, 80, ["bob"])]
   roster = small_ward(coming + [past], limited_rules)
-  scenarios.run(main, autostart: false, settings: ["WARD_KEY={key}"], () => {
-    set_clock(morning)
-    expect publish_roster(0, roster).exit_code == 0
+  warnings = ["soon", "later"].map(shift => {
+    "hours: bob would work 24h30m in 7 days with {shift}, and may work 20h"
+  })
+
+  with_roster(file_of(0, roster), warnings, at: morning, () => {
     refused = publish_roster(1, Roster(limited_rules, roster.nurses, coming))
     expect refused.exit_code == 1 and refused.stderr == "loses rest: ann worked old\n{advice}\n"
 
-    start(["serve", "--listen", "127.0.0.1:8090"])
+    start_server()
     expect send("a", "GIVE 1 bob soon ann")
       == "REFUSED 1\nobstacle hours: ann would work 24h30m in 7 days with soon, and may work 20h"
     expect send("a", "GIVE 1 bob later ann").starts_with("APPROVED 2")
   })
 }
-
-const wednesday_gift = "GIVE 1 fay wed-early eve"
 
 test "a swap can be checked and made at a revision from before someone else's gift" {
   with_server(() => {
@@ -602,21 +520,12 @@ test "a request is stale if a giver isn't on their shift, or its revision is too
 }
 
 test "the hours that a nurse has taken since a request's revision count against it" {
-  with_file(limited_ward_json("37"), [], () => {
+  with_server(limited_ward_json("37"), () => {
     expect send("a", wednesday_gift).starts_with("APPROVED 2")
     expect send("b", "GIVE 1 ann mon-early eve")
       == "REFUSED 2\nobstacle hours: eve would work 45h in 7 days with mon-early, and may work 37h"
   })
 }
-
-// The reply to Ann and Gus's swap, once Cat has given Thursday to Fay.
-const later_refusal: List<Str> = [
-  "REFUSED 2",
-  "obstacle skills: mon-early needs iv, and nobody on it would be qualified",
-  "option gus tue-late ann mon-early bob thu-early",
-  "option gus tue-late ann mon-early eve thu-early",
-  "option gus tue-late ann mon-early fay thu-early",
-]
 
 test "a refusal at an earlier revision gives the current one, and the current roster's options" {
   with_server(() => {
@@ -631,8 +540,7 @@ test "a publish makes every earlier revision stale, and a lost swap gives the on
   with_server(() => {
     expect send("a", wednesday_gift).starts_with("APPROVED 2")
     send_sigterm()
-    write_file("new.json", run_command("export").stdout)
-    expect run_command("publish new.json").stdout == "published revision 3\n"
+    expect publish_export().stdout == "published revision 3\n"
 
     start([])
     expect send("b", "GIVE 2 ann mon-early cat") == "STALE 3"
@@ -656,25 +564,17 @@ test "a publish makes every earlier revision stale, and a lost swap gives the on
 
 test "a gift made after its revision isn't made again by a copy, once the shift has come back" {
   with_server(() => {
-    approval = "APPROVED 3\nmove mon-early from ann to cat"
+    approval = "APPROVED 3\n{gift_move}"
     expect send("a", wednesday_gift).starts_with("APPROVED 2")
     expect send("b", gift) == approval
     expect send("b", "GIVE 1 cat mon-early ann").starts_with("APPROVED 4")
 
     power_loss()
     start([])
-    expect send("c", gift) == "{approval}\n{gift_warnings(4)}"
+    expect send("c", gift) == "{approval}\n{undone_warnings("ann", "mon-early", "cat", 4)}"
     expect send("c", "STAFF mon-early").contains("nurse ann")
   })
 }
-
-const night_gift = "GIVE 1 fay sun-night eve"
-
-const night_refusal =
-  "REFUSED 1\nobstacle nights: sun-night would put eve over the limit of 2 in a row"
-
-// Once Eve has given this night away, she could take Fay's.
-const clearing_gift = "GIVE 1 eve fri-night ann"
 
 test "a refused gift isn't made by a copy, once its way is clear and the server has crashed" {
   with_server(() => {
@@ -781,8 +681,7 @@ test "a refusal asks a colleague for their next nearest shift in place of one th
   with_server(() => {
     expect send("a", "SWAP 2 eve thu-early fay sun-night dev tue-late") == "STALE 1"
     send_sigterm()
-    write_file("new.json", run_command("export").stdout)
-    expect run_command("publish new.json").stdout == "published revision 2\n"
+    expect publish_export().stdout == "published revision 2\n"
 
     start([])
     expect send("a", "CHECK 2 eve thu-early fay sun-night").lines() == [
@@ -799,17 +698,15 @@ test "a no to a gift doesn't bind a swap that has the same handover" {
   with_server(() => {
     expect send("a", "GIVE 2 ann mon-early cat") == "STALE 1"
     expect send("b", wednesday_gift).starts_with("APPROVED 2")
-    expect send("a", "SWAP 2 ann mon-early cat thu-early") == "APPROVED 3\n{moves}"
+    expect send("a", "SWAP 2 ann mon-early cat thu-early") == "APPROVED 3\n{two_way_moves}"
   })
 }
-
-fn set_clock(to: Moment) { move_clock(to - Moment.from_ms(checkpoint().at)) }
 
 test "once a shift starts, the running server won't swap it or list it" {
   with_server(() => {
     monday = ward().shifts[0].period.start
     set_clock(monday - 10s)
-    expect send("a", two_way.replace("SWAP", "CHECK")) == "ALLOWED 1\n{moves}"
+    expect send("a", two_way.replace("SWAP", "CHECK")) == "ALLOWED 1\n{two_way_moves}"
     expect send("a", "SHIFTS ann").contains("mon-early")
 
     set_clock(monday)
@@ -822,10 +719,10 @@ test "once a shift starts, the running server won't swap it or list it" {
 test "a swap made just before its shift starts is still approved when it's repeated afterwards" {
   with_server(() => {
     set_clock(ward().shifts[0].period.start - 10s)
-    expect send("a", two_way) == "APPROVED 2\n{moves}"
+    expect send("a", two_way) == two_way_approval
 
     set_clock(ward().shifts[3].period.end)
-    expect send("a", two_way) == "APPROVED 2\n{moves}"
+    expect send("a", two_way) == two_way_approval
     expect send("a", "SWAP 2 cat mon-early ann thu-early").lines() == [
       "REFUSED 2",
       "obstacle started: mon-early has already started",
@@ -877,11 +774,18 @@ test "a datagram of 512 bytes is answered, and a longer one isn't" {
   })
 }
 
+// Sends each request from its own terminal. The test runs many times, to try many orders.
+fn send_at_once(requests: [Str]) -> List<Text> {
+  simulate(only: [], () => tasks.map_index(requests.size, i => send("terminal-{i}", requests[i])))
+}
+
+fn first_lines(replies: [Text]) -> List<Text> { replies.map(reply => "{reply.lines()[0]}") }
+
 test "when terminals ask for the same shift at once, one swap wins and its copies agree" {
   with_server(() => {
     requests = [two_way, "SWAP 1 ann mon-early eve thu-early", two_way]
-    replies = simulate(only: [], () => tasks.map_index(3, i => send("terminal-{i}", requests[i])))
-    verdicts = replies.map(reply => "{reply.lines()[0]}")
+    replies = send_at_once(requests)
+    verdicts = first_lines(replies)
     expect verdicts[..2].sorted() == ["APPROVED 2", "STALE 2"] and replies[0] == replies[2]
   })
 }
@@ -889,8 +793,8 @@ test "when terminals ask for the same shift at once, one swap wins and its copie
 test "when a shift is given and swapped at once, one request wins and its copies agree" {
   with_server(() => {
     requests = [gift, "GIVE 1 ann mon-early eve", two_way, gift]
-    replies = simulate(only: [], () => tasks.map_index(4, i => send("terminal-{i}", requests[i])))
-    verdicts = replies.map(reply => "{reply.lines()[0]}")
+    replies = send_at_once(requests)
+    verdicts = first_lines(replies)
     expect verdicts[..3].sorted() == ["APPROVED 2", "STALE 2", "STALE 2"]
     expect replies[0] == replies[3]
   })
@@ -899,25 +803,25 @@ test "when a shift is given and swapped at once, one request wins and its copies
 test "when terminals ask for different shifts at once, each gets its own, just once" {
   with_server(() => {
     requests = [gift, wednesday_gift, "GIVE 1 cat thu-early gus", gift, wednesday_gift]
-    replies = simulate(only: [], () => tasks.map_index(5, i => send("terminal-{i}", requests[i])))
-    verdicts = replies.map(reply => "{reply.lines()[0]}")
+    replies = send_at_once(requests)
+    verdicts = first_lines(replies)
     expect verdicts[..3].sorted() == ["APPROVED 2", "APPROVED 3", "APPROVED 4"]
     expect replies[..2] == replies[3..]
   })
 }
 
 test "when two gifts at once would put a nurse over the limit on hours, the second is refused" {
-  with_file(limited_ward_json("37"), [], () => {
+  with_server(limited_ward_json("37"), () => {
     requests = [wednesday_gift, "GIVE 1 ann mon-early eve"]
-    replies = simulate(only: [], () => tasks.map_index(2, i => send("terminal-{i}", requests[i])))
-    expect replies.map(reply => "{reply.lines()[0]}").sorted() == ["APPROVED 2", "REFUSED 2"]
+    replies = send_at_once(requests)
+    expect first_lines(replies).sorted() == ["APPROVED 2", "REFUSED 2"]
   })
 }
 
 test "when copies of a gift race the one that clears its way, each is told the truth" {
   with_server(() => {
     requests = [night_gift, clearing_gift, night_gift, night_gift]
-    replies = simulate(only: [], () => tasks.map_index(4, i => send("terminal-{i}", requests[i])))
+    replies = send_at_once(requests)
     expect replies[1].starts_with("APPROVED 2")
     was_made = send("a", "STAFF sun-night").contains("nurse eve")
     for i in [0, 2, 3] {
@@ -927,15 +831,6 @@ test "when copies of a gift race the one that clears its way, each is told the t
         replies[i] == night_refusal or replies[i] == "STALE 2"
       }
     }
-  })
-}
-
-// Sends each request at its own second, and returns the replies, however long they take.
-fn send_in_turn(requests: [(Int, Text)]) -> List<Text> {
-  tasks.map_index(requests.size, i => {
-    (second, body) = requests[i]
-    wait(second * 1s)
-    send("terminal-{i}", body, patience: 1m)
   })
 }
 
@@ -970,8 +865,7 @@ test "a copy isn't stale while the first is on its way to the disk, though its g
     set_disk_fault(:slow(3s))
     request = "GIVE 1 ann mon-early eve"
     replies = send_in_turn([(0, gift), (1, "GIVE 1 cat mon-early ann"), (2, request), (4, request)])
-    expect replies.map(reply => "{reply.lines()[0]}")
-      == ["APPROVED 2", "APPROVED 3", "APPROVED 4", "APPROVED 4"]
+    expect first_lines(replies) == ["APPROVED 2", "APPROVED 3", "APPROVED 4", "APPROVED 4"]
   })
 }
 
@@ -979,10 +873,10 @@ test "a slow disk doesn't hold up a repeat, a no that's saved, or a revision tha
   with_server(() => {
     expect send("a", "GIVE 4 cat mon-early eve") == "STALE 1"
     expect send("a", wednesday_gift).starts_with("APPROVED 2")
-    expect send("a", two_way) == "APPROVED 3\n{moves}"
+    expect send("a", two_way) == "APPROVED 3\n{two_way_moves}"
     set_disk_fault(:slow(1m))
     expect send("a", "GIVE 1 bob thu-early dev") == ""
-    expect send("b", two_way) == "APPROVED 3\n{moves}"
+    expect send("b", two_way) == "APPROVED 3\n{two_way_moves}"
     expect send("b", "GIVE {each(0, 4)} cat mon-early eve") == "STALE 3"
   })
 }
@@ -994,7 +888,7 @@ test "a swap that can't be saved isn't approved, and can be sent again" {
     expect send("a", "CHECK 0 a x b y") == "STALE 1"
 
     set_disk_fault(:ok)
-    expect send("a", two_way) == "APPROVED 2\n{moves}"
+    expect send("a", two_way) == two_way_approval
   })
 }
 
@@ -1021,11 +915,11 @@ test "no copy is told no while the first's no is still on its way to the disk" {
 
 test "a full disk doesn't hold up a repeat, a refusal that's saved, or a CHECK" {
   with_server(() => {
-    expect send("a", two_way) == "APPROVED 2\n{moves}"
+    expect send("a", two_way) == two_way_approval
     expect send("a", "SWAP 2 cat mon-early gus tue-late").starts_with("REFUSED 2")
     set_disk_fault(:full)
     expect send("a", "SWAP 2 eve fri-night fay sun-night").starts_with("RETRY")
-    expect send("a", two_way) == "APPROVED 2\n{moves}"
+    expect send("a", two_way) == two_way_approval
     expect send("a", "SWAP 2 cat mon-early gus tue-late").starts_with("REFUSED 2")
     expect send("a", "CHECK 2 ann thu-early gus mon-early").starts_with("REFUSED 2")
   })
@@ -1036,7 +930,7 @@ test "a copy isn't approved while the first is still on its way to the disk" {
     set_disk_fault(:slow(1m))
     expect send("a", two_way) == ""
     expect send("b", two_way) == ""
-    expect send("c", two_way.replace("SWAP", "CHECK")) == "ALLOWED 1\n{moves}"
+    expect send("c", two_way.replace("SWAP", "CHECK")) == "ALLOWED 1\n{two_way_moves}"
     expect send("d", "STAFF mon-early").starts_with("OK 1")
   })
 }
@@ -1049,7 +943,7 @@ test "a swap isn't refused if its shift starts while it's on its way to the disk
 
     wait(1m)
     expect send("b", "STAFF mon-early").contains("nurse cat")
-    expect asked.stdout == "APPROVED 2\n{moves}\n"
+    expect asked.stdout == "{two_way_approval}\n"
   })
 }
 
@@ -1141,7 +1035,7 @@ test "whatever fails, a swap is made whole or not at all, an approved one is kep
     expect monday.contains("nurse cat") == was_made
     expect thursday.contains("nurse ann") == was_made
 
-    expect send("c", two_way) == "APPROVED 2\n{moves}"
+    expect send("c", two_way) == two_way_approval
     power_loss()
     start([])
     expect send("d", "SHIFTS ann")
@@ -1151,7 +1045,7 @@ test "whatever fails, a swap is made whole or not at all, an approved one is kep
 
 test "whatever fails, a swap for an earlier revision is made just once, and its copies agree" {
   with_server(() => {
-    approval = "APPROVED 3\n{moves}"
+    approval = "APPROVED 3\n{two_way_moves}"
     expect send("a", wednesday_gift).starts_with("APPROVED 2")
     reply = simulate(() => send("a", two_way))
     expect reply == approval or reply == "" or reply.starts_with("RETRY")
@@ -1160,10 +1054,9 @@ test "whatever fails, a swap for an earlier revision is made just once, and its 
 
     power_loss()
     start([])
-    expect send("c", two_way)
-      == "{approval}\n{gift_warnings(4)}\n"
-        + "warning cat is on thu-early again at revision 4\n"
-        + "warning ann is no longer on thu-early at revision 4"
+    monday = undone_warnings("ann", "mon-early", "cat", 4)
+    thursday = undone_warnings("cat", "thu-early", "ann", 4)
+    expect send("c", two_way) == "{approval}\n{monday}\n{thursday}"
     expect send("c", "STAFF mon-early").contains("nurse ann")
   })
 }
@@ -1183,7 +1076,7 @@ test "whatever fails, a no that was given stands" {
 test "the terminal prints the reply, and its exit code says whether the answer was yes" {
   with_server(() => {
     approved = run_command("ask --server 127.0.0.1:8090 {two_way}")
-    expect approved.exit_code == 0 and approved.stdout == "APPROVED 2\n{moves}\n"
+    expect approved.exit_code == 0 and approved.stdout == "{two_way_approval}\n"
     expect run_command("ask --server 127.0.0.1:8090 SWAP 1 a x b y").exit_code == 1
     expect run_command("ask --server 127.0.0.1:8091 {two_way}").exit_code == try_again
   })
