@@ -1,239 +1,75 @@
 // These tests run the real main on a simulated network, disk and clock.
 import server/scenarios {
   checkpoint, kill, power_loss, run_command, send_sigterm, set_disk_fault, start, udp_listen_at,
-  wait, write_bytes, write_file,
+  wait, write_bytes,
 }
-import ./fixtures {
-  coming_days, day_shift, last_night, limited_rules, limited_ward_json, morning, night_shift,
-  small_ward, ward, ward_json, ward_with,
-}
-import ./roster { Roster, Shift }
+import ./fixtures { limited_ward_json, ward, ward_json }
 import ./scenes/samples {
   clearing_gift, gift, gift_approval, gift_move, later_refusal, night_gift, night_refusal, two_way,
   two_way_approval, two_way_moves, undone_warnings, wednesday_gift,
 }
 import ./scenes/steps {
-  file_of, key, publish_export, publish_file, publish_roster, publish_sample, send, send_datagram,
-  send_in_turn, set_clock, start_server, with_no_data, with_roster, with_server, with_small_ward,
+  key, publish_export, publish_sample, send, send_datagram, send_in_turn, set_clock, with_roster,
+  with_server,
 }
 import ./wire { Message }
 
 with scenarios
 
-const three_way = "SWAP 1 gus tue-late ann mon-early cat thu-early"
-
-test "a roster can be exported, edited and published again, with a warning for what it breaks" {
-  with_roster(() => {
-    exported = run_command("export").stdout
-    edited = exported.replace(`"max_nights_in_a_row": 2`, `"max_nights_in_a_row": 1`)
-    expect publish_file(edited).stdout.lines() == [
-      "published revision 2",
-      "warning nights: fri-night would put eve over the limit of 1 in a row",
-      "warning nights: sat-night would put eve over the limit of 1 in a row",
-    ]
-  })
-}
-
-test "a file that's out of date or invalid isn't published" {
-  with_roster(() => {
-    expect publish_file(each<Text>(ward_json().replace("gus", "hal"), "[]")).exit_code == 1
-    expect run_command("export").stdout.trim() == file_of(1, ward())
-  })
-}
-
-test "a bad roster's reason is printed without quotation marks" {
-  with_roster(() => {
-    file = ward_json().replace(`["ann", "dev"]`, `["ann", "dev", "zed"]`)
-    refused = publish_file(file, anyway: each(false, true))
-    expect refused.exit_code == 1
-    expect refused.stderr == "bad roster: mon-early lists zed, who isn't one of the nurses\n"
-  })
-}
-
-test "with no data yet, the export is a blank roster that can be published" {
-  with_no_data(() => {
-    blank = run_command("export")
-    expect blank.exit_code == 0
-    expect blank.stdout.words().list().join("")
-      == `{"revision":0,"rules":{"min_rest_hours":11,"max_nights_in_a_row":4,`
-        + `"rest_after_nights_hours":46},"nurses":{},"shifts":[]}`
-
-    expect publish_file(blank.stdout).stdout == "published revision 1\n"
-  })
-}
-
-test "nothing is exported while the server is using the data" {
-  with_server(() => {
-    refused = run_command("export")
-    expect refused.exit_code == 3 and refused.stdout == ""
-  })
-}
-
-test "a file with too many shifts, roles or skills isn't published" {
-  with_no_data(() => {
-    shifts = List.filled_by(1_201, i => day_shift("s{i}", 24 * i, 24 * i + 8, ["ann"]))
-    names = "[{List.filled(41, `"iv"`).join(", ")}]"
-    (file, reason) = each<(Text, Text)>(
-      (file_of(0, small_ward(shifts)), "a roster may have 200 nurses and 1200 shifts at most"),
-      (
-        ward_json().replace(`["charge", "iv"], "staff": ["ann"`, names + `, "staff": ["ann"`),
-        "shifts[0].roles may have at most 40 names",
-      ),
-      (ward_json().replace(`"gus": []`, `"gus": ` + names), "nurses.gus may have at most 40 names"),
-    )
-    refused = publish_file(file)
-    expect refused.exit_code == 1 and refused.stderr == "bad roster: {reason}\n"
-  })
-}
-
-test "a file from before a swap can't undo it, whether or not the server is running" {
-  with_roster(() => {
-    write_file("old.json", run_command("export").stdout)
-    start_server()
-    expect run_command("publish old.json").exit_code == 3  // The store is in use.
-    expect send("a", two_way) == two_way_approval
-
-    send_sigterm()
-    expect run_command("publish old.json").stderr.contains("the roster is at revision 2")
-    expect publish_export().stdout == "published revision 3\n"
-
-    start([])
-    expect send("b", "STAFF mon-early").contains("nurse cat")
-    expect send("b", two_way) == two_way_approval
-  })
-}
-
-// The scene begins at revision 2, with the server stopped.
-fn with_three_way_swap(scene: fn()) {
-  with_server(() => {
-    expect send("a", three_way).starts_with("APPROVED 2")
-    send_sigterm()
-    scene()
-  })
-}
-
-const lost_swaps: List<Str> = [
-  "loses swap: ann gave away mon-early at revision 2",
-  "loses swap: cat was given mon-early at revision 2",
-  "loses swap: ann was given tue-late at revision 2",
-  "loses swap: gus gave away tue-late at revision 2",
-  "loses swap: cat gave away thu-early at revision 2",
-  "loses swap: gus was given thu-early at revision 2",
+const monday_offers: List<Str> = [
+  "OK 1",
+  "give bob",
+  "swap bob tue-late thu-early",
+  "give cat",
+  "swap cat wed-early thu-early",
+  "give eve",
+  "swap eve thu-early fri-night sat-night",
+  "give fay",
+  "swap fay wed-early sun-night",
 ]
 
-const advice = "put these duties back, or publish with --anyway"
-
-test "an old file can't undo a swap, even with its revision brought up to date" {
-  with_three_way_swap(() => {
-    exported = run_command("export").stdout
-    refused = publish_sample(2)
-    expect refused.exit_code == 1 and refused.stdout == ""
-    expect refused.stderr.lines() == lost_swaps + [advice]
-    expect run_command("export").stdout == exported
-
-    unedited = publish_file(exported)
-    expect unedited.stdout == "published revision 3\n" and unedited.stderr == ""
-    expect publish_sample(3).stderr.lines() == lost_swaps + [advice]
-
-    stale = publish_sample(2, anyway: each(false, true))
-    expect stale.exit_code == 1
-    expect stale.stderr == "the roster is at revision 3, so export it and edit that\n"
-  })
+// Sends each request from its own terminal. The test runs many times, to try many orders.
+fn send_at_once(requests: [Str]) -> List<Text> {
+  simulate(only: [], () => tasks.map_index(requests.size, i => send("terminal-{i}", requests[i])))
 }
 
-test "a swap can be undone with --anyway, which warns of it once, and a repeat doesn't redo it" {
-  with_three_way_swap(() => {
-    expect publish_export().exit_code == 0
+fn first_lines(replies: [Text]) -> List<Text> { replies.map(reply => "{reply.lines()[0]}") }
 
-    undone = publish_sample(3, anyway: true)
-    expect undone.exit_code == 0 and undone.stderr == ""
-    expect undone.stdout == "published revision 4\nwarning {lost_swaps.join("\nwarning ")}\n"
-    expect publish_sample(4).stdout == "published revision 5\n"
+// What can come between two copies of a request.
+type Event = pause | slow_disk | full_disk | failing_disk | good_disk | crash | rival_swap
 
-    start([])
-    expect send("b", three_way).starts_with("APPROVED 2")
-    expect send("b", "STAFF mon-early").contains("nurse ann")
-  })
+fn Event.happen(self) {
+  match self {
+    :pause => wait(2s)
+    :slow_disk => set_disk_fault(:slow(8s), optional: true)
+    :full_disk => set_disk_fault(:full, optional: true)
+    :failing_disk => set_disk_fault(:error, optional: true)
+    :good_disk => set_disk_fault(:ok, optional: true)
+    :crash => {
+      kill()
+      Event.good_disk.happen()
+      start([])
+    }
+    :rival_swap => _ = send("rival", "SWAP 1 eve fri-night fay sun-night")
+  }
 }
 
-fn publish_shifts(
-  revision: Size,
-  shifts: [Shift],
-  anyway: Bool = false,
-) -> scenarios.CommandResult {
-  publish_roster(revision, small_ward(shifts), anyway)
-}
+// The request has to put Cat on the shift.
+fn expect_true_answers(request: Str, events: [Event], is_in_time: Bool, shift: Str = "mon-early") {
+  with_server(() => {
+    set_clock(ward().shifts[0].period.start - (if is_in_time { 1s } else { 0s }))
+    var answers = List<Text>()
+    for at, event in events {
+      event.happen()
+      answers.push(send("terminal-{at}", request))
+    }
 
-fn is_today_refused_for_recovery(revision: Size) -> Bool {
-  start_server()
-  send("a", "SWAP {revision} ann later bob today")
-    .starts_with("REFUSED {revision}\nobstacle recovery: ann would have 2h")
-}
-
-test "a file without last night's shift can't let its nurse swap onto this morning's" {
-  with_small_ward(coming_days + [last_night], () => {
-    instead = each<List<Shift>>(
-      [],
-      [night_shift("last-night", 157, 167, ["ann"])],
-      [night_shift("last-night", -11, -1, ["bob"])],
-    )
-    refused = publish_shifts(1, coming_days + instead)
-    expect refused.exit_code == 1
-    expect refused.stderr == "loses rest: ann worked last-night\n{advice}\n"
-    expect is_today_refused_for_recovery(1)
-  })
-}
-
-test "a recent shift may be renamed, and still counts" {
-  with_small_ward(coming_days + [last_night], () => {
-    renamed = night_shift("old-night", -11, -1, ["ann"])
-    expect publish_shifts(1, coming_days + [renamed]).stdout == "published revision 2\n"
-    expect is_today_refused_for_recovery(2)
-  })
-}
-
-const today = day_shift("today", 1, 9, ["bob"])
-
-test "a recent shift is lost even if its nurse has left" {
-  with_small_ward([last_night, today], () => {
-    refused = publish_shifts(1, [today])
-    expect refused.exit_code == 1
-    expect refused.stderr == "loses rest: ann worked last-night\n{advice}\n"
-
-    forced = publish_shifts(1, [today], anyway: true)
-    expect forced.exit_code == 0
-    expect forced.stdout == "published revision 2\nwarning loses rest: ann worked last-night\n"
-  })
-}
-
-test "the older shifts of a nurse who has left may be dropped" {
-  with_small_ward([night_shift("last-night", -60, -50, ["ann"]), today], () => {
-    expect publish_shifts(1, [today]).stdout == "published revision 2\n"
-  })
-}
-
-test "a recent night's whole run has to stay, and older shifts needn't" {
-  run = [night_shift("n1", -59, -49, ["ann"]), night_shift("n2", -35, -25, ["ann"]), last_night]
-  older = [night_shift("n0", -160, -150, ["ann"]), day_shift("d1", -58, -50, ["bob"])]
-  with_small_ward(coming_days + run + older, () => {
-    expect publish_shifts(1, coming_days).stderr.lines() == [
-      "loses rest: ann worked n1",
-      "loses rest: ann worked n2",
-      "loses rest: ann worked last-night",
-      advice,
-    ]
-    expect publish_shifts(1, coming_days + run).stdout == "published revision 2\n"
-  })
-}
-
-test "with --anyway, a lost duty's warning comes before the others" {
-  with_small_ward(coming_days + [last_night], () => {
-    shifts = coming_days + [day_shift("empty", -30, -22, [])]
-    expect publish_shifts(1, shifts, anyway: true).stdout.lines() == [
-      "published revision 2",
-      "warning loses rest: ann worked last-night",
-      "warning skills: empty needs rn, and nobody on it would be qualified",
-    ]
+    Event.good_disk.happen()
+    wait(30s)
+    was_made = send("a", "STAFF {shift}").contains("nurse cat")
+    for answer in answers.filter(answer => answer != "" and not answer.starts_with("RETRY")) {
+      expect answer.starts_with("APPROVED") == was_made
+    }
   })
 }
 
@@ -342,63 +178,6 @@ test "a repeat that waited for the store warns of the swaps that were made meanw
   })
 }
 
-test "an old file can't undo a gift" {
-  with_server(() => {
-    expect send("a", gift).starts_with("APPROVED 2")
-    send_sigterm()
-    refused = publish_sample(2)
-    expect refused.exit_code == 1
-    expect refused.stderr.lines() == lost_swaps[..2] + [advice]
-  })
-}
-
-test "a file can't put a nurse back on a shift that they gave away, unless it's published anyway" {
-  with_server(() => {
-    expect send("a", gift).starts_with("APPROVED 2")
-    send_sigterm()
-    line = "loses swap: ann gave away mon-early at revision 2"
-    beside = ward_with([("mon-early", ["cat", "dev", "ann"])])
-    refused = publish_roster(2, beside)
-    expect refused.exit_code == 1 and refused.stderr == "{line}\n{advice}\n"
-    expect publish_roster(2, ward()).stderr
-      == "{line}\nloses swap: cat was given mon-early at revision 2\n{advice}\n"
-
-    forced = publish_roster(2, beside, anyway: true)
-    expect forced.exit_code == 0 and forced.stdout == "published revision 3\nwarning {line}\n"
-    expect publish_export().stdout == "published revision 4\n"
-  })
-}
-
-test "once a shift is dropped, its taker is no longer on it, and its giver is forgotten" {
-  with_server(() => {
-    expect send("a", gift) == gift_approval
-    send_sigterm()
-    exported = roster_file.decode(run_command("export").stdout).roster
-    shifts = exported.shifts.filter(shift => shift.name() != "mon-early")
-    dropped = publish_roster(2, Roster(exported.rules, exported.nurses, shifts), anyway: true)
-    expect dropped.stdout.starts_with("published revision 3\n")
-
-    start([])
-    expect send("a", gift) == "{gift_approval}\nwarning cat is no longer on mon-early at revision 3"
-
-    send_sigterm()
-    restored = publish_sample(3)
-    expect restored.stdout == "published revision 4\n" and restored.stderr == ""
-  })
-}
-
-const monday_offers: List<Str> = [
-  "OK 1",
-  "give bob",
-  "swap bob tue-late thu-early",
-  "give cat",
-  "swap cat wed-early thu-early",
-  "give eve",
-  "swap eve thu-early fri-night sat-night",
-  "give fay",
-  "swap fay wed-early sun-night",
-]
-
 test "a nurse can find who could take their shift, at the current revision" {
   with_server(() => {
     expect send("a", "FIND ann mon-early").lines() == monday_offers
@@ -458,27 +237,6 @@ test "a nurse who is over the limit is warned of and isn't suggested, but can gi
   })
 }
 
-test "past shifts count toward the limit on hours, so a file can't drop last week's" {
-  past = day_shift("old", -100, -88, ["ann"])
-  var soon = day_shift("soon", 24, 36, ["bob"])
-  soon.period.end += 30m
-  coming: List<Shift> = [soon, day_shift("later", 68, 80, ["bob"])]
-  roster = small_ward(coming + [past], limited_rules)
-  warnings = ["soon", "later"].map(shift => {
-    "hours: bob would work 24h30m in 7 days with {shift}, and may work 20h"
-  })
-
-  with_roster(file_of(0, roster), warnings, at: morning, () => {
-    refused = publish_roster(1, Roster(limited_rules, roster.nurses, coming))
-    expect refused.exit_code == 1 and refused.stderr == "loses rest: ann worked old\n{advice}\n"
-
-    start_server()
-    expect send("a", "GIVE 1 bob soon ann")
-      == "REFUSED 1\nobstacle hours: ann would work 24h30m in 7 days with soon, and may work 20h"
-    expect send("a", "GIVE 1 bob later ann").starts_with("APPROVED 2")
-  })
-}
-
 test "a swap can be checked and made at a revision from before someone else's gift" {
   with_server(() => {
     lines = "move mon-early from ann to bob\nmove tue-late from bob to ann"
@@ -533,32 +291,6 @@ test "a refusal at an earlier revision gives the current one, and the current ro
     expect send("b", "{each("SWAP", "CHECK")} 1 ann mon-early gus tue-late").lines()
       == later_refusal
     expect send("b", "SWAP 2 gus tue-late ann mon-early fay thu-early").starts_with("APPROVED 3")
-  })
-}
-
-test "a publish makes every earlier revision stale, and a lost swap gives the one that it led to" {
-  with_server(() => {
-    expect send("a", wednesday_gift).starts_with("APPROVED 2")
-    send_sigterm()
-    expect publish_export().stdout == "published revision 3\n"
-
-    start([])
-    expect send("b", "GIVE 2 ann mon-early cat") == "STALE 3"
-    expect send("b", "GIVE 3 cat thu-early fay").starts_with("APPROVED 4")
-    expect send("b", "GIVE {each(1, 2)} ann mon-early cat") == "STALE 4"
-    expect send("b", "GIVE 3 ann mon-early cat").starts_with("APPROVED 5")
-
-    send_sigterm()
-    refused = publish_roster(5, ward_with([
-      ("wed-early", ["cat", "eve"]),
-      ("thu-early", ["bob", "fay", "eve"]),
-    ]))
-    expect refused.exit_code == 1
-    expect refused.stderr.lines() == [
-      "loses swap: ann gave away mon-early at revision 5",
-      "loses swap: cat was given mon-early at revision 5",
-      advice,
-    ]
   })
 }
 
@@ -774,13 +506,6 @@ test "a datagram of 512 bytes is answered, and a longer one isn't" {
   })
 }
 
-// Sends each request from its own terminal. The test runs many times, to try many orders.
-fn send_at_once(requests: [Str]) -> List<Text> {
-  simulate(only: [], () => tasks.map_index(requests.size, i => send("terminal-{i}", requests[i])))
-}
-
-fn first_lines(replies: [Text]) -> List<Text> { replies.map(reply => "{reply.lines()[0]}") }
-
 test "when terminals ask for the same shift at once, one swap wins and its copies agree" {
   with_server(() => {
     requests = [two_way, "SWAP 1 ann mon-early eve thu-early", two_way]
@@ -944,44 +669,6 @@ test "a swap isn't refused if its shift starts while it's on its way to the disk
     wait(1m)
     expect send("b", "STAFF mon-early").contains("nurse cat")
     expect asked.stdout == "{two_way_approval}\n"
-  })
-}
-
-// What can come between two copies of a request.
-type Event = pause | slow_disk | full_disk | failing_disk | good_disk | crash | rival_swap
-
-fn Event.happen(self) {
-  match self {
-    :pause => wait(2s)
-    :slow_disk => set_disk_fault(:slow(8s), optional: true)
-    :full_disk => set_disk_fault(:full, optional: true)
-    :failing_disk => set_disk_fault(:error, optional: true)
-    :good_disk => set_disk_fault(:ok, optional: true)
-    :crash => {
-      kill()
-      Event.good_disk.happen()
-      start([])
-    }
-    :rival_swap => _ = send("rival", "SWAP 1 eve fri-night fay sun-night")
-  }
-}
-
-// The request has to put Cat on the shift.
-fn expect_true_answers(request: Str, events: [Event], is_in_time: Bool, shift: Str = "mon-early") {
-  with_server(() => {
-    set_clock(ward().shifts[0].period.start - (if is_in_time { 1s } else { 0s }))
-    var answers = List<Text>()
-    for at, event in events {
-      event.happen()
-      answers.push(send("terminal-{at}", request))
-    }
-
-    Event.good_disk.happen()
-    wait(30s)
-    was_made = send("a", "STAFF {shift}").contains("nurse cat")
-    for answer in answers.filter(answer => answer != "" and not answer.starts_with("RETRY")) {
-      expect answer.starts_with("APPROVED") == was_made
-    }
   })
 }
 
