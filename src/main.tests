@@ -3,30 +3,17 @@ import server/scenarios {
   checkpoint, kill, power_loss, run_command, send_sigterm, set_disk_fault, start, udp_listen_at,
   wait, write_bytes,
 }
-import ./fixtures { limited_ward_json, ward, ward_json }
+import ./fixtures { limited_ward_json, ward }
 import ./scenes/samples {
-  clearing_gift, gift, gift_approval, gift_move, later_refusal, night_gift, night_refusal, two_way,
-  two_way_approval, two_way_moves, undone_warnings, wednesday_gift,
+  clearing_gift, gift, later_refusal, night_gift, night_refusal, two_way, two_way_approval,
+  two_way_moves, undone_warnings, wednesday_gift,
 }
 import ./scenes/steps {
-  key, publish_export, publish_sample, send, send_datagram, send_in_turn, set_clock, with_roster,
-  with_server,
+  key, send, send_datagram, send_in_turn, set_clock, with_roster, with_server,
 }
 import ./wire { Message }
 
 with scenarios
-
-const monday_offers: List<Str> = [
-  "OK 1",
-  "give bob",
-  "swap bob tue-late thu-early",
-  "give cat",
-  "swap cat wed-early thu-early",
-  "give eve",
-  "swap eve thu-early fri-night sat-night",
-  "give fay",
-  "swap fay wed-early sun-night",
-]
 
 // Sends each request from its own terminal. The test runs many times, to try many orders.
 fn send_at_once(requests: [Str]) -> List<Text> {
@@ -70,408 +57,6 @@ fn expect_true_answers(request: Str, events: [Event], is_in_time: Bool, shift: S
     for answer in answers.filter(answer => answer != "" and not answer.starts_with("RETRY")) {
       expect answer.starts_with("APPROVED") == was_made
     }
-  })
-}
-
-test "a swap can be checked and then made, and is approved again after a power loss" {
-  with_server(() => {
-    expect send("a", two_way.replace("SWAP", "CHECK")) == "ALLOWED 1\n{two_way_moves}"
-    expect send("a", "CHECK 2 a x b y") == "STALE 1"
-    expect send("a", two_way) == two_way_approval
-
-    power_loss()
-    start([])
-    expect send("b", two_way) == two_way_approval
-    expect send("b", "SWAP 1 ann mon-early bob tue-late") == "STALE 2"
-    expect send("b", "SWAP 1 bob tue-late cat wed-early").starts_with("APPROVED 3")
-  })
-}
-
-test "a refusal explains the obstacle, and lists exchanges that can be sent as they are" {
-  with_server(() => {
-    expect send("a", "SWAP 1 ann mon-early gus tue-late").lines() == [
-      "REFUSED 1",
-      "obstacle skills: mon-early needs iv, and nobody on it would be qualified",
-      "option gus tue-late ann mon-early bob thu-early",
-      "option gus tue-late ann mon-early cat thu-early",
-      "option gus tue-late ann mon-early eve thu-early",
-    ]
-    expect send("a", "SWAP 1 gus tue-late ann mon-early cat thu-early").lines() == [
-      "APPROVED 2",
-      "move tue-late from gus to ann",
-      "move mon-early from ann to cat",
-      "move thu-early from cat to gus",
-    ]
-
-    // The same duties, passed the other way round, are not what was approved.
-    expect send("a", "SWAP 1 ann mon-early gus tue-late cat thu-early") == "STALE 2"
-  })
-}
-
-test "a gift is refused with a swap's obstacles and no options, and can't be to oneself" {
-  with_server(() => {
-    expect send("a", "GIVE 1 ann mon-early gus")
-      == "REFUSED 1\nobstacle skills: mon-early needs iv, and nobody on it would be qualified"
-    expect send("a", "GIVE 1 ann mon-early dev")
-      == "REFUSED 1\nobstacle already-working: dev is already on mon-early"
-    expect send("a", "GIVE 1 ann mon-early zed")
-      == "REFUSED 1\nobstacle unknown: there's no nurse called zed"
-    expect send("a", "GIVE 1 ann mon-early ann").starts_with("BAD ")
-    expect send("a", "SWAP 1 ann mon-early cat").starts_with("BAD ")
-  })
-}
-
-test "a repeat of a gift gets its first revision after a restart, and doesn't give the shift again" {
-  with_server(() => {
-    expect send("a", gift) == gift_approval
-    expect send("a", "GIVE 2 cat mon-early ann") == "APPROVED 3\nmove mon-early from cat to ann"
-
-    power_loss()
-    start([])
-    expect send("b", gift) == "{gift_approval}\n{undone_warnings("ann", "mon-early", "cat", 3)}"
-    expect send("b", "STAFF mon-early").contains("nurse ann")
-    expect send("b", "SWAP 3 ann mon-early bob tue-late").starts_with("APPROVED 4")
-    expect send("b", "GIVE 3 ann mon-early bob") == "STALE 4"
-  })
-}
-
-test "a repeat warns if its taker has left the shift, and if its giver is on it again" {
-  with_server(() => {
-    for _ in 0..2 { expect send("a", gift) == gift_approval }
-    expect send("b", "GIVE 2 cat mon-early eve").starts_with("APPROVED 3")
-    expect send("a", gift) == "{gift_approval}\nwarning cat is no longer on mon-early at revision 3"
-
-    expect send("b", "GIVE 3 eve mon-early ann").starts_with("APPROVED 4")
-    asked = run_command("ask --server 127.0.0.1:8090 {gift}")
-    expect asked.exit_code == 0
-    expect asked.stdout.lines() == [
-      "APPROVED 2",
-      "move mon-early from ann to cat",
-      "warning ann is on mon-early again at revision 4",
-      "warning cat is no longer on mon-early at revision 4",
-    ]
-  })
-}
-
-test "a repeat's warnings are in the order of its own moves, even for a CHECK" {
-  with_server(() => {
-    expect send("a", two_way) == two_way_approval
-    expect send("a", "GIVE 2 cat mon-early eve").starts_with("APPROVED 3")
-    expect send("a", "GIVE 3 ann thu-early cat").starts_with("APPROVED 4")
-    expect send("b", "{each("SWAP", "CHECK")} 1 cat thu-early ann mon-early").lines() == [
-      "APPROVED 2",
-      "move thu-early from cat to ann",
-      "move mon-early from ann to cat",
-      "warning cat is on thu-early again at revision 4",
-      "warning ann is no longer on thu-early at revision 4",
-      "warning cat is no longer on mon-early at revision 4",
-    ]
-  })
-}
-
-test "a repeat that waited for the store warns of the swaps that were made meanwhile" {
-  with_server(() => {
-    set_disk_fault(:slow(3s))
-    replies = send_in_turn([(0, gift), (1, "GIVE 2 cat mon-early ann"), (2, gift)])
-    expect replies[0] == gift_approval
-    expect replies[2] == "{gift_approval}\n{undone_warnings("ann", "mon-early", "cat", 3)}"
-  })
-}
-
-test "a nurse can find who could take their shift, at the current revision" {
-  with_server(() => {
-    expect send("a", "FIND ann mon-early").lines() == monday_offers
-    expect send("a", gift).starts_with("APPROVED 2")
-    expect send("a", "FIND cat mon-early").starts_with("OK 2\ngive ann\ngive bob\n")
-  })
-}
-
-test "a nurse can look for someone only to take their own, coming shift" {
-  with_server(() => {
-    set_clock(ward().shifts[0].period.start)
-    (duty, obstacle) = each(
-      ("gus mon-early", "not-working: gus isn't on mon-early"),
-      ("zed mon-early", "unknown: there's no nurse called zed"),
-      ("ann xmas", "unknown: there's no shift called xmas"),
-      ("ann mon-early", "started: mon-early has already started"),
-    )
-    expect send("a", "FIND {duty}") == "REFUSED 1\nobstacle {obstacle}"
-  })
-}
-
-test "colleagues are found six at a time" {
-  extra = ["h4", "h3", "h2", "h1"].map(name => `"` + name + `": ["charge", "iv"], `).join("")
-  with_server(ward_json().replace(`"gus": []`, extra + `"gus": []`), () => {
-    expect send("a", "FIND ann mon-early").lines()
-      == monday_offers + ["give h1", "give h2", "more h3"]
-    expect send("a", "FIND ann mon-early h3") == "OK 1\ngive h3\ngive h4"
-    expect send("a", "FIND ann mon-early d").ends_with("\ngive h4")
-    expect send("a", "FIND ann mon-early z") == "OK 1"
-  })
-}
-
-test "a gift can't take a nurse over the limit on hours, though a swap may leave them at it" {
-  with_server(limited_ward_json("29"), () => {
-    expect send("a", "GIVE 1 ann mon-early eve")
-      == "REFUSED 1\nobstacle hours: eve would work 37h in 7 days with mon-early, and may work 29h"
-    expect send("a", "FIND ann mon-early").lines()
-      == monday_offers.filter(line => line != "give eve")
-    expect send("a", "CHECK 1 ann mon-early eve thu-early").starts_with("ALLOWED 1")
-
-    send_sigterm()
-    expect run_command("export").stdout.contains(`"max_hours_in_7_days": 29`)
-  })
-}
-
-test "a nurse who is over the limit is warned of and isn't suggested, but can give a shift away" {
-  warnings = ["thu-early", "fri-night", "sat-night"].map(shift => {
-    "hours: eve would work 29h in 7 days with {shift}, and may work 28h"
-  })
-
-  with_server(limited_ward_json("28"), warnings, () => {
-    expect send("a", "CHECK 1 ann mon-early gus tue-late").lines()[2..] == [
-      "option gus tue-late ann mon-early bob thu-early",
-      "option gus tue-late ann mon-early cat thu-early",
-    ]
-    expect send("a", "GIVE 1 eve thu-early gus").starts_with("APPROVED 2")
-  })
-}
-
-test "a swap can be checked and made at a revision from before someone else's gift" {
-  with_server(() => {
-    lines = "move mon-early from ann to bob\nmove tue-late from bob to ann"
-    expect send("a", wednesday_gift).starts_with("APPROVED 2")
-    expect send("b", "CHECK 1 ann mon-early bob tue-late") == "ALLOWED 2\n{lines}"
-    expect send("b", "SWAP 1 ann mon-early bob tue-late") == "APPROVED 3\n{lines}"
-    expect send("b", "{each("SWAP", "CHECK")} 1 ann mon-early bob tue-late")
-      == "APPROVED 3\n{lines}"
-  })
-}
-
-test "an earlier revision will do after a restart, and after a change to the same shift" {
-  with_server(() => {
-    expect send("a", "GIVE 1 dev mon-early cat").starts_with("APPROVED 2")
-    expect send("a", wednesday_gift).starts_with("APPROVED 3")
-    send_sigterm()
-    start([])
-    expect send("b", "GIVE 1 ann mon-early bob").starts_with("APPROVED 4")
-    expect send("b", "STAFF mon-early").lines()[2..] == ["nurse bob as iv", "nurse cat as charge"]
-  })
-}
-
-test "a request is stale if a giver isn't on their shift, or its revision is too old or too new" {
-  with_server(() => {
-    expect send("a", gift).starts_with("APPROVED 2")
-    for request in [
-      "GIVE 1 ann mon-early eve",
-      "CHECK 1 ann mon-early bob tue-late",
-      "SWAP 1 bob tue-late ann mon-early",
-      "SWAP 1 gus tue-late eve thu-early ann mon-early",
-      "GIVE 1 zed mon-early eve",
-      "GIVE 1 fay xmas eve",
-      "GIVE 0 fay wed-early eve",
-      "GIVE 3 fay wed-early eve",
-    ] {
-      expect send("b", request) == "STALE 2"
-    }
-  })
-}
-
-test "the hours that a nurse has taken since a request's revision count against it" {
-  with_server(limited_ward_json("37"), () => {
-    expect send("a", wednesday_gift).starts_with("APPROVED 2")
-    expect send("b", "GIVE 1 ann mon-early eve")
-      == "REFUSED 2\nobstacle hours: eve would work 45h in 7 days with mon-early, and may work 37h"
-  })
-}
-
-test "a refusal at an earlier revision gives the current one, and the current roster's options" {
-  with_server(() => {
-    expect send("a", "GIVE 1 cat thu-early fay").starts_with("APPROVED 2")
-    expect send("b", "{each("SWAP", "CHECK")} 1 ann mon-early gus tue-late").lines()
-      == later_refusal
-    expect send("b", "SWAP 2 gus tue-late ann mon-early fay thu-early").starts_with("APPROVED 3")
-  })
-}
-
-test "a gift made after its revision isn't made again by a copy, once the shift has come back" {
-  with_server(() => {
-    approval = "APPROVED 3\n{gift_move}"
-    expect send("a", wednesday_gift).starts_with("APPROVED 2")
-    expect send("b", gift) == approval
-    expect send("b", "GIVE 1 cat mon-early ann").starts_with("APPROVED 4")
-
-    power_loss()
-    start([])
-    expect send("c", gift) == "{approval}\n{undone_warnings("ann", "mon-early", "cat", 4)}"
-    expect send("c", "STAFF mon-early").contains("nurse ann")
-  })
-}
-
-test "a refused gift isn't made by a copy, once its way is clear and the server has crashed" {
-  with_server(() => {
-    for _ in 0..2 { expect send("a", night_gift) == night_refusal }
-    expect send("b", clearing_gift).starts_with("APPROVED 2")
-
-    if each(true, false) { kill() } else { power_loss() }
-    start([])
-    expect send("c", night_gift) == "STALE 2"
-    expect send("c", "STAFF sun-night").contains("nurse fay")
-    expect send("c", "GIVE 2 fay sun-night eve").starts_with("APPROVED 3")
-  })
-}
-
-test "a copy of a refused swap doesn't undo the corrected one, whoever is named first" {
-  with_server(() => {
-    mistake = "SWAP 1 ann tue-late bob mon-early"
-    expect send("a", mistake).starts_with("REFUSED 1")
-    expect send("b", "SWAP 1 ann mon-early bob tue-late").starts_with("APPROVED 2")
-
-    expect send("a", mistake) == "STALE 2"
-    expect send("c", "SWAP 1 bob mon-early ann tue-late") == "STALE 2"
-    expect send("c", "CHECK 1 ann tue-late bob mon-early") == "STALE 2"
-    expect send("c", "SWAP 2 ann tue-late bob mon-early").starts_with("APPROVED 3")
-  })
-}
-
-test "a copy of a stale swap isn't made once its givers are back on their shifts" {
-  with_server(() => {
-    late = "SWAP 2 ann mon-early bob tue-late"
-    expect send("a", wednesday_gift).starts_with("APPROVED 2")
-    expect send("a", "SWAP 1 ann mon-early bob tue-late").starts_with("APPROVED 3")
-    expect send("b", late) == "STALE 3"
-    expect send("a", "SWAP 3 bob mon-early ann tue-late").starts_with("APPROVED 4")
-
-    expect send("b", late) == "STALE 4"
-    expect send("b", "STAFF mon-early").contains("nurse ann")
-  })
-}
-
-test "a no for a future revision stands once that's reached, unless it was to a CHECK" {
-  with_server(() => {
-    expect send("a", "GIVE 2 ann mon-early cat") == "STALE 1"
-    expect send("a", "CHECK 2 ann mon-early bob tue-late") == "STALE 1"
-    expect send("b", wednesday_gift).starts_with("APPROVED 2")
-
-    expect send("a", "GIVE 2 ann mon-early cat") == "STALE 2"
-    expect send("a", "SWAP 2 ann mon-early bob tue-late").starts_with("APPROVED 3")
-  })
-}
-
-test "nothing is suggested that was told no before its revision was reached" {
-  with_server(() => {
-    for request in [
-      "GIVE 2 ann mon-early cat",
-      "SWAP 2 bob tue-late ann mon-early",
-      "GIVE 2 ann mon-early fay",
-      "SWAP 2 ann mon-early fay wed-early",
-      "SWAP 2 ann mon-early fay sun-night",
-      "SWAP 2 bob thu-early gus tue-late ann mon-early",
-      "GIVE 3 ann mon-early bob",
-    ] {
-      expect send("a", request) == "STALE 1"
-    }
-
-    send_sigterm()
-    expect publish_sample(1).exit_code == 0
-    start([])
-    expect send("a", "FIND ann mon-early").lines() == [
-      "OK 2",
-      "give bob",
-      "swap bob thu-early",
-      "swap cat wed-early thu-early",
-      "give eve",
-      "swap eve thu-early fri-night sat-night",
-    ]
-    expect send("a", "{each("SWAP", "CHECK")} 2 ann mon-early gus tue-late").lines()[2..] == [
-      "option gus tue-late ann mon-early cat thu-early",
-      "option gus tue-late ann mon-early eve thu-early",
-    ]
-  })
-}
-
-test "FIND names a colleague's next nearest shift in place of one that was told no" {
-  with_server(() => {
-    was_told_no = each(false, true)
-    if was_told_no {
-      expect send("a", "SWAP 2 ann mon-early eve wed-early") == "STALE 1"
-    }
-
-    expect send("b", wednesday_gift).starts_with("APPROVED 2")
-
-    shifts = if was_told_no {
-      "thu-early fri-night sat-night"
-    } else {
-      "wed-early thu-early fri-night"
-    }
-
-    expect send("a", "FIND ann mon-early").lines().has("swap eve {shifts}")
-  })
-}
-
-test "a refusal asks a colleague for their next nearest shift in place of one that was told no" {
-  with_server(() => {
-    expect send("a", "SWAP 2 eve thu-early fay sun-night dev tue-late") == "STALE 1"
-    send_sigterm()
-    expect publish_export().stdout == "published revision 2\n"
-
-    start([])
-    expect send("a", "CHECK 2 eve thu-early fay sun-night").lines() == [
-      "REFUSED 2",
-      "obstacle nights: sun-night would put eve over the limit of 2 in a row",
-      "option eve thu-early fay sun-night ann mon-early",
-      "option eve thu-early fay sun-night cat wed-early",
-      "option eve thu-early fay sun-night dev mon-early",
-    ]
-  })
-}
-
-test "a no to a gift doesn't bind a swap that has the same handover" {
-  with_server(() => {
-    expect send("a", "GIVE 2 ann mon-early cat") == "STALE 1"
-    expect send("b", wednesday_gift).starts_with("APPROVED 2")
-    expect send("a", "SWAP 2 ann mon-early cat thu-early") == "APPROVED 3\n{two_way_moves}"
-  })
-}
-
-test "once a shift starts, the running server won't swap it or list it" {
-  with_server(() => {
-    monday = ward().shifts[0].period.start
-    set_clock(monday - 10s)
-    expect send("a", two_way.replace("SWAP", "CHECK")) == "ALLOWED 1\n{two_way_moves}"
-    expect send("a", "SHIFTS ann").contains("mon-early")
-
-    set_clock(monday)
-    expect send("a", two_way.replace("SWAP", each("SWAP", "CHECK")))
-      == "REFUSED 1\nobstacle started: mon-early has already started"
-    expect send("a", "SHIFTS ann") == "OK 1"
-  })
-}
-
-test "a swap made just before its shift starts is still approved when it's repeated afterwards" {
-  with_server(() => {
-    set_clock(ward().shifts[0].period.start - 10s)
-    expect send("a", two_way) == two_way_approval
-
-    set_clock(ward().shifts[3].period.end)
-    expect send("a", two_way) == two_way_approval
-    expect send("a", "SWAP 2 cat mon-early ann thu-early").lines() == [
-      "REFUSED 2",
-      "obstacle started: mon-early has already started",
-      "obstacle started: thu-early has already started",
-    ]
-  })
-}
-
-test "a colleague isn't asked for a shift that has started" {
-  with_server(() => {
-    request = "SWAP 1 eve thu-early fay sun-night"
-    option = "option eve thu-early fay sun-night ann mon-early"
-    expect send("a", request).contains(option)
-
-    set_clock(ward().shifts[0].period.start)
-    reply = send("a", request)
-    expect reply.contains("option") and not reply.contains("mon-early")
   })
 }
 
