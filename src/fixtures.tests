@@ -4,6 +4,7 @@ import ./names { Name }
 import ./rest { Period, Rules }
 import ./roster { Duty, Roster, Shift }
 import ./roster_file
+import ./state { State }
 import ./swap { Exchange }
 
 const ward_bytes: [u8] = embed "../ward.json"
@@ -30,6 +31,13 @@ pub fn ward_with(changes: [(Name, List<Name>)]) -> Roster {
   }
 
   Roster(roster.rules, roster.nurses, shifts)
+}
+
+// A state that has just this roster, as revision 1.
+pub fn published(roster: Roster = ward()) -> State {
+  var state = State.new()
+  expect state.publish(0, roster, Moment.epoch()) == :published([])
+  state
 }
 
 // Makes an exchange from words such as "ann mon-early cat thu-early", or a gift from three words.

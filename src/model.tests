@@ -132,35 +132,54 @@ pub fn heaviest_week(roster: Roster, duty: Duty) -> Duration {
   heaviest
 }
 
-// Duties that were swapped, or one that was given to a taker, and the revision that gave.
-pub data Swap { duties: List<Duty>, taker: Name?, revision: Size }
-
 // A request for a swap or a gift, with the revision that it names.
 pub data Request { revision: Size, duties: List<Duty>, taker: Name? }
 
-// All that has happened to a ward. Each approved request has the revision that it gave, and those
-// that were refused or stale are the `noes`.
+// A request that was made, and the revision that it brought the roster to.
+pub data Approval { request: Request, new_revision: Size }
+
+// All that has happened to a ward, oldest first. `published` is the revision that the latest
+// publish gave, and `noes` has the requests that were refused or stale.
 pub data History {
   revision: Size,
   published: Size,
-  approved: List<(Request, Size)> = [],
+  approvals: List<Approval> = [],
   noes: List<Request> = [],
 }
 
-pub fn is_copy(a: Request, b: Request) -> Bool { a.revision == b.revision and moves(a) == moves(b) }
+pub fn History.record_publish(edit self) {
+  @revision += 1
+  @published = @revision
+}
+
+// The answer is the first line of the request's reply.
+pub fn History.record_answer(edit self, request: Request, answer: Str) {
+  if answer == "APPROVED {@revision + 1}" {
+    @revision += 1
+    @approvals.push(Approval { request, new_revision: @revision })
+  } else if not answer.starts_with("APPROVED") {
+    @noes.push(request)
+  }
+}
+
+pub fn History.was_told_no(self, request: Request) -> Bool {
+  @noes.any(earlier => is_copy(earlier, request))
+}
+
+fn is_copy(a: Request, b: Request) -> Bool { a.revision == b.revision and moves(a) == moves(b) }
 
 // The first line of the reply that a request should get.
 pub fn answer(roster: Roster, history: History, request: Request, now: Moment) -> Text {
-  for (earlier, revision) in history.approved {
-    if is_copy(earlier, request) { return "APPROVED {revision}" }
+  for approval in history.approvals {
+    if is_copy(approval.request, request) { return "APPROVED {approval.new_revision}" }
   }
 
   are_on = request.duties.all(duty => all_duties(roster).has(duty))
-  is_recent_enough = history.published <= request.revision < history.revision and are_on
-  if request.revision != history.revision and not is_recent_enough {
+  is_still_open = history.published <= request.revision < history.revision and are_on
+  if request.revision != history.revision and not is_still_open {
     "STALE {history.revision}"
   } else if are_on and is_allowed(roster, request.duties, now, request.taker) {
-    was_told_no = history.noes.any(earlier => is_copy(earlier, request))
+    was_told_no = history.was_told_no(request)
     if was_told_no { "STALE {history.revision}" } else { "APPROVED {history.revision + 1}" }
   } else {
     "REFUSED {history.revision}"
@@ -193,8 +212,8 @@ pub fn moves(request: Request) -> Map<Duty, Name> {
   takers
 }
 
-// The lines that publishing `file` should be refused with. The swaps are oldest first.
-pub fn losses(roster: Roster, swaps: [Swap], file: Roster, now: Moment) -> List<Text> {
+// The lines that publishing `file` should be refused with.
+pub fn losses(roster: Roster, history: History, file: Roster, now: Moment) -> List<Text> {
   var lines = List<Text>()
   added = all_duties(file).filter(duty => {
     not all_duties(roster).has(duty)
@@ -207,14 +226,18 @@ pub fn losses(roster: Roster, swaps: [Swap], file: Roster, now: Moment) -> List<
     period = roster.shifts[position(roster, duty)].period
     listed = diary_of(file, duty.nurse)
     if added.has(duty) {
-      swap = swaps.last_where(each => each.duties.has(duty)) else continue
+      swap = history.approvals.last_where(each => each.request.duties.has(duty)) else continue
       if now < period.start and start_of(file, duty) == period.start {
-        lines.push("loses swap: {duty.nurse} gave away {duty.shift} at revision {swap.revision}")
+        lines.push(
+          "loses swap: {duty.nurse} gave away {duty.shift} at revision {swap.new_revision}"
+        )
       }
     } else if now < period.start {
-      swap = swaps.last_where(each => hands_over(each, duty)) else continue
+      swap = history.approvals.last_where(each => hands_over(each.request, duty)) else continue
       if not listed.any(each => each.shift == period.shift and each.start == period.start) {
-        lines.push("loses swap: {duty.nurse} was given {duty.shift} at revision {swap.revision}")
+        lines.push(
+          "loses swap: {duty.nurse} was given {duty.shift} at revision {swap.new_revision}"
+        )
       }
     } else {
       worked = diary_of(roster, duty.nurse)
@@ -236,10 +259,8 @@ fn diary_of(roster: Roster, nurse: Name) -> List<Period> {
   roster.shifts.filter(shift => shift.staff.has(nurse)).map(shift => shift.period)
 }
 
-fn hands_over(swap: Swap, duty: Duty) -> Bool {
-  Swap { duties, taker, .. } = swap
-  at = duties.find_where(given => given.shift == duty.shift) else return false
-  (taker else duties[(at + 1) % duties.size].nurse) == duty.nurse
+fn hands_over(request: Request, duty: Duty) -> Bool {
+  moves(request).any((given, taker) => given.shift == duty.shift and taker == duty.nurse)
 }
 
 fn is_recent(period: Period, diary: [Period], rules: Rules, now: Moment) -> Bool {

@@ -1,11 +1,5 @@
-import ./fixtures { exchange_of, ward, ward_with }
+import ./fixtures { exchange_of, published, ward, ward_with }
 import ./roster { Roster, Shift }
-
-fn state_with(roster: Roster) -> State {
-  var state = State.new()
-  expect state.publish(0, roster, Moment.epoch()) == :published([])
-  state
-}
 
 test "a reply gives the revision in its verdict" {
   gift = exchange_of("ann mon-early cat")
@@ -15,7 +9,7 @@ test "a reply gives the revision in its verdict" {
 }
 
 test "a shift's staff are listed with their roles" {
-  expect staff(state_with(ward()), "tue-late").lines() == [
+  expect staff(published(), "tue-late").lines() == [
     "OK 1",
     "shift tue-late 2035-01-02T14:00:00Z 2035-01-02T22:00:00Z day",
     "nurse bob as iv",
@@ -26,7 +20,7 @@ test "a shift's staff are listed with their roles" {
 
 test "a shift that was published short says so, and gives nobody a role" {
   roster = ward_with([("mon-early", ["ann"])])
-  expect staff(state_with(roster), "mon-early").lines()[2..] == [
+  expect staff(published(roster), "mon-early").lines()[2..] == [
     "nurse ann",
     "obstacle skills: mon-early needs charge + iv, and only ann would be qualified",
   ]
@@ -39,7 +33,7 @@ test "a nurse's coming shifts are listed in pages" {
     Shift { period, roles: [], staff: ["ann"] }
   })
 
-  state = state_with(Roster(ward().rules, ward().nurses, nights))
+  state = published(Roster(ward().rules, ward().nurses, nights))
 
   page = shifts(state, "ann", none, Moment.epoch())
   expect page.starts_with("OK 1\nshift s1 ") and page.ends_with("\nmore s13")
@@ -49,7 +43,7 @@ test "a nurse's coming shifts are listed in pages" {
 }
 
 test "a question about an unknown name is refused" {
-  state = state_with(ward())
+  state = published()
   expect staff(state, "xmas") == "BAD unknown: there's no shift called xmas"
   expect shifts(state, "ann", "xmas", Moment.epoch()) == "BAD unknown: there's no shift called xmas"
   expect shifts(state, "zed", none, Moment.epoch()) == "BAD unknown: there's no nurse called zed"

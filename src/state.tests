@@ -1,23 +1,19 @@
 import random
 import ./explain { explain_loss }
 import ./fixtures {
-  coming_days, day_shift, exchange_of, last_night, limited_rules, morning, night_shift, small_ward,
-  ward, ward_with,
+  coming_days, day_shift, exchange_of, last_night, limited_rules, morning, night_shift, published,
+  small_ward, ward, ward_with,
 }
-import ./model
-import ./names { Name }
+import ./model { History, Request }
 import ./replies
 import ./rest { Period }
 import ./roster { Shift }
 import ./roster_file
+import ./trials {
+  any_tiny_request, any_tiny_ward, first_line, proposal_of, request_for, tiny_ward, Trial,
+}
 
 const two_way = "ann mon-early cat thu-early"
-
-fn published(roster: Roster = ward()) -> State {
-  var state = State.new()
-  expect state.publish(0, roster, Moment.epoch()) == :published([])
-  state
-}
 
 fn State.request(edit self, revision: Size, text: Str) -> Verdict {
   @submit(Proposal { revision, exchange: exchange_of(text) }, Moment.epoch())
@@ -307,34 +303,26 @@ test "on random wards, a file is refused for just the duties that the plain mode
   has_limit = each(false, true)
   var rng = random.new(4), all_lines = List<Text>()
   for _ in 0..400 {
-    var state = published(model.random_ward(edit rng, is_odd, has_limit))
-    var swaps = List<model.Swap>()
+    var trial = Trial(model.random_ward(edit rng, is_odd, has_limit))
     for turn in 0..50 {
-      var duties = model.all_duties(state.roster)
+      var duties = model.all_duties(trial.state.roster)
       rng.shuffle(edit duties)
-      drawn = if turn % 5 == 0 {
-        Exchange.gift(duties[0], duties[1].nurse)
-      } else {
-        Exchange.of(duties[..2 + rng.below(2)])
-      }
-
-      exchange = drawn else continue
-      if state.submit(Proposal { revision: state.revision, exchange }, Moment.epoch())
-          is :approved(revision, _) {
-        swaps.push(model.Swap { duties: exchange.duties, taker: exchange.taker, revision })
-      }
+      request =
+        request_for(duties, if turn % 5 == 0 { 1 } else { 2 + rng.below(2) }, trial.state.revision)
+      if proposal_of(request) is not none { _ = trial.submit(request, Moment.epoch()) }
     }
 
+    Trial { state, history } = trial
     now = Moment.epoch() + rng.below(if has_limit { 420 } else { 180 }) * 1h
     file = edited(state.roster, edit rng)
     lines = state.objections(file, now)
-    expect lines == model.losses(state.roster, swaps, file, now)
+    expect lines == model.losses(state.roster, history, file, now)
     all_lines.append(lines)
 
     exported =
       roster_file.encode(roster_file.Draft { revision: state.revision, roster: state.roster })
     draft = roster_file.decode(exported)
-    expect state.publish(draft.revision, draft.roster, now) == :published([])
+    expect trial.state.publish(draft.revision, draft.roster, now) == :published([])
   }
 
   for kind in ["loses swap", "loses rest"] {
@@ -343,38 +331,25 @@ test "on random wards, a file is refused for just the duties that the plain mode
 }
 
 // A new request, a copy of an approved one, or one that would undo or redo it.
-fn random_request(roster: Roster, history: model.History, edit rng: random.Rng) -> model.Request {
+fn random_request(roster: Roster, history: History, edit rng: random.Rng) -> Request {
   revision = max(history.revision + 1 - rng.below(8), 0)
-  if rng.below(3) == 0 and rng.choice(history.approved.last_items(3)) is some((earlier, _)) {
+  if rng.below(3) == 0 and rng.choice(history.approvals.last_items(3)) is some(approval) {
+    earlier = approval.request
     reversed = earlier.duties.reversed()
     match rng.below(3) {
-      0 => return model.Request { ..earlier, duties: reversed }
-      1 => return model.Request { ..earlier, revision }
+      0 => return Request { ..earlier, duties: reversed }
+      1 => return Request { ..earlier, revision }
       else => {
         duties = reversed.map(duty => Duty { nurse: model.moves(earlier)[duty], shift: duty.shift })
         taker = earlier.taker.map(_ => earlier.duties[0].nurse)
-        return model.Request { revision, duties, taker }
+        return Request { revision, duties, taker }
       }
     }
   }
 
   var duties = model.all_duties(roster)
   rng.shuffle(edit duties)
-  size = 1 + rng.below(3)
-  model.Request {
-    revision,
-    duties: duties[..size],
-    taker: if size == 1 { duties[1].nurse } else { none },
-  }
-}
-
-fn first_line(verdict: Verdict) -> Text {
-  match verdict {
-    :allowed(current, _) => "ALLOWED {current}"
-    :approved(revision, _) => "APPROVED {revision}"
-    :refused(current, _) => "REFUSED {current}"
-    :stale(current) => "STALE {current}"
-  }
+  request_for(duties, 1 + rng.below(3), revision)
 }
 
 test "on random wards, a request for any revision gets the plain model's answer" {
@@ -382,108 +357,62 @@ test "on random wards, a request for any revision gets the plain model's answer"
   has_limit = each(false, true)
   var rng = random.new(6), kinds = Map<Text, Int>()
   for _ in 0..100 {
-    var state = published(model.random_ward(edit rng, is_odd, has_limit))
-    var history = model.History { revision: 1, published: 1 }
+    var trial = Trial(model.random_ward(edit rng, is_odd, has_limit))
     now = Moment.epoch() + rng.below(3) * 8h
     for _ in 0..200 {
-      before = copy state.roster
-      if rng.below(60) == 0 {
-        expect state.publish(history.revision, before, now) == :published([])
-        history.revision += 1
-        history.published = history.revision
-      }
+      before = copy trial.state.roster
+      if rng.below(60) == 0 { expect trial.publish(before, now) == :published([]) }
 
-      request = random_request(before, history, edit rng)
-      drawn = if request.taker is some(taker) {
-        Exchange.gift(request.duties[0], taker)
-      } else {
-        Exchange.of(request.duties)
-      }
-
-      exchange = drawn else continue
-      expected = model.answer(before, history, request, now)
-      answer = first_line(state.submit(Proposal { revision: request.revision, exchange }, now))
+      request = random_request(before, trial.history, edit rng)
+      if proposal_of(request) is none { continue }
+      revision = copy trial.history.revision
+      expected = model.answer(before, trial.history, request, now)
+      answer = first_line(trial.submit(request, now))
       expect answer == expected
-      if not answer.starts_with("APPROVED") { history.noes.push(request) }
-      is_made = answer == "APPROVED {history.revision + 1}"
-      if history.published <= request.revision < history.revision {
+
+      is_made = answer == "APPROVED {revision + 1}"
+      if trial.history.published <= request.revision < revision {
         kinds.increment(if is_made { "made" } else { answer.cut(' ').0 })
       }
 
+      after = trial.state.roster
       if is_made {
-        history.revision += 1
-        history.approved.push((request, history.revision))
         for given, nurse in model.moves(request) {
-          shift = state.roster.shift(given.shift) else panic("the shift was handed over")
-          expect shift.staff.has(nurse) and model.can_fill(state.roster, shift.roles, shift.staff)
-          expect model.is_rested(state.roster, Duty { nurse, shift: given.shift })
+          shift = after.shift(given.shift) else panic("the shift was handed over")
+          expect shift.staff.has(nurse) and model.can_fill(after, shift.roles, shift.staff)
+          expect model.is_rested(after, Duty { nurse, shift: given.shift })
         }
       }
 
-      expect state.revision == history.revision and (state.roster != before) == is_made
+      expect trial.state.revision == trial.history.revision and (after != before) == is_made
     }
   }
 
   for kind in ["made", "APPROVED", "REFUSED", "STALE"] { expect kinds[kind] > 50 }
 }
 
-// Hands over one to three of the shifts, in any order, from and to anyone, at a nearby revision.
-fn any_request(revision: Size, edit rng: random.Rng) -> model.Request {
-  var nurses: List<Name> = ["a", "b", "c"], shifts: List<Name> = ["x", "y", "z"]
-  rng.shuffle(edit nurses)
-  rng.shuffle(edit shifts)
-  size = 1 + rng.below(3)
-  model.Request {
-    revision: max(revision + 2 - rng.below(6), 0),
-    duties: List.filled_by(size, i => Duty { nurse: nurses[i], shift: shifts[i] }),
-    taker: if size == 1 { nurses[1] } else { none },
-  }
-}
-
-// Any nurse could work any of these shifts, and there are so few that requests often recur.
-fn tiny_ward() -> Roster {
-  small_ward([
-    day_shift("x", 24, 32, ["a"]),
-    day_shift("y", 48, 56, ["b"]),
-    day_shift("z", 72, 80, ["c"]),
-  ])
-}
-
-fn proposal_of(request: model.Request) -> Proposal {
-  model.Request { revision, duties, taker } = request
-  Proposal { revision, exchange: Exchange { duties, taker } }
-}
-
 test "once a request is told no, no copy of it changes the roster, and no other is held back" {
   var rng = random.new(7), held_sizes = Map<Int, Int>()
   for _ in 0..60 {
-    var state = published(tiny_ward()), history = model.History { revision: 1, published: 1 }
+    var trial = Trial(tiny_ward())
     for _ in 0..400 {
       if rng.below(50) == 0 {
-        expect state.publish(state.revision, tiny_ward(), morning, anyway: true) is :published(_)
-        history.revision += 1
-        history.published = history.revision
+        expect trial.publish(tiny_ward(), morning, anyway: true) is :published(_)
       }
 
       // Now and then the clock is ahead, and shows that some shifts have started.
       now = if rng.below(8) == 0 { morning + 50h } else { morning }
-      request = any_request(history.revision, edit rng)
-      before = copy state.roster
-      expected = model.answer(before, history, request, now)
-      answer = first_line(state.submit(proposal_of(request), now))
-      if history.noes.any(earlier => model.is_copy(earlier, request)) {
-        expect state.roster == before and state.revision == history.revision
-        if answer != model.answer(before, model.History { ..history, noes: [] }, request, now) {
+      revision = copy trial.history.revision
+      request = any_tiny_request(revision, edit rng)
+      before = copy trial.state.roster
+      was_told_no = trial.history.was_told_no(request)
+      expected = model.answer(before, trial.history, request, now)
+      expect first_line(trial.submit(request, now)) == expected
+      if was_told_no {
+        expect trial.state.roster == before and trial.state.revision == revision
+        if expected != model.answer(before, History { ..trial.history, noes: [] }, request, now) {
           held_sizes.increment(request.duties.size)
         }
-      }
-
-      expect answer == expected
-      if not answer.starts_with("APPROVED") {
-        history.noes.push(request)
-      } else if state.revision > history.revision {
-        history.revision += 1
-        history.approved.push((request, history.revision))
       }
     }
   }
@@ -491,35 +420,22 @@ test "once a request is told no, no copy of it changes the roster, and no other 
   for size in 1..=3 { expect held_sizes[size] > 20 }
 }
 
-// The tiny ward, with anyone on each shift. Some shifts may be gone, or be a week later.
-fn any_tiny_ward(edit rng: random.Rng) -> Roster {
-  var shifts = List<Shift>()
-  for at, shift in tiny_ward().shifts {
-    if rng.below(8) == 0 { continue }
-    start = 24 * (at + 1) + if rng.below(8) == 0 { 168 } else { 0 }
-    staff = tiny_ward().nurses.keys().filter(_ => rng.below(2) == 0)
-    shifts.push(day_shift(shift.name(), start, start + 8, staff))
-  }
-
-  Roster(tiny_ward().rules, tiny_ward().nurses, shifts.sorted_by(shift => shift.period.start))
-}
-
 test "every yes warns of just what's no longer true of its moves, whatever has happened since" {
   var rng = random.new(8), warning_counts = Map<Int, Int>()
   for _ in 0..60 {
-    var state = published(tiny_ward()), approved = List<model.Request>()
+    var state = published(tiny_ward()), approved = List<Request>()
     for _ in 0..400 {
       if rng.below(40) == 0 {
         next = any_tiny_ward(edit rng)
         expect state.publish(state.revision, next, morning, anyway: true) is :published(_)
       }
 
-      var request = any_request(state.revision, edit rng)
+      var request = any_tiny_request(state.revision, edit rng)
       if rng.below(4) == 0 and rng.choice(approved) is some(earlier) {
-        request = model.Request { ..earlier, duties: earlier.duties[1..] + earlier.duties[..1] }
+        request = Request { ..earlier, duties: earlier.duties[1..] + earlier.duties[..1] }
       }
 
-      proposal = proposal_of(request)
+      proposal = proposal_of(request) else panic("the request is malformed")
       verdict = state.submit(proposal, morning)
       reply = replies.verdict(verdict, proposal.exchange)
       if not reply.starts_with("APPROVED") { continue }
@@ -537,19 +453,18 @@ test "every yes warns of just what's no longer true of its moves, whatever has h
 test "through any swaps and files, nobody is put back unwarned on a coming shift they gave away" {
   var rng = random.new(9), put_back_count = 0, published_count = 0
   for _ in 0..60 {
-    var state = published(tiny_ward()), swaps = List<model.Swap>()
+    var trial = Trial(tiny_ward())
     for _ in 0..100 {
       for _ in 0..4 {
-        request = model.Request { ..any_request(0, edit rng), revision: state.revision }
-        if state.submit(proposal_of(request), morning) is :approved(revision, _) {
-          swaps.push(model.Swap { duties: request.duties, taker: request.taker, revision })
-        }
+        request = Request { ..any_tiny_request(0, edit rng), revision: trial.state.revision }
+        _ = trial.submit(request, morning)
       }
 
+      Trial { state, history } = trial
       file = any_tiny_ward(edit rng)
       now = morning + rng.below(4) * 24h
       lines = state.objections(file, now)
-      puts_back = swaps.flat_map(swap => swap.duties).any(given => {
+      puts_back = history.approvals.flat_map(approval => approval.request.duties).any(given => {
         state.roster.shift(given.shift) is some(was)
           and file.shift(given.shift) is some(next)
           and now < was.period.start == next.period.start
@@ -558,9 +473,9 @@ test "through any swaps and files, nobody is put back unwarned on a coming shift
       })
 
       expect lines.any(line => line.contains(" gave away ")) == puts_back
-      expect lines == model.losses(state.roster, swaps, file, now)
+      expect lines == model.losses(state.roster, history, file, now)
       if puts_back { put_back_count += 1 }
-      if state.publish(state.revision, file, now, anyway: rng.below(8) == 0) is :published(_) {
+      if trial.publish(file, now, anyway: rng.below(8) == 0) is :published(_) {
         published_count += 1
       }
     }
