@@ -124,9 +124,9 @@ fn takers_taken_off(
 
   current.shifts.flat_map(shift => {
     if shift.period.start <= now { return [] }
-    next_staff = staff_of(next, shift.period)
-    shift.staff.filter(nurse => not next_staff.has(nurse)).filter_map(nurse => {
+    shift.staff.filter_map(nurse => {
       revision = try history.was_given.get(Duty { nurse, shift: shift.name() })
+      if staff_of(next, shift.period).has(nurse) { return none }
       Loss { nurse, period: shift.period, kind: :was_given(revision) }
     })
   })
@@ -137,8 +137,8 @@ fn givers_put_back(current: Roster, next: Roster, history: SwapHistory, now: Mom
 
   current.shifts.flat_map(shift => {
     if shift.period.start <= now { return [] }
-    next_staff = staff_of(next, shift.period)
-    next_staff.filter(nurse => not shift.staff.has(nurse)).filter_map(nurse => {
+    staff_of(next, shift.period).filter_map(nurse => {
+      if shift.staff.has(nurse) { return none }
       revision = try history.gave_away.get(Duty { nurse, shift: shift.name() })
       Loss { nurse, period: shift.period, kind: :gave_away(revision) }
     })

@@ -86,6 +86,14 @@ pub fn Exchange.ring(self) -> Ring {
   }
 }
 
+// Building a ring copies its names, so this rules out most other exchanges before it does.
+pub fn Exchange.has_ring(self, other: Ring) -> Bool {
+  claim result == (@ring() == other)
+
+  given = @duties[0]
+  (given == other.first or given == other.second or given == other.third) and @ring() == other
+}
+
 // Two exchanges have the same ring just if they make the same handovers.
 pub proof fn copies_share_a_ring(a: Exchange, b: Exchange) {
   claim (a.ring() == b.ring()) == (a.is_within(b) and b.is_within(a))

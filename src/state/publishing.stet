@@ -58,8 +58,7 @@ fn State.swap_history(self) -> SwapHistory {
 
   var history = SwapHistory { was_given: Map(), gave_away: Map() }
   for revision in 0..@revision {
-    made = @approvals.get(revision) else continue
-    handovers = made.handovers()
+    handovers = @approvals.read(revision, made => made.handovers()) else continue
     for at, handover in handovers {
       invariant @is_recorded_in(history, revision)
       invariant every done in handovers[..at] {

@@ -86,7 +86,7 @@ fn State.standing(self, proposal: Proposal) -> Standing {
     proof if @approvals.row(at) is some(made) { swap.copies_share_a_ring(made, proposal.exchange) }
 
     // There may be thousands of approvals to look at, and `get` would copy each.
-    is_repeat = @approvals.read(at, made => named == proposal.revision and made.ring() == asked)
+    is_repeat = @approvals.read(at, made => named == proposal.revision and made.has_ring(asked))
       else return :closed
     if is_repeat { return :repeat(at + 1) }
   }
